@@ -1,0 +1,42 @@
+// The stored data, and the rules that every change to it follows.
+import server/saved_state { Tx }
+import server/store
+import ./statement { Statement, StatementIndexes }
+
+pub type State {
+  pub statements: store.Table<Text, Statement, store.InMemory, StatementIndexes> = store.Table(),
+}
+
+pub State is store.Tables
+
+pub const database = saved_state.Database<State>.new()
+
+const max_statements_per_member = 10_000
+
+pub State is saved_state.Stored {
+  keeps_members = true
+
+  fn rules(before: State, after: State, edit tx: Tx) {
+    State { statements } = after  // A new table won't compile until it's listed here.
+
+    only_own = statements.all_old_rows(before.statements, row => row.author_id == tx.user_id)
+      and statements.all_new_values(before.statements, row => row.author_id, id => id == tx.user_id)
+    tx.guard_rule("only its author posts or withdraws a statement", only_own)
+
+    // A match is about the statements as they were posted.
+    never_edited =
+      statements.all_changes(before.statements, (_, was, now) => was is none or now is none)
+    tx.guard_rule("a statement is never edited", never_edited)
+
+    within_quota = statements.all_new_values(
+      before.statements,
+      row => row.author_id,
+      id => statements.count_by(it => it.author, id) <= max_statements_per_member,
+    )
+    tx.guard_rule(
+      "a member has at most 10,000 statements",
+      within_quota,
+      message: "You have too many statements.",
+    )
+  }
+}

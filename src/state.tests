@@ -1,0 +1,42 @@
+// These tests break each rule in `State.rules` on purpose. The routes never do, so nothing else
+// would notice if a rule were weakened or removed.
+
+fn statement_by(author: Str) -> Statement {
+  Statement {
+    author_id: author,
+    author_name: author,
+    kind: :wanted,
+    title: "a",
+    posted_at: Moment.epoch(),
+  }
+}
+
+// Returns whether the rules let `user_id` make this edit, when Ann has the statement "0".
+fn is_allowed(user_id: Str, make_edit: fn(edit State)) -> Bool {
+  var before = State {}
+  before.statements.insert("0", statement_by("ann"))
+  var after = copy before, tx = saved_state.fake_tx(user_id, Moment.epoch())
+  make_edit(edit after)
+  saved_state.run_rules(before, after, edit tx)
+  tx.broken_rule is none
+}
+
+test "only its author posts or withdraws a statement" {
+  expect is_allowed("ann", state => state.statements.remove("0"))
+  expect not is_allowed("bo", state => state.statements.remove("0"))
+  expect is_allowed("bo", state => state.statements.insert("1", statement_by("bo")))
+  expect not is_allowed("bo", state => state.statements.insert("1", statement_by("ann")))
+}
+
+test "a statement is never edited" {
+  edited = Statement { ..statement_by("ann"), kind: :proved }
+  expect not is_allowed("ann", state => state.statements.put("0", edited))
+}
+
+test "a member has at most 10,000 statements" {
+  count = each(10_000, 10_001)
+  statement = statement_by("ann")
+  allowed =
+    is_allowed("ann", state => for i in 1..count { state.statements.insert("{i}", statement) })
+  expect allowed == (count == 10_000)
+}
