@@ -1,0 +1,157 @@
+// Reads the formulas of a statement. README.md describes their syntax.
+import scan
+import unicode
+import ./operators { Infix, Prefix }
+import ./term { Sequent, Term }
+
+const max_symbols = 256
+const max_name_bytes = 64
+
+// The store can't read back a tree that's much deeper.
+const max_term_depth = 64
+
+pub table Problem  | message: Literal {
+  missing_operand  | "expected a variable, a name, a number or an opening parenthesis"
+  missing_operator | "expected an operator or the end of the formula"
+  unclosed         | "expected a closing parenthesis"
+  unnamed_variable | "a variable is a question mark and then a name that starts with a letter"
+  applied_variable | "a variable can't take arguments"
+  chained          | "these operators can't be chained without parentheses"
+  long_name        | "a name or a number may have at most 64 bytes"
+  too_many_symbols | "a statement may have at most 256 symbols"
+  too_deep         | "a formula may be at most 64 levels deep"
+}
+
+// `assumption` is none if the problem is in the conclusion. `column` counts characters from 1.
+pub data SyntaxError { problem: Problem, assumption: Size?, column: Int }
+
+// Variable n of the sequent was written as `variable_names[n]`, after its question mark.
+pub data Parsed { sequent: Sequent, variable_names: List<Text> }
+
+pub fn parse(conclusion: Str, assumptions: [Text]) -> Parsed {
+  var parser = Parser { input: scan.new(conclusion) }, assumed = List<Term>()
+  concluded = parser.formula()
+  for index, assumption in assumptions {
+    parser.input = scan.new(assumption)
+    parser.assumption = index
+    assumed.push(parser.formula())
+  }
+
+  variable_count = parser.variable_names.size
+  Parsed {
+    sequent: Sequent { conclusion: concluded, assumptions: assumed, variable_count },
+    variable_names: parser.variable_names,
+  }
+}
+
+type Parser {
+  input: scan.Scanner,
+  assumption: Size? = none,
+  variable_names: List<Text> = [],
+  symbol_count: Int = 0,
+}
+
+fn Parser.error(self, problem: Problem) -> SyntaxError {
+  column = @input.text_since(0).char_count() + 1
+  SyntaxError { problem, assumption: @assumption, column }
+}
+
+fn Parser.formula(edit self) -> Term {
+  term = @expression(0) catch TooDeep(_) { fail @error(:too_deep) }
+  if @input.skip_to_token() is not none { fail @error(:missing_operator) }
+  if term.depth() > max_term_depth { fail @error(:too_deep) }
+  term
+}
+
+// Reads operands for as long as the operators between them have at least this precedence.
+fn Parser.expression(edit self, min_precedence: Int) -> Term {
+  max_depth 200  // Each level of a term may take two calls, one of them for its parentheses.
+
+  var left = @operand()
+  while @next_infix() is some(infix) and infix.precedence >= min_precedence {
+    _ = @input.eat(infix.symbol) or @input.eat(infix.alias)
+    @count_symbol()
+    right = @expression(infix.right_precedence())
+    left = :apply(infix.symbol, [left, right])
+    if infix.grouping is :neither and @next_infix()?.precedence == infix.precedence {
+      fail @error(:chained)
+    }
+  }
+
+  left
+}
+
+// Returns the operator that comes next, without consuming it.
+fn Parser.next_infix(edit self) -> Infix? {
+  _ = @input.skip_to_token()
+  for infix in Infix.all {
+    if @input.rest.starts_with(infix.symbol) or @input.rest.starts_with(infix.alias) {
+      return infix
+    }
+  }
+
+  none
+}
+
+fn Parser.operand(edit self) -> Term {
+  if @input.eat_token("(") {
+    inner = @expression(0)
+    @close()
+    return inner
+  }
+
+  @count_symbol()
+  for prefix in Prefix.all {
+    if @input.eat(prefix.symbol) or @input.eat(prefix.alias) {
+      return :apply(prefix.symbol, [@expression(prefix.precedence)])
+    }
+  }
+
+  if @input.eat("?") { return @variable() }
+  if @input.peek() is some(first) and first.is_digit() { return :apply(@number(), []) }
+  name = @name() else fail @error(:missing_operand)
+  :apply(name, @arguments())
+}
+
+fn Parser.variable(edit self) -> Term {
+  name = @name() else fail @error(:unnamed_variable)
+  if @input.skip_to_token() == some('(') { fail @error(:applied_variable) }
+  if @variable_names.find(name) is some(number) { return :variable(number) }
+  number = @variable_names.size
+  @variable_names.push(name)
+  :variable(number)
+}
+
+fn Parser.arguments(edit self) -> List<Term> {
+  if not @input.eat_token("(") { return [] }
+  var arguments: List<Term> = [@expression(0)]
+  while @input.eat_token(",") { arguments.push(@expression(0)) }
+  @close()
+  arguments
+}
+
+fn Parser.name(edit self) -> Text? {
+  if not unicode.is_letter(try @input.peek()) { return none }
+  name: Text = @input.eat_chars_while(continues_name)
+  if name.size > max_name_bytes { fail @error(:long_name) }
+  name
+}
+
+fn continues_name(c: Char) -> Bool {
+  unicode.is_letter(c) or c is '0'..='9' | '₀'..='₉' | '_' | '.' | '\''
+}
+
+fn Parser.number(edit self) -> Text {
+  number: Text = @input.eat_chars_while(c => c is '0'..='9' | '.')
+  if number.size > max_name_bytes { fail @error(:long_name) }
+  number
+}
+
+fn Parser.close(edit self) {
+  if not @input.eat_token(")") { fail @error(:unclosed) }
+}
+
+fn Parser.count_symbol(edit self) {
+  if @symbol_count == max_symbols { fail @error(:too_many_symbols) }
+  @symbol_count += 1
+}

@@ -1,0 +1,72 @@
+fn tree(formula: Str) -> Term { parse(formula, []).sequent.conclusion }
+
+fn problem_in(formula: Str) -> Problem? {
+  _ = parse(formula, []) catch e { return e.problem }
+  none
+}
+
+test "a formula becomes a tree" {
+  gcd = Term.apply("gcd", [:variable(0), :apply("0", [])])
+  expect tree(" gcd( ?n,0 )=?n ") == :apply("=", [gcd, :variable(0)])
+  expect tree("Nat.succ(π₁')") == :apply("Nat.succ", [:apply("π₁'", [])])
+}
+
+test "operators bind and group as they usually do" {
+  expect tree("a + b * c ^ d") == tree("a + (b * (c ^ d))")
+  expect tree("a - b + c") == tree("(a - b) + c")
+  expect tree("a + b + c") != tree("a + (b + c)")
+  expect tree("a ^ b ^ c") == tree("a ^ (b ^ c)")
+  expect tree("-a ^ 2 * b") == tree("(-(a ^ 2)) * b")
+  expect tree("!a = b && c || d -> e -> f <-> g")
+    == tree("((((!(a = b)) && c) || d) -> (e -> f)) <-> g")
+  expect tree("a<-b") == tree("a < (-b)")
+}
+
+test "every operator is read under both of its spellings" {
+  infix = each(Infix.all)
+  expected = Term.apply(infix.symbol, [tree("a"), tree("b")])
+  expect tree("a{infix.symbol}b") == expected and tree("a{infix.alias}b") == expected
+  expect tree("¬ −a") == tree("!-a")
+}
+
+test "variables are numbered as they appear, across the whole statement" {
+  parsed = parse("?y < ?x", ["?y < ?middle", "?middle < ?x"])
+  expect parsed.variable_names == ["y", "x", "middle"]
+  expect parsed.sequent.assumptions[1] == :apply("<", [:variable(2), :variable(1)])
+  expect parsed.sequent == parse("?x < ?y", ["?x < ?z", "?z < ?y"]).sequent
+  expect tree("?x") != tree("x")
+}
+
+test "a mistake is named and located" {
+  expect parse("π ≤ ", []) fails SyntaxError {
+    problem: :missing_operand,
+    assumption: none,
+    column: 5,
+  }
+
+  expect parse("a", ["b", "2x"]) fails SyntaxError {
+    problem: :missing_operator,
+    assumption: some(1),
+    column: 2,
+  }
+
+  expect problem_in("") == :missing_operand and problem_in("f()") == :missing_operand
+  expect problem_in("(a") == :unclosed and problem_in("f(a b)") == :unclosed
+  expect problem_in("? a") == :unnamed_variable and problem_in("?_a") == :unnamed_variable
+  expect problem_in("?f(a)") == :applied_variable
+  expect problem_in("a < b <= c") == :chained
+}
+
+test "each limit is exact" {
+  expect problem_in("a".repeat(64)) is none and problem_in("a".repeat(65)) == :long_name
+  expect problem_in("1".repeat(64)) is none and problem_in("1".repeat(65)) == :long_name
+  expect problem_in("a" + "+a".repeat(63)) is none
+    and problem_in("a" + "+a".repeat(64)) == :too_deep
+  expect problem_in("(".repeat(60_000)) == :too_deep
+
+  largest = "f(a" + ",a".repeat(254) + ")"
+  expect problem_in(largest) is none
+  expect parse(largest, ["a"]) fails SyntaxError { problem: :too_many_symbols, .. }
+}
+
+test "no text makes the parser panic" (text: Text) { _ = problem_in(text) }
