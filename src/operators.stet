@@ -43,3 +43,11 @@ pub fn Infix.left_precedence(self) -> Int {
 pub fn Infix.right_precedence(self) -> Int {
   if @grouping is :right { @precedence } else { @precedence + 1 }
 }
+
+pub fn Infix.with_symbol(symbol: Str) -> Infix? {
+  Infix.all.first_where(infix => infix.symbol == symbol)
+}
+
+pub fn Prefix.with_symbol(symbol: Str) -> Prefix? {
+  Prefix.all.first_where(prefix => prefix.symbol == symbol)
+}

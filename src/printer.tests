@@ -1,0 +1,54 @@
+import ./parser
+
+fn reprinted(formula: Str) -> Text {
+  parsed = parser.parse(formula, [])
+  print(parsed.sequent.conclusion, parsed.variable_names)
+}
+
+test "only the parentheses that matter are kept" {
+  expect reprinted("((?a+?b))*(c)≤gcd(?a,(1))") == "(?a + ?b) * c <= gcd(?a, 1)"
+  expect reprinted("(a-b)-(c-d)") == "a - b - (c - d)"
+  expect reprinted("(-a)^(b^c)") == "(-a) ^ b ^ c"
+  expect reprinted("(¬a) = (b = c)") == "(!a) = (b = c)"
+}
+
+// Each step puts a formula on a stack, or combines those on top of it.
+type Step = variable(Bool) | constant | infix(Infix) | prefix(Prefix) | call
+
+fn fully_parenthesized(steps: [Step]) -> Text {
+  var stack = List<Text>()
+  for step in steps.first_items(60) {
+    formula: Text = match step {
+      :variable(is_x) => if is_x { "?x" } else { "?y" }
+      :constant => "1.5"
+      :infix(infix) => "({stack.pop() else "a"} {infix.alias} {stack.pop() else "b"})"
+      :prefix(prefix) => "({prefix.alias}{stack.pop() else "a"})"
+      :call => "f({stack.pop() else "a"}, {stack.pop() else "b"})"
+    }
+
+    stack.push(formula)
+  }
+
+  stack.pop() else "a"
+}
+
+test "what's printed reads back as the same term" (steps: List<Step>) {
+  formula = fully_parenthesized(steps)
+  expect parser.parse(reprinted(formula), []) == parser.parse(formula, [])
+}
+
+test "any two operators, nested either way, read back the same" {
+  for outer in Infix.all {
+    for inner in Infix.all {
+      (o, i) = (outer.symbol, inner.symbol)
+      for formula in [
+        "(a {i} b) {o} c",
+        "a {o} (b {i} c)",
+        "(a {i} (!b)) {o} (-c)",
+        "(a {i} (-b)) {o} (!c)",
+      ] {
+        expect parser.parse(reprinted(formula), []) == parser.parse(formula, [])
+      }
+    }
+  }
+}
