@@ -1,7 +1,9 @@
 // These tests run the real server on a simulated network, disk and clock.
+import json
+import tasks
 import server/access_test { Customer }
 import server/request_search
-import server/scenarios { TestClient, anonymous, as_user, kill, start, stored_rows }
+import server/scenarios { Reply, TestClient, anonymous, as_user, kill, start }
 
 fn with_server(scenario: fn()) { scenarios.run(main, scenario) }
 
@@ -12,27 +14,102 @@ fn enter(path: Str, name: Str) -> TestClient {
 fn sign_up(name: Str) -> TestClient { enter("/join", name) }
 fn log_in(name: Str) -> TestClient { enter("/login", name) }
 
-test "a statement is saved once for each idempotency key, and survives a crash" with scenarios {
-  with_server(() => {
-    ann = sign_up("ann").with_header("idempotency-key", "k")
-    for _ in 0..2 {
-      expect ann.post("/statements", `{"kind":"wanted","title":"a"}`).text_at("author") == "ann"
-    }
+fn draft(kind: Str, formula: Str, assumptions: List<Text> = [], title: Str = "a fact") -> Text {
+  json.object()
+    .put("kind", kind)
+    .put("title", title)
+    .put("formula", formula)
+    .put("assumptions", assumptions)
+    .finish()
+}
 
+// These post a wanted and a proved statement, and return its id.
+fn want(member: TestClient, formula: Str, assumptions: List<Text> = []) -> Text {
+  member.post("/statements", draft("wanted", formula, assumptions)).text_at("id")
+}
+
+fn offer(member: TestClient, formula: Str, assumptions: List<Text> = []) -> Text {
+  member.post("/statements", draft("proved", formula, assumptions)).text_at("id")
+}
+
+// Returns the ids on one page of a list.
+fn ids_in(page: Reply) -> List<Text> {
+  List.filled_by(Size(page.int_at("items.size")), i => page.text_at("items.{i}.id"))
+}
+
+test "a statement is saved once for each idempotency key, and colleagues can read it"
+    with scenarios {
+  with_server(() => {
+    (ann, bo) = (sign_up("ann").with_header("idempotency-key", "k"), sign_up("bo"))
+    id = want(ann, "(?n/?n)=1", ["?n≠0"])
+    expect want(ann, "(?n/?n)=1", ["?n≠0"]) == id
+
+    shown = bo.get("/statements/{id}")
+    expect shown.text_at("author") == "ann" and shown.text_at("formula") == "?n / ?n = 1"
+    expect shown.json_at("assumptions") == `["?n != 0"]`
+    expect anonymous().get("/statements/{id}").status() == 401
+  })
+}
+
+test "the deepest formula survives a crash" with scenarios {
+  with_server(() => {
+    ann = sign_up("ann")
+    deepest = "?a" + " + 1".repeat(63)
+    id = want(ann, deepest, [deepest])
     kill()
     start([])
-    expect stored_rows("statements").size == 1
+    expect ann.get("/statements/{id}").text_at("assumptions.0") == deepest
+  })
+}
+
+test "a bad formula is refused, and the reply says where" with scenarios {
+  with_server(() => {
+    ann = sign_up("ann")
+    refusal = ann.post("/statements", draft("wanted", "p", ["q", "(1 + 2"]))
+    expect refusal.status() == 400 and refusal.text_at("field") == "assumptions[1]"
+    expect refusal.contains("at character 7: expected a closing parenthesis")
+    expect ann.post("/statements", draft("wanted", "p", List.filled(21, "q"))).status() == 400
+    expect ids_in(ann.get("/statements")).is_empty()
+  })
+}
+
+test "the board is listed newest first, by kind or by author, in pages" with scenarios {
+  with_server(() => {
+    (ann, bo) = (sign_up("ann"), sign_up("bo"))
+    (p, q, r) = (want(ann, "p"), offer(ann, "q"), want(bo, "r"))
+    expect ids_in(ann.get("/statements?kind=wanted")) == [r, p]
+    expect ids_in(ann.get("/statements?mine=true")) == [q, p]
+    expect ids_in(ann.get("/statements?mine=true&kind=proved")) == [q]
+
+    first = ann.get("/statements?limit=2")
+    expect ids_in(first) == [r, q]
+    expect ids_in(ann.get("/statements?from={first.text_at("next")}")) == [p]
+  })
+}
+
+test "only its author can withdraw a statement, and only once" with scenarios {
+  with_server(() => {
+    (ann, bo) = (sign_up("ann"), sign_up("bo"))
+    path = "/statements/{want(ann, "p")}"
+    expect bo.delete(path).status() == 403
+    statuses = simulate(only: [], () => tasks.map_index(2, _ => ann.delete(path).status()))
+    expect statuses.sorted() == [204, 404]
+    expect bo.get(path).status() == 404
   })
 }
 
 fn set_up_customer(name: Str) -> Customer {
   (owner, spare) = (sign_up(name), log_in(name))
+  _ = owner.post("/statements", draft("wanted", "{name}(1)", title: "{name} wants"))
   Customer { people: [owner], leavers: [(spare, spare.new_request("POST", "/logout", ""))] }
 }
 
 test "no route lets one member act as another" with scenarios {
   set_time_limit(5m)
-  access_test.run(with_server, set_up_customer)
+  access_test.run(with_server, set_up_customer, [
+    :shared_reply("GET /statements"),
+    :shared("GET /statements/:id"),
+  ])
 }
 
 test "no sequence of requests breaks a rule" (seed: request_search.Seed) with scenarios {

@@ -1,5 +1,6 @@
 // These tests break each rule in `State.rules` on purpose. The routes never do, so nothing else
 // would notice if a rule were weakened or removed.
+import ./parser
 
 fn statement_by(author: Str) -> Statement {
   Statement {
@@ -7,6 +8,9 @@ fn statement_by(author: Str) -> Statement {
     author_name: author,
     kind: :wanted,
     title: "a",
+    note: "",
+    sequent: parser.parse("p", []).sequent,
+    variable_names: [],
     posted_at: Moment.epoch(),
   }
 }

@@ -1,22 +1,38 @@
 // A statement on the board, as it's stored.
 import json { Json }
 import server/store
+import ./term { Sequent }
 
 pub type Kind = wanted | proved
 pub Kind is Json
 
 pub type Title = Text where 1 <= it.char_count() <= 200
+pub type Note = Text where it.char_count() <= 2_000
 
 pub data Statement {
   author_id: Text,
   author_name: Text,
   kind: Kind,
   title: Title,
+  note: Note,
+  sequent: Sequent,
+  variable_names: List<Text>,  // These are only for showing it.
   posted_at: Moment,
 }
 
-pub data StatementIndexes { author: store.Index<Text> }
+pub data StatementIndexes { author: store.Index<Text>, listing: store.Index<(Text, Text)> }
 
 pub StatementIndexes is store.Indexes<Text, Statement> {
-  fn add_keys(edit self, _id: Text, statement: Statement) { @author.add(statement.author_id) }
+  fn add_keys(edit self, _id: Text, statement: Statement) {
+    @author.add(statement.author_id)
+    @listing.add(listing(none, none))
+    @listing.add(listing(none, statement.kind))
+    @listing.add(listing(statement.author_id, none))
+    @listing.add(listing(statement.author_id, statement.kind))
+  }
+}
+
+// The index key of the statements by one author and of one kind. None stands for any.
+pub fn listing(author_id: Str?, kind: Kind?) -> (Text, Text) {
+  (author_id else "", kind?.name else "")
 }

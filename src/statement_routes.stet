@@ -1,27 +1,33 @@
-// The routes for posting and reading statements. Every member may read the whole board.
+// The routes for posting, reading and withdrawing statements. Every member may read the whole
+// board.
+import error
 import json { Json }
 import server/http { Created, Reply, Request, Response, SignedIn }
 import server/verbs { Verbs }
+import ./parser { SyntaxError }
 import ./state { database }
-import ./statement { Kind, Statement, Title }
+import ./statement { Kind, Note, Statement, Title, listing }
+import ./views { Page, PageSize, StatementView }
 
-pub fn add_routes(edit router: http.Router<Text>) { router.write("POST /statements", post) }
+pub fn add_routes(edit router: http.Router<Text>) {
+  router.write("POST /statements", post)
+  router.read("GET /statements", list)
+  router.read("GET /statements/:id", show)
+  router.write("DELETE /statements/:id", withdraw)
+}
 
-data NewStatement is Json { kind: Kind, title: Title }
+type Assumptions = List<Text> where it.size <= 20
 
-data StatementView is Json { id: Text, author: Text, kind: Kind, title: Text, posted_at: Moment }
-
-fn view(id: Str, statement: Statement) -> StatementView {
-  StatementView {
-    id,
-    author: statement.author_name,
-    kind: statement.kind,
-    title: statement.title,
-    posted_at: statement.posted_at,
-  }
+data NewStatement is Json {
+  kind: Kind,
+  title: Title,
+  note: Note = "",
+  formula: Text,
+  assumptions: Assumptions = [],
 }
 
 fn post(caller: SignedIn<Text>, request: Request, new: NewStatement) -> Response {
+  parsed = parser.parse(new.formula, new.assumptions) catch e { fail bad_formula(e) }
   database.write(request, caller, (state, tx) => {
     author = tx.members.get(tx.user_id) else panic("a signed-in caller is a member")
     id = tx.new_id()
@@ -30,10 +36,48 @@ fn post(caller: SignedIn<Text>, request: Request, new: NewStatement) -> Response
       author_name: author.name,
       kind: new.kind,
       title: new.title,
+      note: new.note,
+      sequent: parsed.sequent,
+      variable_names: parsed.variable_names,
       posted_at: tx.now,
     }
 
     state.statements.insert(id, statement)
-    Created(view(id, statement)).respond()
+    Created(views.statement(id, statement)).respond()
+  })
+}
+
+fn bad_formula(e: SyntaxError) -> error.Error {
+  field: Text = if e.assumption is some(index) { "assumptions[{index}]" } else { "formula" }
+  refusal = error.bad_request("at character {e.column}: {e.problem.message}", code: "bad_formula")
+  error.with_field(refusal, field)
+}
+
+data Filter is http.Query { kind: Kind?, mine: Bool = false, from: Text = "", limit: PageSize = 50 }
+
+fn Filter.listing(self, caller_id: Str) -> (Text, Text) {
+  listing(if @mine { some(caller_id) } else { none }, @kind)
+}
+
+fn list(caller: SignedIn<Text>, request: Request, filter: Filter) -> Page<StatementView> {
+  database.read(request, state => {
+    rows = state.statements.all_with_key(it => it.listing, filter.listing(caller.id))
+    views.page(rows.reversed()
+      .page(filter.from, filter.limit, (id, statement) => { views.statement(id, statement) }))
+  })
+}
+
+fn show(_: SignedIn<Text>, request: Request, id: Str) -> StatementView {
+  database.read(request, state => views.statement(id, error.found(state.statements.get(id))))
+}
+
+fn withdraw(caller: SignedIn<Text>, request: Request, id: Str) -> Response {
+  database.write(request, caller, (state, tx) => {
+    if error.found(state.statements.get(id)).author_id != tx.user_id {
+      fail error.forbidden("only its author can withdraw a statement")
+    }
+
+    state.statements.remove(id)
+    http.empty(204)
   })
 }
