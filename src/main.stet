@@ -9,12 +9,14 @@ import server/http
 import server/members
 import server/saved_state
 import ./accounts
-import ./state { database }
+import ./state { database, maintainer_role }
 import ./statement_routes
+import ./swap_routes
 
 fn add_routes(edit router: http.Router<Text>) {
   accounts.add_routes(edit router)
   statement_routes.add_routes(edit router)
+  swap_routes.add_routes(edit router)
   router.health("/healthz", () => true)
 }
 
@@ -30,12 +32,14 @@ fn main() {
 
   http_config = http.Config {
     max_body: 65_536,
+    staff_role: maintainer_role,
     logged_params: ["id"],  // The log shows each write's :id, so it mustn't be a secret.
   }
 
   // Check the settings first, since opening the data may upgrade it, and that can't be undone.
   http_config.validate(host)
   with saved_state.Store = database.open() {
+    members.add_admin_from_env("MAINTAINER_NAME", "MAINTAINER_PASSWORD", database, maintainer_role)
     cores.each(config.core_count(port), _ => {
       http.serve(
         host,

@@ -5,7 +5,10 @@ import server/access_test { Customer }
 import server/request_search
 import server/scenarios { Reply, TestClient, anonymous, as_user, kill, start }
 
-fn with_server(scenario: fn()) { scenarios.run(main, scenario) }
+fn with_server(scenario: fn()) {
+  settings = ["MAINTAINER_NAME=emmy", "MAINTAINER_PASSWORD=emmy password"]
+  scenarios.run(main, settings: settings, scenario)
+}
 
 fn enter(path: Str, name: Str) -> TestClient {
   as_user(name).with_login(anonymous().post(path, "name={name}&password={name}+password", :form))
@@ -30,6 +33,10 @@ fn want(member: TestClient, formula: Str, assumptions: List<Text> = []) -> Text 
 
 fn offer(member: TestClient, formula: Str, assumptions: List<Text> = []) -> Text {
   member.post("/statements", draft("proved", formula, assumptions)).text_at("id")
+}
+
+fn declare(member: TestClient, operators: List<Text>) -> Reply {
+  member.put("/swaps", json.object().put("operators", operators).finish())
 }
 
 // Returns the ids on one page of a list.
@@ -98,10 +105,31 @@ test "only its author can withdraw a statement, and only once" with scenarios {
   })
 }
 
+test "only a maintainer declares swaps, and each list replaces the last" with scenarios {
+  with_server(() => {
+    (emmy, ann) = (log_in("emmy"), sign_up("ann"))
+    expect declare(ann, ["+"]).status() == 403
+    expect declare(emmy, ["gcd", "∧", "&&", "-"]).json_at("operators") == `["&&","-","gcd"]`
+    expect declare(emmy, ["gcd", "+"]).status() == 200
+    for bad in ["", "?f", "!", "1", "f(x)", "a".repeat(65)] {
+      expect declare(emmy, ["*", bad]).text_at("field") == "operators[1]"
+    }
+
+    expect ann.get("/swaps").json_at("operators") == `["+","gcd"]`
+  })
+}
+
 fn set_up_customer(name: Str) -> Customer {
   (owner, spare) = (sign_up(name), log_in(name))
   _ = owner.post("/statements", draft("wanted", "{name}(1)", title: "{name} wants"))
-  Customer { people: [owner], leavers: [(spare, spare.new_request("POST", "/logout", ""))] }
+  emmy = log_in("emmy")
+  _ = declare(emmy, ["+"])
+  Customer {
+    people: [owner],
+    staff: [emmy],
+    staff_only: ["PUT /swaps"],
+    leavers: [(spare, spare.new_request("POST", "/logout", ""))],
+  }
 }
 
 test "no route lets one member act as another" with scenarios {

@@ -44,6 +44,17 @@ pub fn parse(conclusion: Str, assumptions: [Text]) -> Parsed {
   }
 }
 
+// Returns the symbol that terms use for an infix operator or a function's name.
+pub fn parse_operator(text: Str) -> Text? {
+  for infix in Infix.all {
+    if text == infix.symbol or text == infix.alias { return infix.symbol }
+  }
+
+  var parser = Parser { input: scan.new(text) }
+  name = parser.name() catch _ { return none }
+  if parser.input.is_at_end() { name } else { none }
+}
+
 type Parser {
   input: scan.Scanner,
   assumption: Size? = none,

@@ -2,22 +2,29 @@
 import server/saved_state { Tx }
 import server/store
 import ./statement { Statement, StatementIndexes }
+import ./term { Swaps }
 
 pub type State {
   pub statements: store.Table<Text, Statement, store.InMemory, StatementIndexes> = store.Table(),
+
+  // Each symbol whose two arguments may be swapped, and when it was declared.
+  pub swaps: store.Table<Text, Moment> = store.Table(),
 }
 
 pub State is store.Tables
 
 pub const database = saved_state.Database<State>.new()
 
+pub fn State.swappable(self) -> Swaps { Set.of(@swaps.all().keys()) }
+
+pub const maintainer_role = 1
 const max_statements_per_member = 10_000
 
 pub State is saved_state.Stored {
   keeps_members = true
 
   fn rules(before: State, after: State, edit tx: Tx) {
-    State { statements } = after  // A new table won't compile until it's listed here.
+    State { statements, swaps } = after  // A new table won't compile until it's listed here.
 
     only_own = statements.all_old_rows(before.statements, row => row.author_id == tx.user_id)
       and statements.all_new_values(before.statements, row => row.author_id, id => id == tx.user_id)
@@ -38,5 +45,8 @@ pub State is saved_state.Stored {
       within_quota,
       message: "You have too many statements.",
     )
+
+    by_maintainer = swaps.all_changes(before.swaps, (_, _, _) => tx.role >= maintainer_role)
+    tx.guard_rule("only a maintainer changes the swaps", by_maintainer)
   }
 }

@@ -16,10 +16,10 @@ fn statement_by(author: Str) -> Statement {
 }
 
 // Returns whether the rules let `user_id` make this edit, when Ann has the statement "0".
-fn is_allowed(user_id: Str, make_edit: fn(edit State)) -> Bool {
+fn is_allowed(user_id: Str, role: Int = 0, make_edit: fn(edit State)) -> Bool {
   var before = State {}
   before.statements.insert("0", statement_by("ann"))
-  var after = copy before, tx = saved_state.fake_tx(user_id, Moment.epoch())
+  var after = copy before, tx = saved_state.fake_tx(user_id, Moment.epoch(), role)
   make_edit(edit after)
   saved_state.run_rules(before, after, edit tx)
   tx.broken_rule is none
@@ -43,4 +43,9 @@ test "a member has at most 10,000 statements" {
   allowed =
     is_allowed("ann", state => for i in 1..count { state.statements.insert("{i}", statement) })
   expect allowed == (count == 10_000)
+}
+
+test "only a maintainer changes the swaps" {
+  expect is_allowed("emmy", maintainer_role, state => state.swaps.insert("+", Moment.epoch()))
+  expect not is_allowed("ann", state => state.swaps.insert("+", Moment.epoch()))
 }

@@ -8,6 +8,9 @@ pub type Term = variable(Size) | apply(Text, List<Term>)
 // order in which they first appear.
 pub data Sequent { conclusion: Term, assumptions: List<Term>, variable_count: Size }
 
+// The symbols whose arguments may be swapped, wherever they have exactly two.
+pub type Swaps = Set<Text>
+
 pub fn Term.depth(self) -> Int {
   match self {
     :variable(_) => 1
