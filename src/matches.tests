@@ -1,0 +1,33 @@
+import ./parser
+
+fn sequent(conclusion: Str, assumptions: List<Text> = []) -> Sequent {
+  parser.parse(conclusion, assumptions).sequent
+}
+
+fn terms(formulas: List<Text>) -> List<Term> {
+  formulas.map(formula => sequent(formula).conclusion)
+}
+
+fn unmet(lemma: Sequent, request: Sequent, values: List<Text>) -> List<Size>? {
+  (try verify(Set.of(["+", "f"]), lemma, request, terms(values))).unmet
+}
+
+test "a substitution has to reproduce the request" {
+  lemma = sequent("?a + ?b < ?a")
+  expect unmet(lemma, sequent("1 + g(2) < 1"), ["1", "g(2)"]) == some([])
+  expect unmet(lemma, sequent("g(2) + 1 < 1"), ["1", "g(2)"]) == some([])
+  expect unmet(lemma, sequent("1 + g(2) < 1"), ["g(2)", "1"]) is none
+  expect unmet(lemma, sequent("1 < 1 + g(2)"), ["1", "g(2)"]) is none
+}
+
+test "a swap moves just two arguments, and doesn't regroup them" {
+  expect unmet(sequent("f(a, b)"), sequent("f(b, a)"), []) == some([])
+  expect unmet(sequent("f(a, b, c)"), sequent("f(b, a, c)"), []) is none
+  expect unmet(sequent("a + b + c"), sequent("a + (b + c)"), []) is none
+}
+
+test "an assumption is met only by the request's own" {
+  lemma = sequent("p(?a)", ["0 < ?a", "q(?a + 1)"])
+  expect unmet(lemma, sequent("p(2)", ["q(1 + 2)", "0 < 3"]), ["2"]) == some([0])
+  expect unmet(lemma, sequent("p(2)", ["q(1 + 2)", "0 < 2"]), ["2"]) == some([])
+}
