@@ -1,0 +1,65 @@
+import ./matches
+import ./parser
+import ./printer
+
+fn sequent(conclusion: Str, assumptions: List<Text> = []) -> Sequent {
+  parser.parse(conclusion, assumptions).sequent
+}
+
+const usual_swaps = Set.of<Text>(["+", "*", "="])
+
+// Returns the values of the lemma's variables and the number of unmet assumptions, as in "1, 2; 0".
+fn found(lemma: Sequent, request: Sequent) -> Text? {
+  outcome = best_substitution(usual_swaps, lemma, request)
+  expect not outcome.gave_up
+  substitution = try outcome.substitution
+  verified = matches.verify(usual_swaps, lemma, request, substitution) else panic("it's wrong")
+  names = List.filled_by(20, number => "v{number}")
+  "{substitution.map(term => printer.print(term, names)).join(", ")}; {verified.unmet.size}"
+}
+
+test "a lemma's variables are filled in, and a request's never are" {
+  expect found(sequent("?a - ?a < ?b"), sequent("f(?x) - f(?x) < 1")) == "f(?v0), 1; 0"
+  expect found(sequent("?a - ?a < 1"), sequent("?a - ?b < 1")) is none
+  expect found(sequent("p(0)"), sequent("p(?x)")) is none
+  expect found(sequent("p(?x)"), sequent("p(f(?x))")) == "f(?v0); 0"
+}
+
+test "declared swaps are made at any depth, even inside a variable's value" {
+  expect found(sequent("?a * 1 = ?a"), sequent("2 + 3 = 1 * (3 + 2)")) == "2 + 3; 0"
+  expect found(sequent("?a - 0 = ?a"), sequent("0 - 2 = 2")) is none
+}
+
+test "the swaps that meet the most assumptions are chosen" {
+  lemma = sequent("p(?a + ?b)", ["0 < ?a", "q(?b)"])
+  expect found(lemma, sequent("p(1 + 2)")) == "1, 2; 2"
+  expect found(lemma, sequent("p(1 + 2)", ["0 < 2"])) == "2, 1; 1"
+  expect found(lemma, sequent("p(1 + 2)", ["0 < 1", "0 < 2", "q(1)"])) == "2, 1; 0"
+}
+
+test "a variable that's only in assumptions is taken from the request's, or left open" {
+  transitivity = sequent("?a < ?c", ["?a < ?b", "?b < ?c"])
+  expect found(transitivity, sequent("1 < 4", ["1 < 2", "1 < 3", "3 < 4"])) == "1, 4, 3; 0"
+  expect found(transitivity, sequent("1 < 4", ["1 < 2", "3 < 4"])) == "1, 4, 2; 1"
+  expect found(transitivity, sequent("?x < ?y")) == "?v0, ?v1, ?v4; 2"
+}
+
+fn sum_of(count: Size, term: fn(Int) -> Text) -> Text {
+  List.filled_by(count, i => term(i)).join(" + ")
+}
+
+test "forty independent swaps don't make the search give up" {
+  (general, special) = (sum_of(40, i => "?a{i} * ?b{i}"), sum_of(40, i => "x{i} * y{i}"))
+  expect found(sequent("{general} = 0"), sequent("{special} = 1")) is none
+  expect found(sequent("{general} = 0", ["q(?a0)"]), sequent("{special} = 0"))?.ends_with("; 1")
+    == true
+
+  chosen = sequent("{general} = {sum_of(40, i => "?a{i}")}")
+  expect found(chosen, sequent("{special} = {sum_of(40, i => "y{i}")}"))?.starts_with("y0, x0, y1")
+    == true
+}
+
+test "a search that runs out of steps says so" {
+  outcome = best_substitution(usual_swaps, sequent("?a + ?b"), sequent("1 + 2"), step_limit: 7)
+  expect outcome.gave_up and outcome.substitution is none
+}
