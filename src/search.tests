@@ -1,4 +1,6 @@
+import random
 import ./matches
+import ./model { Sample }
 import ./parser
 import ./printer
 
@@ -62,4 +64,39 @@ test "forty independent swaps don't make the search give up" {
 test "a search that runs out of steps says so" {
   outcome = best_substitution(usual_swaps, sequent("?a + ?b"), sequent("1 + 2"), step_limit: 7)
   expect outcome.gave_up and outcome.substitution is none
+}
+
+fn parsed(sample: Sample, names: [Text] = model.usual_names) -> Sequent {
+  sequent(sample.conclusion.written(names), sample.assumptions.map(it => it.written(names)))
+}
+
+test "the search finds just what trying every substitution finds" (seed: u64) {
+  var rng = random.new(seed)
+  (symbols, lemma) = (model.any_swaps(edit rng), model.any_lemma(edit rng))
+  (swaps, request) = (Set.of(symbols), model.request_near(edit rng, lemma))
+  outcome = best_substitution(swaps, parsed(lemma), parsed(request))
+  expect not outcome.gave_up
+
+  unmet_count: Int? = outcome.substitution.map(substitution => {
+    verified = matches.verify(swaps, parsed(lemma), parsed(request), substitution)
+    (verified else panic("it's wrong")).unmet.size
+  })
+
+  expect unmet_count == model.fewest_unmet(symbols, lemma, request)
+}
+
+test "renaming variables doesn't change what the search is given" (seed: u64) {
+  var rng = random.new(seed)
+  sample = model.any_lemma(edit rng)
+  expect parsed(sample, model.any_names(edit rng)) == parsed(sample)
+}
+
+test "the samples have answers, partial matches and misses" {
+  var rng = random.new(1), counts = List<Int?>()
+  for _ in 0..100 {
+    lemma = model.any_lemma(edit rng)
+    counts.push(model.fewest_unmet(["f"], lemma, model.request_near(edit rng, lemma)))
+  }
+
+  for outcome in [none, some(0), some(1)] { expect counts.count(it => it == outcome) >= 15 }
 }
