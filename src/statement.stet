@@ -1,10 +1,15 @@
 // A statement on the board, as it's stored.
 import json { Json }
 import server/store
+import ./shapes
 import ./term { Sequent }
 
 pub type Kind = wanted | proved
 pub Kind is Json
+
+pub fn Kind.opposite(self) -> Kind {
+  if self is :wanted { :proved } else { :wanted }
+}
 
 pub type Title = Text where 1 <= it.char_count() <= 200
 pub type Note = Text where it.char_count() <= 2_000
@@ -20,10 +25,23 @@ pub data Statement {
   posted_at: Moment,
 }
 
-pub data StatementIndexes { author: store.Index<Text>, listing: store.Index<(Text, Text)> }
+// A lemma can match a request only if they share one of these.
+pub fn Statement.shapes(self) -> List<Text> {
+  match @kind {
+    :wanted => shapes.all(@sequent.conclusion)
+    :proved => [shapes.longest(@sequent.conclusion)]
+  }
+}
+
+pub data StatementIndexes {
+  shape: store.Index<(Text, Text)>,
+  author: store.Index<Text>,
+  listing: store.Index<(Text, Text)>,
+}
 
 pub StatementIndexes is store.Indexes<Text, Statement> {
   fn add_keys(edit self, _id: Text, statement: Statement) {
+    for shape in statement.shapes() { @shape.add((statement.kind.name, shape)) }
     @author.add(statement.author_id)
     @listing.add(listing(none, none))
     @listing.add(listing(none, statement.kind))
