@@ -9,6 +9,8 @@ import server/http
 import server/members
 import server/saved_state
 import ./accounts
+import ./match_routes
+import ./matcher
 import ./state { database, maintainer_role }
 import ./statement_routes
 import ./swap_routes
@@ -17,6 +19,8 @@ fn add_routes(edit router: http.Router<Text>) {
   accounts.add_routes(edit router)
   statement_routes.add_routes(edit router)
   swap_routes.add_routes(edit router)
+  match_routes.add_routes(edit router)
+  matcher.add_jobs(edit router)
   router.health("/healthz", () => true)
 }
 

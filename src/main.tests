@@ -3,7 +3,7 @@ import json
 import tasks
 import server/access_test { Customer }
 import server/request_search
-import server/scenarios { Reply, TestClient, anonymous, as_user, kill, start }
+import server/scenarios { Reply, TestClient, anonymous, as_user, kill, start, wait }
 
 fn with_server(scenario: fn()) {
   settings = ["MAINTAINER_NAME=emmy", "MAINTAINER_PASSWORD=emmy password"]
@@ -119,9 +119,55 @@ test "only a maintainer declares swaps, and each list replaces the last" with sc
   })
 }
 
+// Lets the background work finish first.
+fn matches_of(member: TestClient, id: Str) -> Reply {
+  wait(5s)
+  member.get("/statements/{id}/matches?limit=200")
+}
+
+test "a lemma is matched with a request, whichever is posted first" with scenarios {
+  with_server(() => {
+    (ann, bo) = (sign_up("ann"), sign_up("bo"))
+    _ = declare(log_in("emmy"), ["*"])
+    earlier = want(ann, "(?x + 1) * ?y / ?y = ?x + 1")
+    lemma = offer(bo, "?a * ?b / ?a = ?b", ["?a != 0"])
+    wait(5s)
+    later = want(ann, "2 * 3 / 2 = 3", ["2 != 0"])
+    unmatched = want(ann, "2 * 3 / 2 = 2")
+
+    found = matches_of(ann, lemma)
+    expect found.int_at("items.size") == 2
+    expect found.text_at("items.0.request.id") == earlier
+    expect found.json_at("items.0.substitution") == `{"?a":"?y","?b":"?x + 1"}`
+    expect found.json_at("items.0.remaining_assumptions") == `["?y != 0"]`
+    expect matches_of(bo, later).json_at("items.0.remaining_assumptions") == "[]"
+    expect ids_in(matches_of(bo, unmatched)).is_empty()
+  })
+}
+
+test "a variable that's left open isn't confused with the request's own" with scenarios {
+  with_server(() => {
+    ann = sign_up("ann")
+    _ = offer(ann, "?a < ?c", ["?a < ?b", "?b < ?c"])
+    found = matches_of(ann, want(ann, "?b < 9"))
+    expect found.json_at("items.0.substitution") == `{"?a":"?b","?c":"9","?b":"?_b"}`
+    expect found.json_at("items.0.remaining_assumptions") == `["?b < ?_b","?_b < 9"]`
+  })
+}
+
+test "a search that takes several changes misses nothing" with scenarios {
+  with_server(() => {
+    ann = sign_up("ann")
+    for n in 0..150 { _ = want(ann, "p({n})") }
+    wait(5s)
+    expect matches_of(ann, offer(ann, "p(?n)")).int_at("items.size") == 150
+  })
+}
+
 fn set_up_customer(name: Str) -> Customer {
   (owner, spare) = (sign_up(name), log_in(name))
   _ = owner.post("/statements", draft("wanted", "{name}(1)", title: "{name} wants"))
+  _ = owner.post("/statements", draft("proved", "{name}(?n)", title: "{name} proves"))
   emmy = log_in("emmy")
   _ = declare(emmy, ["+"])
   Customer {
@@ -136,7 +182,7 @@ test "no route lets one member act as another" with scenarios {
   set_time_limit(5m)
   access_test.run(with_server, set_up_customer, [
     :shared_reply("GET /statements"),
-    :shared("GET /statements/:id"),
+    :shared("GET /statements/:id/*"),
   ])
 }
 

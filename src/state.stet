@@ -1,14 +1,19 @@
 // The stored data, and the rules that every change to it follows.
 import server/saved_state { Tx }
 import server/store
+import ./pair { Pair, PairIndexes, PairKey }
 import ./statement { Statement, StatementIndexes }
 import ./term { Swaps }
+import ./work { Search, SearchIndexes }
 
 pub type State {
   pub statements: store.Table<Text, Statement, store.InMemory, StatementIndexes> = store.Table(),
 
   // Each symbol whose two arguments may be swapped, and when it was declared.
   pub swaps: store.Table<Text, Moment> = store.Table(),
+
+  pub pairs: store.Table<PairKey, Pair, store.InMemory, PairIndexes> = store.Table(),
+  pub searches: store.Table<Text, Search, store.InMemory, SearchIndexes> = store.Table(),
 }
 
 pub State is store.Tables
@@ -24,7 +29,8 @@ pub State is saved_state.Stored {
   keeps_members = true
 
   fn rules(before: State, after: State, edit tx: Tx) {
-    State { statements, swaps } = after  // A new table won't compile until it's listed here.
+    // A new table won't compile until it's listed here.
+    State { statements, swaps, pairs: _, searches: _ } = after
 
     only_own = statements.all_old_rows(before.statements, row => row.author_id == tx.user_id)
       and statements.all_new_values(before.statements, row => row.author_id, id => id == tx.user_id)

@@ -4,6 +4,7 @@ import error
 import json { Json }
 import server/http { Created, Reply, Request, Response, SignedIn }
 import server/verbs { Verbs }
+import ./matcher
 import ./parser { SyntaxError }
 import ./state { database }
 import ./statement { Kind, Note, Statement, Title, listing }
@@ -43,6 +44,7 @@ fn post(caller: SignedIn<Text>, request: Request, new: NewStatement) -> Response
     }
 
     state.statements.insert(id, statement)
+    matcher.start_search(edit state, id, statement, tx.now)
     Created(views.statement(id, statement)).respond()
   })
 }
@@ -78,6 +80,7 @@ fn withdraw(caller: SignedIn<Text>, request: Request, id: Str) -> Response {
     }
 
     state.statements.remove(id)
+    state.searches.remove(id)
     http.empty(204)
   })
 }

@@ -2,8 +2,12 @@
 // row isn't sent by accident.
 import json { Json }
 import server/store
+import ./matches
+import ./pair { Pair, PairKey }
 import ./printer { print }
+import ./state { State }
 import ./statement { Kind, Statement }
+import ./term { Swaps }
 
 pub data Page<Item: Owned> { items: List<Item>, next: Text? }
 pub Page<Item: Json> is Json { writes_null = true }
@@ -35,5 +39,39 @@ pub fn statement(id: Str, stored: Statement) -> StatementView {
     formula: print(stored.sequent.conclusion, stored.variable_names),
     assumptions: stored.sequent.assumptions.map(term => print(term, stored.variable_names)),
     posted_at: stored.posted_at,
+  }
+}
+
+pub data MatchView is Json {
+  id: Text,
+  found_at: Moment,
+  request: StatementView,
+  lemma: StatementView,
+  substitution: Map<Text, Text>,
+  remaining_assumptions: List<Text>,
+}
+
+// Returns none if the match no longer holds, as when one of its statements has been withdrawn.
+pub fn standing_match(state: State, swaps: Swaps, key: PairKey, pair: Pair) -> MatchView? {
+  request = try state.statements.get(key.request_id)
+  lemma = try state.statements.get(key.lemma_id)
+  found = try matches.verify(swaps, lemma.sequent, request.sequent, pair.saved.substitution)
+
+  // A variable of the lemma that's left open gets an underscore, which nobody's own can start with.
+  names = request.variable_names + lemma.variable_names.map(name => "_{name}")
+  var substitution = Map<Text, Text>()
+  for number, name in lemma.variable_names {
+    substitution["?{name}"] = print(found.substitution[number], names)
+  }
+
+  MatchView {
+    id: pair.saved.id,
+    found_at: pair.saved.found_at,
+    request: statement(key.request_id, request),
+    lemma: statement(key.lemma_id, lemma),
+    substitution,
+    remaining_assumptions: found.unmet.map(index => {
+      print(matches.fill(lemma.sequent.assumptions[index], found.substitution), names)
+    }),
   }
 }

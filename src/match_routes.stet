@@ -1,0 +1,23 @@
+// The routes that show matches.
+import error
+import server/http { Request, SignedIn }
+import server/verbs { Verbs }
+import ./state { database }
+import ./views { MatchView, Page, PageSize }
+
+pub fn add_routes(edit router: http.Router<Text>) {
+  router.read("GET /statements/:id/matches", list_matches)
+}
+
+data Paging is http.Query { from: Text = "", limit: PageSize = 50 }
+
+fn list_matches(_: SignedIn<Text>, request: Request, id: Str, paging: Paging) -> Page<MatchView> {
+  database.read(request, state => {
+    if not state.statements.has(id) { fail error.not_found() }
+    swaps = state.swappable()
+    rows = state.pairs.all_with_key(it => it.statement, id)
+    views.page(rows.page(paging.from, paging.limit, (key, pair) => {
+      views.standing_match(state, swaps, key, pair)
+    }))
+  })
+}

@@ -1,0 +1,99 @@
+// Compares each new statement with those already on the board. One lemma may match any number of
+// requests, so this is done in the background, a short change at a time.
+import server/http
+import server/jobs
+import server/saved_state { Tx }
+import ./matches
+import ./pair { Pair, PairKey, SavedMatch }
+import ./search
+import ./state { database, State }
+import ./statement { Statement }
+import ./term { Swaps }
+import ./work { Search }
+
+const comparisons_per_change = 100
+
+pub fn add_jobs(edit router: http.Router<Text>) {
+  router.background(() => {
+    jobs.when_due(database, state => state.searches.times(it => it.due), continue_search)
+  })
+}
+
+pub fn start_search(edit state: State, id: Str, statement: Statement, now: Moment) {
+  state.searches.put(id, Search { due: now, shapes: statement.shapes() })
+}
+
+fn continue_search(edit state: State, edit tx: Tx, id: Str) {
+  var progress = state.searches.get(id) else panic("a search that's due is there")
+  statement = state.statements.get(id) else panic("a search ends when its statement is withdrawn")
+  swaps = state.swappable()
+  var comparisons = 0, steps = 0
+  while comparisons < comparisons_per_change and steps < search.max_steps {
+    shape = progress.shapes.first() else return state.searches.remove(id)
+    candidates =
+      state.statements.all_with_key(it => it.shape, (statement.kind.opposite().name, shape))
+    [(other_id, other)] = candidates.after(progress.after).limit(1).to_list() else {
+      _ = progress.shapes.remove(0)
+      progress.after = none
+      continue
+    }
+
+    steps += match statement.kind {
+      :wanted => compare(
+        edit state,
+        edit tx,
+        swaps,
+        PairKey { request_id: id, lemma_id: other_id },
+        statement,
+        other,
+      )
+      :proved => compare(
+        edit state,
+        edit tx,
+        swaps,
+        PairKey { request_id: other_id, lemma_id: id },
+        other,
+        statement,
+      )
+    }
+
+    comparisons += 1
+    progress.after = other_id
+  }
+
+  progress.due = work.next_turn(progress.due, tx.now)
+  state.searches.put(id, progress)
+}
+
+// Saves the match, if there's a new one, and returns the number of steps that the search took.
+fn compare(
+  edit state: State,
+  edit tx: Tx,
+  swaps: Swaps,
+  key: PairKey,
+  request: Statement,
+  lemma: Statement,
+) -> Int {
+  outcome = search.best_substitution(swaps, lemma.sequent, request.sequent)
+  substitution = outcome.substitution else return outcome.steps
+  found = matches.verify(swaps, lemma.sequent, request.sequent, substitution)
+    else panic("the search only proposes true matches")
+
+  // Two statements that were posted at about the same time each find the other.
+  if not state.pairs.has(key) {
+    saved = SavedMatch {
+      substitution,
+      unmet_count: found.unmet.size,
+      id: tx.new_id(),
+      found_at: tx.now,
+    }
+
+    state.pairs.insert(key, Pair {
+      request_author_id: request.author_id,
+      lemma_author_id: lemma.author_id,
+      saved,
+    })
+  }
+
+  outcome.steps
+}

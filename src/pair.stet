@@ -1,0 +1,20 @@
+// What's stored about a request and a lemma that match.
+import server/store
+import ./matches { Substitution }
+
+pub data PairKey { request_id: Text, lemma_id: Text }
+pub PairKey is Ordered
+
+// This was verified under the swaps of its day, so it's verified again before it's shown.
+pub data SavedMatch { substitution: Substitution, unmet_count: Size, id: Text, found_at: Moment }
+
+pub data Pair { request_author_id: Text, lemma_author_id: Text, saved: SavedMatch }
+
+pub data PairIndexes { statement: store.Index<Text> }
+
+pub PairIndexes is store.Indexes<PairKey, Pair> {
+  fn add_keys(edit self, key: PairKey, _pair: Pair) {
+    @statement.add(key.request_id)
+    @statement.add(key.lemma_id)
+  }
+}

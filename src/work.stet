@@ -1,0 +1,16 @@
+// Background work that's still to do. It's saved in the change that calls for it, so a crash can't
+// lose it.
+import server/store
+
+// A statement that's being compared with those of the other kind. `shapes` are the index keys that
+// are left, and `after` is the last statement that was compared under the first of them.
+pub data Search { due: Moment, shapes: List<Text>, after: Text? = none }
+
+pub data SearchIndexes { due: store.Due }
+
+pub SearchIndexes is store.Indexes<Text, Search> {
+  fn add_keys(edit self, _id: Text, search: Search) { @due.add(search.due) }
+}
+
+// Unfinished work goes to the back of the line, so that a long job doesn't hold up the others.
+pub fn next_turn(due: Moment, now: Moment) -> Moment { max(due + 1ms, now) }
