@@ -164,6 +164,61 @@ test "a search that takes several changes misses nothing" with scenarios {
   })
 }
 
+fn notices_of(member: TestClient, after: Str = "") -> Reply {
+  wait(5s)
+  member.get("/notices?limit=200&after={after}")
+}
+
+test "both authors get one notice, and nobody else does" with scenarios {
+  with_server(() => {
+    (ann, bo, cy) = (sign_up("ann"), sign_up("bo"), sign_up("cy"))
+    _ = (want(ann, "p(1)"), offer(bo, "p(?n)", ["q(?n)"]), want(cy, "q(1)"))
+    first = notices_of(ann)
+    expect ids_in(first).size == 1 and notices_of(bo).body == first.body
+    expect first.json_at("items.0.substitution") == `{"?n":"1"}`
+    expect first.json_at("items.0.remaining_assumptions") == `["q(1)"]`
+    expect ids_in(notices_of(cy)).is_empty()
+
+    // Bo is both authors of this match.
+    own = want(bo, "p(2)")
+    news = notices_of(bo, after: first.text_at("items.0.id"))
+    expect ids_in(news).size == 1 and news.text_at("items.0.request.id") == own
+    expect ids_in(notices_of(ann, after: first.text_at("items.0.id"))).is_empty()
+
+    second_page = bo.get("/notices?from={bo.get("/notices?limit=1").text_at("next")}")
+    expect ids_in(second_page) == ids_in(news)
+  })
+}
+
+// The even-numbered posts are requests, and the odd ones are lemmas that match them all.
+fn post_number(member: TestClient, n: Int) -> Reply {
+  body = if n % 2 == 0 { draft("wanted", "p({n})") } else { draft("proved", "p(?x{n})") }
+  member.with_header("idempotency-key", "key-{n}").post("/statements", body)
+}
+
+test "whatever fails while members post at once, each match is announced once" with scenarios {
+  set_time_limit(2m)
+  with_server(() => {
+    authors = [sign_up("ann"), sign_up("bo")]
+    replies = simulate(() => {
+      sent = tasks.map_index(4, n => post_number(authors[n % 2], n))
+      wait(1s)
+      sent
+    })
+
+    for reply in replies {
+      if reply.end is :status(201) {
+        expect authors[0].get("/statements/{reply.text_at("id")}").status() == 200
+      }
+    }
+
+    // A client that got no reply can't tell if its statement was saved, so it tries again.
+    for n in 0..4 { expect post_number(authors[n % 2], n).status() == 201 }
+    wait(2m)  // A background step that failed is retried within a minute.
+    for author in authors { expect ids_in(notices_of(author)).size == 4 }
+  })
+}
+
 fn set_up_customer(name: Str) -> Customer {
   (owner, spare) = (sign_up(name), log_in(name))
   _ = owner.post("/statements", draft("wanted", "{name}(1)", title: "{name} wants"))

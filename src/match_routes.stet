@@ -1,4 +1,4 @@
-// The routes that show matches.
+// The routes that show matches, by statement and as each member's notices.
 import error
 import server/http { Request, SignedIn }
 import server/verbs { Verbs }
@@ -7,6 +7,7 @@ import ./views { MatchView, Page, PageSize }
 
 pub fn add_routes(edit router: http.Router<Text>) {
   router.read("GET /statements/:id/matches", list_matches)
+  router.read("GET /notices", list_notices)
 }
 
 data Paging is http.Query { from: Text = "", limit: PageSize = 50 }
@@ -17,6 +18,19 @@ fn list_matches(_: SignedIn<Text>, request: Request, id: Str, paging: Paging) ->
     swaps = state.swappable()
     rows = state.pairs.all_with_key(it => it.statement, id)
     views.page(rows.page(paging.from, paging.limit, (key, pair) => {
+      views.standing_match(state, swaps, key, pair)
+    }))
+  })
+}
+
+// `after` is the id of the last notice that the caller has seen.
+data Polling is http.Query { after: Text = "", from: Text = "", limit: PageSize = 50 }
+
+fn list_notices(caller: SignedIn<Text>, request: Request, polling: Polling) -> Page<MatchView> {
+  database.read(request, state => {
+    swaps = state.swappable()
+    rows = state.pairs.all_by(it => it.inbox).under(caller.id).after((caller.id, polling.after))
+    views.page(rows.page(polling.from, polling.limit, (key, pair) => {
       views.standing_match(state, swaps, key, pair)
     }))
   })

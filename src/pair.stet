@@ -10,11 +10,15 @@ pub data SavedMatch { substitution: Substitution, unmet_count: Size, id: Text, f
 
 pub data Pair { request_author_id: Text, lemma_author_id: Text, saved: SavedMatch }
 
-pub data PairIndexes { statement: store.Index<Text> }
+// A member's notices are the matches in their `inbox`, so none can reach just one of the authors.
+pub data PairIndexes { statement: store.Index<Text>, inbox: store.Index<(Text, Text)> }
 
 pub PairIndexes is store.Indexes<PairKey, Pair> {
-  fn add_keys(edit self, key: PairKey, _pair: Pair) {
+  fn add_keys(edit self, key: PairKey, pair: Pair) {
     @statement.add(key.request_id)
     @statement.add(key.lemma_id)
+    for author_id in Set.of([pair.request_author_id, pair.lemma_author_id]) {
+      @inbox.add((author_id, pair.saved.id))
+    }
   }
 }

@@ -2,7 +2,7 @@
 import server/saved_state { Tx }
 import server/store
 import ./pair { Pair, PairIndexes, PairKey }
-import ./statement { Statement, StatementIndexes }
+import ./statement { Kind, Statement, StatementIndexes }
 import ./term { Swaps }
 import ./work { Search, SearchIndexes }
 
@@ -22,6 +22,12 @@ pub const database = saved_state.Database<State>.new()
 
 pub fn State.swappable(self) -> Swaps { Set.of(@swaps.all().keys()) }
 
+fn State.is_by(self, id: Str, kind: Kind, author_id: Str) -> Bool {
+  @statements.get(id) is some(statement)
+    and statement.kind == kind
+    and statement.author_id == author_id
+}
+
 pub const maintainer_role = 1
 const max_statements_per_member = 10_000
 
@@ -30,7 +36,7 @@ pub State is saved_state.Stored {
 
   fn rules(before: State, after: State, edit tx: Tx) {
     // A new table won't compile until it's listed here.
-    State { statements, swaps, pairs: _, searches: _ } = after
+    State { statements, swaps, pairs, searches: _ } = after
 
     only_own = statements.all_old_rows(before.statements, row => row.author_id == tx.user_id)
       and statements.all_new_values(before.statements, row => row.author_id, id => id == tx.user_id)
@@ -54,5 +60,13 @@ pub State is saved_state.Stored {
 
     by_maintainer = swaps.all_changes(before.swaps, (_, _, _) => tx.role >= maintainer_role)
     tx.guard_rule("only a maintainer changes the swaps", by_maintainer)
+
+    rightly_addressed = pairs.all_changes(before.pairs, (key, _, now) => {
+      pair = now else return true
+      after.is_by(key.request_id, :wanted, pair.request_author_id)
+        and after.is_by(key.lemma_id, :proved, pair.lemma_author_id)
+    })
+
+    tx.guard_rule("a notice goes to the authors of a request and a lemma", rightly_addressed)
   }
 }

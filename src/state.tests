@@ -1,5 +1,6 @@
 // These tests break each rule in `State.rules` on purpose. The routes never do, so nothing else
 // would notice if a rule were weakened or removed.
+import ./pair { SavedMatch }
 import ./parser
 
 fn statement_by(author: Str) -> Statement {
@@ -48,4 +49,22 @@ test "a member has at most 10,000 statements" {
 test "only a maintainer changes the swaps" {
   expect is_allowed("emmy", maintainer_role, state => state.swaps.insert("+", Moment.epoch()))
   expect not is_allowed("ann", state => state.swaps.insert("+", Moment.epoch()))
+}
+
+// Bo posts the lemma "1", and a match is saved.
+fn may_save(request_id: Str, request_author_id: Str, lemma_id: Str, lemma_author_id: Str) -> Bool {
+  saved = SavedMatch { substitution: [], unmet_count: 0, id: "m", found_at: Moment.epoch() }
+  is_allowed("bo", state => {
+    state.statements.insert("1", Statement { ..statement_by("bo"), kind: :proved })
+    state.pairs.insert(
+      PairKey { request_id, lemma_id },
+      Pair { request_author_id, lemma_author_id, saved },
+    )
+  })
+}
+
+test "a notice goes to the authors of a request and a lemma" {
+  expect may_save("0", "ann", "1", "bo")
+  expect not may_save("0", "cy", "1", "bo") and not may_save("0", "ann", "1", "cy")
+  expect not may_save("0", "ann", "0", "ann") and not may_save("1", "bo", "1", "bo")
 }
