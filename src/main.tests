@@ -190,6 +190,32 @@ test "both authors get one notice, and nobody else does" with scenarios {
   })
 }
 
+fn status_of(member: TestClient, id: Str) -> Text {
+  wait(5s)
+  shown = member.get("/statements/{id}")
+  expect shown.json_at("is_searching") == "false"
+  shown.text_at("status")
+}
+
+test "a request stays open until it supplies every assumption of some lemma" with scenarios {
+  with_server(() => {
+    (ann, bo) = (sign_up("ann"), sign_up("bo"))
+    _ = offer(bo, "?a / ?a = 1", ["?a != 0", "real(?a)"])
+    partly = want(ann, "?x / ?x = 1", ["real(?x)", "?y != 0"])
+    fully = want(ann, "?x / ?x = 1", ["real(?x)", "0 < ?x", "?x != 0"])
+    expect status_of(ann, partly) == "open" and status_of(ann, fully) == "answered"
+    expect ids_in(bo.get("/statements?status=open")) == [partly]
+    expect ids_in(bo.get("/statements?status=answered")) == [fully]
+
+    stronger = offer(bo, "?a / ?a = 1", ["real(?a)"])
+    expect status_of(ann, partly) == "answered"
+
+    expect bo.delete("/statements/{stronger}").status() == 204
+    expect ann.get("/statements/{partly}").text_at("status") == "open"
+    expect not ann.get("/notices").contains(stronger)
+  })
+}
+
 // The even-numbered posts are requests, and the odd ones are lemmas that match them all.
 fn post_number(member: TestClient, n: Int) -> Reply {
   body = if n % 2 == 0 { draft("wanted", "p({n})") } else { draft("proved", "p(?x{n})") }

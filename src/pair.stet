@@ -11,12 +11,17 @@ pub data SavedMatch { substitution: Substitution, unmet_count: Size, id: Text, f
 pub data Pair { request_author_id: Text, lemma_author_id: Text, saved: SavedMatch }
 
 // A member's notices are the matches in their `inbox`, so none can reach just one of the authors.
-pub data PairIndexes { statement: store.Index<Text>, inbox: store.Index<(Text, Text)> }
+pub data PairIndexes {
+  statement: store.Index<Text>,
+  answered_request: store.Index<Text>,
+  inbox: store.Index<(Text, Text)>,
+}
 
 pub PairIndexes is store.Indexes<PairKey, Pair> {
   fn add_keys(edit self, key: PairKey, pair: Pair) {
     @statement.add(key.request_id)
     @statement.add(key.lemma_id)
+    if pair.saved.unmet_count == 0 { @answered_request.add(key.request_id) }
     for author_id in Set.of([pair.request_author_id, pair.lemma_author_id]) {
       @inbox.add((author_id, pair.saved.id))
     }

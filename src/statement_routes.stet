@@ -8,6 +8,7 @@ import ./matcher
 import ./parser { SyntaxError }
 import ./state { database }
 import ./statement { Kind, Note, Statement, Title, listing }
+import ./status { Status }
 import ./views { Page, PageSize, StatementView }
 
 pub fn add_routes(edit router: http.Router<Text>) {
@@ -45,7 +46,7 @@ fn post(caller: SignedIn<Text>, request: Request, new: NewStatement) -> Response
 
     state.statements.insert(id, statement)
     matcher.start_search(edit state, id, statement, tx.now)
-    Created(views.statement(id, statement)).respond()
+    Created(views.statement(state, state.swappable(), id, statement)).respond()
   })
 }
 
@@ -55,22 +56,34 @@ fn bad_formula(e: SyntaxError) -> error.Error {
   error.with_field(refusal, field)
 }
 
-data Filter is http.Query { kind: Kind?, mine: Bool = false, from: Text = "", limit: PageSize = 50 }
+data Filter is http.Query {
+  kind: Kind?,
+  status: Status?,
+  mine: Bool = false,
+  from: Text = "",
+  limit: PageSize = 50,
+}
 
 fn Filter.listing(self, caller_id: Str) -> (Text, Text) {
-  listing(if @mine { some(caller_id) } else { none }, @kind)
+  kind: Kind? = if @kind is none and @status is not none { :wanted } else { @kind }
+  listing(if @mine { some(caller_id) } else { none }, kind)
 }
 
 fn list(caller: SignedIn<Text>, request: Request, filter: Filter) -> Page<StatementView> {
   database.read(request, state => {
+    swaps = state.swappable()
     rows = state.statements.all_with_key(it => it.listing, filter.listing(caller.id))
-    views.page(rows.reversed()
-      .page(filter.from, filter.limit, (id, statement) => { views.statement(id, statement) }))
+    views.page(rows.reversed().page(filter.from, filter.limit, (id, statement) => {
+      view = views.statement(state, swaps, id, statement)
+      if filter.status is none or filter.status == view.status { some(view) } else { none }
+    }))
   })
 }
 
 fn show(_: SignedIn<Text>, request: Request, id: Str) -> StatementView {
-  database.read(request, state => views.statement(id, error.found(state.statements.get(id))))
+  database.read(request, state => {
+    views.statement(state, state.swappable(), id, error.found(state.statements.get(id)))
+  })
 }
 
 fn withdraw(caller: SignedIn<Text>, request: Request, id: Str) -> Response {

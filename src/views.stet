@@ -7,6 +7,7 @@ import ./pair { Pair, PairKey }
 import ./printer { print }
 import ./state { State }
 import ./statement { Kind, Statement }
+import ./status { Status }
 import ./term { Swaps }
 
 pub data Page<Item: Owned> { items: List<Item>, next: Text? }
@@ -27,9 +28,11 @@ pub data StatementView is Json {
   formula: Text,
   assumptions: List<Text>,
   posted_at: Moment,
+  status: Status?,     // Only a request has one.
+  is_searching: Bool,  // It's still being compared with the rest of the board.
 }
 
-pub fn statement(id: Str, stored: Statement) -> StatementView {
+pub fn statement(state: State, swaps: Swaps, id: Str, stored: Statement) -> StatementView {
   StatementView {
     id,
     author: stored.author_name,
@@ -39,6 +42,11 @@ pub fn statement(id: Str, stored: Statement) -> StatementView {
     formula: print(stored.sequent.conclusion, stored.variable_names),
     assumptions: stored.sequent.assumptions.map(term => print(term, stored.variable_names)),
     posted_at: stored.posted_at,
+    status: match stored.kind {
+      :wanted => status.of_request(state, swaps, id, stored.sequent)
+      :proved => none
+    },
+    is_searching: state.searches.has(id),
   }
 }
 
@@ -67,8 +75,8 @@ pub fn standing_match(state: State, swaps: Swaps, key: PairKey, pair: Pair) -> M
   MatchView {
     id: pair.saved.id,
     found_at: pair.saved.found_at,
-    request: statement(key.request_id, request),
-    lemma: statement(key.lemma_id, lemma),
+    request: statement(state, swaps, key.request_id, request),
+    lemma: statement(state, swaps, key.lemma_id, lemma),
     substitution,
     remaining_assumptions: found.unmet.map(index => {
       print(matches.fill(lemma.sequent.assumptions[index], found.substitution), names)

@@ -1,0 +1,44 @@
+// Whether a request is still open. That isn't stored, but worked out from the matches that hold
+// now, so a request reopens the moment that its lemma or a swap is withdrawn.
+import json { Json }
+import ./matches { Substitution, filled, same, supplies }
+import ./state { State }
+import ./term { Sequent, Swaps }
+
+pub type Status = open | answered
+pub Status is Json
+
+spec fn answers(
+  swaps: Swaps,
+  lemma: Sequent,
+  request: Sequent,
+  substitution: Substitution,
+) -> Bool {
+  same(swaps, filled(lemma.conclusion, substitution), request.conclusion)
+    and every assumption in lemma.assumptions {
+      supplies(swaps, request, filled(assumption, substitution))
+    }
+}
+
+pub fn of_request(state: State, swaps: Swaps, id: Str, request: Sequent) -> Status {
+  // A request stays open unless it supplies every assumption of a lemma that's on the board.
+  claim if result is :answered {
+    any lemma_id: Text, substitution: Substitution {
+      state.statements.row(lemma_id) is some(lemma)
+        and lemma.kind is :proved
+        and answers(swaps, lemma.sequent, request, substitution)
+    }
+  }
+
+  for row in state.pairs.all_with_key(it => it.answered_request, id) {
+    (lemma_id, substitution) = (row.key().lemma_id, row.value().saved.substitution)
+    lemma = state.statements.get(lemma_id) else continue
+    found = matches.verify(swaps, lemma.sequent, request, substitution) else continue
+    if lemma.kind is :proved and found.answers_request() {
+      prove answers(swaps, lemma.sequent, request, substitution)
+      return :answered
+    }
+  }
+
+  :open
+}
