@@ -12,6 +12,7 @@ pub fn print(term: Term, variable_names: [Text]) -> Text {
 type Printer { variable_names: [Text], output: Text = "" }
 
 // An operator with less than `min_precedence` is put in parentheses.
+// allow(may-not-terminate): each call goes down a level of the term, whose depth the parser limits
 fn Printer.write(edit self, term: Term, min_precedence: Int) {
   match term {
     :variable(number) => @output.add("?{@variable_names[number]}")

@@ -148,6 +148,7 @@ fn Search.is_promising(edit self, problem: Problem, branch: Branch) -> Bool {
 }
 
 // Tests a goal as if each use of an unbound variable could be filled differently.
+// allow(may-not-terminate): each call goes down a level of the pattern, whose depth the parser limits
 fn Search.may_fit(edit self, problem: Problem, branch: Branch, goal: Goal) -> Bool {
   @steps += 1
   match problem.split(goal) {

@@ -15,6 +15,7 @@ pub fn Graph.new(swaps: Swaps, sequent: Sequent) -> Graph {
 }
 
 // Returns the term as it was first written.
+// allow(may-not-terminate): a node's arguments are added before it, so their ids are lower
 pub fn Graph.term(self, id: NodeId) -> Term {
   match @nodes[id] {
     :variable(number) => :variable(number)
