@@ -11,6 +11,7 @@ import server/saved_state
 import ./accounts
 import ./match_routes
 import ./matcher
+import ./recheck
 import ./state { database, maintainer_role }
 import ./statement_routes
 import ./swap_routes
@@ -21,6 +22,7 @@ fn add_routes(edit router: http.Router<Text>) {
   swap_routes.add_routes(edit router)
   match_routes.add_routes(edit router)
   matcher.add_jobs(edit router)
+  recheck.add_jobs(edit router)
   router.health("/healthz", () => true)
 }
 

@@ -3,7 +3,7 @@ import json
 import tasks
 import server/access_test { Customer }
 import server/request_search
-import server/scenarios { Reply, TestClient, anonymous, as_user, kill, start, wait }
+import server/scenarios { Reply, TestClient, anonymous, as_user, kill, start, stored_rows, wait }
 
 fn with_server(scenario: fn()) {
   settings = ["MAINTAINER_NAME=emmy", "MAINTAINER_PASSWORD=emmy password"]
@@ -213,6 +213,49 @@ test "a request stays open until it supplies every assumption of some lemma" wit
     expect bo.delete("/statements/{stronger}").status() == 204
     expect ann.get("/statements/{partly}").text_at("status") == "open"
     expect not ann.get("/notices").contains(stronger)
+  })
+}
+
+test "a swap that's declared later finds new matches, and one that's taken back ends them"
+    with scenarios {
+  with_server(() => {
+    (emmy, ann) = (log_in("emmy"), sign_up("ann"))
+    _ = offer(emmy, "?a + 0 = ?a")
+    requests = List.filled_by(120, n => want(ann, "0 + {n + 1} = {n + 1}"))
+    expect ids_in(notices_of(ann)).is_empty()
+
+    _ = declare(emmy, ["+"])
+    announced = ids_in(notices_of(ann))
+    expect announced.size == 120 and status_of(ann, requests[119]) == "answered"
+
+    // This has every request searched again, and changes no match.
+    _ = declare(emmy, ["+", "="])
+    expect ids_in(notices_of(ann)) == announced
+
+    _ = declare(emmy, [])
+    expect ids_in(ann.get("/notices")).is_empty()
+    expect ids_in(ann.get("/statements?status=answered")).is_empty()
+    wait(5s)
+    expect stored_rows("pairs").is_empty()
+  })
+}
+
+test "authors hear again when a swap meets an assumption, or no longer does" with scenarios {
+  with_server(() => {
+    (emmy, ann) = (log_in("emmy"), sign_up("ann"))
+    _ = offer(emmy, "p(?a)", ["?a != 0"])
+    request = want(ann, "p(1)", ["0 != 1"])
+    first = notices_of(ann).text_at("items.0.id")
+
+    _ = declare(emmy, ["!="])
+    second = notices_of(ann, after: first)
+    expect second.json_at("items.0.remaining_assumptions") == "[]"
+    expect status_of(ann, request) == "answered" and ids_in(notices_of(ann)).size == 1
+
+    _ = declare(emmy, [])
+    third = notices_of(ann, after: second.text_at("items.0.id"))
+    expect third.json_at("items.0.remaining_assumptions") == `["1 != 0"]`
+    expect third.text_at("items.0.request.status") == "open"
   })
 }
 

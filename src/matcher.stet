@@ -3,12 +3,12 @@
 import server/http
 import server/jobs
 import server/saved_state { Tx }
-import ./matches
+import ./matches { Match, Substitution }
 import ./pair { Pair, PairKey, SavedMatch }
 import ./search
 import ./state { database, State }
 import ./statement { Statement }
-import ./term { Swaps }
+import ./term { Sequent, Swaps }
 import ./work { Search }
 
 const comparisons_per_change = 100
@@ -65,7 +65,7 @@ fn continue_search(edit state: State, edit tx: Tx, id: Str) {
   state.searches.put(id, progress)
 }
 
-// Saves the match, if there's a new one, and returns the number of steps that the search took.
+// Brings the pair's row up to date, and returns the number of steps that the search took.
 fn compare(
   edit state: State,
   edit tx: Tx,
@@ -75,25 +75,50 @@ fn compare(
   lemma: Statement,
 ) -> Int {
   outcome = search.best_substitution(swaps, lemma.sequent, request.sequent)
-  substitution = outcome.substitution else return outcome.steps
-  found = matches.verify(swaps, lemma.sequent, request.sequent, substitution)
-    else panic("the search only proposes true matches")
-
-  // Two statements that were posted at about the same time each find the other.
-  if not state.pairs.has(key) {
-    saved = SavedMatch {
-      substitution,
-      unmet_count: found.unmet.size,
-      id: tx.new_id(),
-      found_at: tx.now,
+  saved = state.pairs.get(key)?.saved
+  if best_match(swaps, lemma.sequent, request.sequent, saved?.substitution, outcome.substitution)
+      is some(found) {
+    if is_news(found, saved) {
+      state.pairs.put(key, Pair {
+        request_author_id: request.author_id,
+        lemma_author_id: lemma.author_id,
+        saved: SavedMatch {
+          substitution: found.substitution,
+          unmet_count: found.unmet.size,
+          id: tx.new_id(),
+          found_at: tx.now,
+        },
+      })
     }
-
-    state.pairs.insert(key, Pair {
-      request_author_id: request.author_id,
-      lemma_author_id: lemma.author_id,
-      saved,
-    })
+  } else {
+    state.pairs.remove(key)
   }
 
   outcome.steps
+}
+
+// An earlier substitution is kept for as long as it holds and the search finds none that's better.
+fn best_match(
+  swaps: Swaps,
+  lemma: Sequent,
+  request: Sequent,
+  earlier: Substitution?,
+  proposed: Substitution?,
+) -> Match? {
+  kept = if earlier is some(substitution) {
+    matches.verify(swaps, lemma, request, substitution)
+  } else {
+    none
+  }
+
+  substitution = proposed else return kept
+  found = matches.verify(swaps, lemma, request, substitution)
+    else panic("the search only proposes true matches")
+  if kept is some(standing) and standing.unmet.size <= found.unmet.size { standing } else { found }
+}
+
+// A pair may be compared many times, and its authors hear again only if the match has changed.
+fn is_news(found: Match, saved: SavedMatch?) -> Bool {
+  earlier = saved else return true
+  found.substitution != earlier.substitution or found.unmet.size != earlier.unmet_count
 }

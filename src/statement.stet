@@ -35,6 +35,7 @@ pub fn Statement.shapes(self) -> List<Text> {
 
 pub data StatementIndexes {
   shape: store.Index<(Text, Text)>,
+  request_operator: store.Index<Text>,
   author: store.Index<Text>,
   listing: store.Index<(Text, Text)>,
 }
@@ -42,6 +43,10 @@ pub data StatementIndexes {
 pub StatementIndexes is store.Indexes<Text, Statement> {
   fn add_keys(edit self, _id: Text, statement: Statement) {
     for shape in statement.shapes() { @shape.add((statement.kind.name, shape)) }
+    if statement.kind is :wanted {
+      for symbol in statement.sequent.operators() { @request_operator.add(symbol) }
+    }
+
     @author.add(statement.author_id)
     @listing.add(listing(none, none))
     @listing.add(listing(none, statement.kind))

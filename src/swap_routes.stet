@@ -4,6 +4,7 @@ import json { Json }
 import server/http { Request, Response, SignedIn, Staff }
 import server/verbs { Verbs }
 import ./parser
+import ./recheck
 import ./state { database, State }
 
 pub fn add_routes(edit router: http.Router<Text>) {
@@ -32,8 +33,10 @@ fn declare(maintainer: Staff<Text>, request: Request, declaration: Declaration) 
 
   database.write(request, maintainer, (state, tx) => {
     declared = state.swappable()
-    for symbol in symbols.difference(declared) { state.swaps.insert(symbol, tx.now) }
-    for symbol in declared.difference(symbols) { state.swaps.remove(symbol) }
+    (added, dropped) = (symbols.difference(declared), declared.difference(symbols))
+    for symbol in added { state.swaps.insert(symbol, tx.now) }
+    for symbol in dropped { state.swaps.remove(symbol) }
+    for symbol in added.union(dropped) { recheck.start(edit state, symbol, tx.now) }
     http.json_of(200, view(state))
   })
 }

@@ -17,3 +17,17 @@ pub fn Term.depth(self) -> Int {
     :apply(_, arguments) => 1 + (arguments.map(argument => argument.depth()).max() else 0)
   }
 }
+
+// Returns the symbols that are applied to two arguments, which are those that a swap could affect.
+pub fn Sequent.operators(self) -> Set<Text> {
+  var operators = Set<Text>()
+  @conclusion.add_operators(edit operators)
+  for assumption in @assumptions { assumption.add_operators(edit operators) }
+  operators
+}
+
+fn Term.add_operators(self, edit operators: Set<Text>) {
+  :apply(symbol, arguments) = self else return
+  if arguments.size == 2 { operators.add(symbol) }
+  for argument in arguments { argument.add_operators(edit operators) }
+}

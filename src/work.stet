@@ -12,5 +12,14 @@ pub SearchIndexes is store.Indexes<Text, Search> {
   fn add_keys(edit self, _id: Text, search: Search) { @due.add(search.due) }
 }
 
+// A symbol whose requests are being sent for a new search. `after` is the last that was sent.
+pub data Recheck { due: Moment, after: Text? = none }
+
+pub data RecheckIndexes { due: store.Due }
+
+pub RecheckIndexes is store.Indexes<Text, Recheck> {
+  fn add_keys(edit self, _symbol: Text, recheck: Recheck) { @due.add(recheck.due) }
+}
+
 // Unfinished work goes to the back of the line, so that a long job doesn't hold up the others.
 pub fn next_turn(due: Moment, now: Moment) -> Moment { max(due + 1ms, now) }
