@@ -15,6 +15,7 @@ import ./recheck
 import ./state { database, maintainer_role }
 import ./statement_routes
 import ./swap_routes
+import ./withdrawal
 
 fn add_routes(edit router: http.Router<Text>) {
   accounts.add_routes(edit router)
@@ -23,6 +24,7 @@ fn add_routes(edit router: http.Router<Text>) {
   match_routes.add_routes(edit router)
   matcher.add_jobs(edit router)
   recheck.add_jobs(edit router)
+  withdrawal.add_jobs(edit router)
   router.health("/healthz", () => true)
 }
 

@@ -155,12 +155,17 @@ test "a variable that's left open isn't confused with the request's own" with sc
   })
 }
 
-test "a search that takes several changes misses nothing" with scenarios {
+test "a search or a cleanup that takes several changes misses nothing" with scenarios {
   with_server(() => {
     ann = sign_up("ann")
     for n in 0..150 { _ = want(ann, "p({n})") }
     wait(5s)
-    expect matches_of(ann, offer(ann, "p(?n)")).int_at("items.size") == 150
+    lemma = offer(ann, "p(?n)")
+    expect matches_of(ann, lemma).int_at("items.size") == 150
+
+    _ = ann.delete("/statements/{lemma}")
+    expect matches_of(ann, lemma).status() == 404
+    expect stored_rows("pairs").is_empty() and stored_rows("cleanups").is_empty()
   })
 }
 

@@ -4,7 +4,7 @@ import server/store
 import ./pair { Pair, PairIndexes, PairKey }
 import ./statement { Kind, Statement, StatementIndexes }
 import ./term { Swaps }
-import ./work { Recheck, RecheckIndexes, Search, SearchIndexes }
+import ./work { Cleanup, CleanupIndexes, Recheck, RecheckIndexes, Search, SearchIndexes }
 
 pub type State {
   pub statements: store.Table<Text, Statement, store.InMemory, StatementIndexes> = store.Table(),
@@ -15,6 +15,7 @@ pub type State {
   pub pairs: store.Table<PairKey, Pair, store.InMemory, PairIndexes> = store.Table(),
   pub searches: store.Table<Text, Search, store.InMemory, SearchIndexes> = store.Table(),
   pub rechecks: store.Table<Text, Recheck, store.InMemory, RecheckIndexes> = store.Table(),
+  pub cleanups: store.Table<Text, Cleanup, store.InMemory, CleanupIndexes> = store.Table(),
 }
 
 pub State is store.Tables
@@ -37,7 +38,7 @@ pub State is saved_state.Stored {
 
   fn rules(before: State, after: State, edit tx: Tx) {
     // A new table won't compile until it's listed here.
-    State { statements, swaps, pairs, searches: _, rechecks: _ } = after
+    State { statements, swaps, pairs, searches: _, rechecks: _, cleanups: _ } = after
 
     only_own = statements.all_old_rows(before.statements, row => row.author_id == tx.user_id)
       and statements.all_new_values(before.statements, row => row.author_id, id => id == tx.user_id)

@@ -10,6 +10,7 @@ import ./state { database }
 import ./statement { Kind, Note, Statement, Title, listing }
 import ./status { Status }
 import ./views { Page, PageSize, StatementView }
+import ./withdrawal
 
 pub fn add_routes(edit router: http.Router<Text>) {
   router.write("POST /statements", post)
@@ -92,8 +93,7 @@ fn withdraw(caller: SignedIn<Text>, request: Request, id: Str) -> Response {
       fail error.forbidden("only its author can withdraw a statement")
     }
 
-    state.statements.remove(id)
-    state.searches.remove(id)
+    withdrawal.withdraw(edit state, id, tx.now)
     http.empty(204)
   })
 }

@@ -21,5 +21,14 @@ pub RecheckIndexes is store.Indexes<Text, Recheck> {
   fn add_keys(edit self, _symbol: Text, recheck: Recheck) { @due.add(recheck.due) }
 }
 
+// A withdrawn statement whose matches are being removed.
+pub data Cleanup { due: Moment }
+
+pub data CleanupIndexes { due: store.Due }
+
+pub CleanupIndexes is store.Indexes<Text, Cleanup> {
+  fn add_keys(edit self, _id: Text, cleanup: Cleanup) { @due.add(cleanup.due) }
+}
+
 // Unfinished work goes to the back of the line, so that a long job doesn't hold up the others.
 pub fn next_turn(due: Moment, now: Moment) -> Moment { max(due + 1ms, now) }
