@@ -15,4 +15,4 @@
 4. If a lemma fits my request, its author and I each get one notice, whichever of us posted first,
    and even if the server crashes.
 5. Only a maintainer decides which operators may be swapped.
-6. Nobody else can post in my name, change or withdraw my statements, or read my list of notices.
+6. Nobody can post in my name or change my statements, and only I or a maintainer can withdraw one.

@@ -94,7 +94,7 @@ test "the board is listed newest first, by kind or by author, in pages" with sce
   })
 }
 
-test "only its author can withdraw a statement, and only once" with scenarios {
+test "only its author or a maintainer can withdraw a statement, and only once" with scenarios {
   with_server(() => {
     (ann, bo) = (sign_up("ann"), sign_up("bo"))
     path = "/statements/{want(ann, "p")}"
@@ -102,6 +102,7 @@ test "only its author can withdraw a statement, and only once" with scenarios {
     statuses = simulate(only: [], () => tasks.map_index(2, _ => ann.delete(path).status()))
     expect statuses.sorted() == [204, 404]
     expect bo.get(path).status() == 404
+    expect log_in("emmy").delete("/statements/{offer(bo, "?anything")}").status() == 204
   })
 }
 

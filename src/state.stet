@@ -40,9 +40,13 @@ pub State is saved_state.Stored {
     // A new table won't compile until it's listed here.
     State { statements, swaps, pairs, searches: _, rechecks: _, cleanups: _ } = after
 
-    only_own = statements.all_old_rows(before.statements, row => row.author_id == tx.user_id)
-      and statements.all_new_values(before.statements, row => row.author_id, id => id == tx.user_id)
-    tx.guard_rule("only its author posts or withdraws a statement", only_own)
+    own_name =
+      statements.all_new_values(before.statements, row => row.author_id, id => id == tx.user_id)
+    tx.guard_rule("a member posts only in their own name", own_name)
+
+    may_withdraw = tx.role >= maintainer_role
+      or statements.all_old_rows(before.statements, row => row.author_id == tx.user_id)
+    tx.guard_rule("only its author or a maintainer withdraws a statement", may_withdraw)
 
     // A match is about the statements as they were posted.
     never_edited =

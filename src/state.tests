@@ -26,9 +26,18 @@ fn is_allowed(user_id: Str, role: Int = 0, make_edit: fn(edit State)) -> Bool {
   tx.broken_rule is none
 }
 
-test "only its author posts or withdraws a statement" {
+test "only its author or a maintainer withdraws a statement" {
   expect is_allowed("ann", state => state.statements.remove("0"))
   expect not is_allowed("bo", state => state.statements.remove("0"))
+  expect is_allowed("emmy", maintainer_role, state => state.statements.remove("0"))
+}
+
+test "a member posts only in their own name" {
+  expect not is_allowed(
+    "emmy",
+    maintainer_role,
+    state => state.statements.insert("1", statement_by("ann")),
+  )
   expect is_allowed("bo", state => state.statements.insert("1", statement_by("bo")))
   expect not is_allowed("bo", state => state.statements.insert("1", statement_by("ann")))
 }

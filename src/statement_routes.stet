@@ -6,7 +6,7 @@ import server/http { Created, Reply, Request, Response, SignedIn }
 import server/verbs { Verbs }
 import ./matcher
 import ./parser { SyntaxError }
-import ./state { database }
+import ./state { database, maintainer_role }
 import ./statement { Kind, Note, Statement, Title, listing }
 import ./status { Status }
 import ./views { Page, PageSize, StatementView }
@@ -87,10 +87,12 @@ fn show(_: SignedIn<Text>, request: Request, id: Str) -> StatementView {
   })
 }
 
+// A false lemma could answer every request on the board, so a maintainer may withdraw anyone's.
 fn withdraw(caller: SignedIn<Text>, request: Request, id: Str) -> Response {
   database.write(request, caller, (state, tx) => {
-    if error.found(state.statements.get(id)).author_id != tx.user_id {
-      fail error.forbidden("only its author can withdraw a statement")
+    statement = error.found(state.statements.get(id))
+    if statement.author_id != tx.user_id and tx.role < maintainer_role {
+      fail error.forbidden("only its author or a maintainer can withdraw a statement")
     }
 
     withdrawal.withdraw(edit state, id, tx.now)
