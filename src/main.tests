@@ -265,6 +265,33 @@ test "authors hear again when a swap meets an assumption, or no longer does" wit
   })
 }
 
+// Three variables can't all differ if there are only two values, but the search finds that out
+// again under each way of swapping the thirty sums before them.
+fn hard_formula(sum: fn(Int) -> Text, ending: Str) -> Text {
+  "f({List.filled_by(30, i => sum(i)).join(", ")}, {ending})"
+}
+
+test "a pair that's too hard is listed as undecided, and holds up no other" with scenarios {
+  with_server(() => {
+    (emmy, ann) = (log_in("emmy"), sign_up("ann"))
+    _ = declare(emmy, ["+"])
+    hard = offer(emmy, hard_formula(i => "?a{i} + ?b{i}", "?x + ?y, ?y + ?z, ?z + ?x"))
+    easy = offer(emmy, hard_formula(i => "?a{i} + ?b{i}", "?x, ?y, ?z"), ["q"])
+    request = want(ann, hard_formula(_ => "0 + 1", "0 + 1, 0 + 1, 0 + 1"))
+
+    notices = notices_of(ann)
+    expect ids_in(notices).size == 1 and notices.text_at("items.0.lemma.id") == easy
+    expect notices.int_at("items.0.request.undecided_count") == 1
+    expect status_of(ann, request) == "open"
+    expect ids_in(ann.get("/statements/{request}/undecided")) == [hard]
+    expect ids_in(ann.get("/statements/{hard}/undecided")) == [request]
+
+    _ = declare(emmy, [])
+    wait(5s)
+    expect ids_in(ann.get("/statements/{request}/undecided")).is_empty()
+  })
+}
+
 // The even-numbered posts are requests, and the odd ones are lemmas that match them all.
 fn post_number(member: TestClient, n: Int) -> Reply {
   body = if n % 2 == 0 { draft("wanted", "p({n})") } else { draft("proved", "p(?x{n})") }

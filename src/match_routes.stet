@@ -3,10 +3,11 @@ import error
 import server/http { Request, SignedIn }
 import server/verbs { Verbs }
 import ./state { database }
-import ./views { MatchView, Page, PageSize }
+import ./views { MatchView, Page, PageSize, StatementView }
 
 pub fn add_routes(edit router: http.Router<Text>) {
   router.read("GET /statements/:id/matches", list_matches)
+  router.read("GET /statements/:id/undecided", list_undecided)
   router.read("GET /notices", list_notices)
 }
 
@@ -19,6 +20,24 @@ fn list_matches(_: SignedIn<Text>, request: Request, id: Str, paging: Paging) ->
     rows = state.pairs.all_with_key(it => it.statement, id)
     views.page(rows.page(paging.from, paging.limit, (key, pair) => {
       views.standing_match(state, swaps, key, pair)
+    }))
+  })
+}
+
+// Lists the statements that may match this one, or match it better than was announced.
+fn list_undecided(
+  _: SignedIn<Text>,
+  request: Request,
+  id: Str,
+  paging: Paging,
+) -> Page<StatementView> {
+  database.read(request, state => {
+    if not state.statements.has(id) { fail error.not_found() }
+    swaps = state.swappable()
+    rows = state.pairs.all_with_key(it => it.undecided, id)
+    views.page(rows.page(paging.from, paging.limit, (key, _) => {
+      other_id = key.other_than(id)
+      views.statement(state, swaps, other_id, try state.statements.get(other_id))
     }))
   })
 }

@@ -75,23 +75,25 @@ fn compare(
   lemma: Statement,
 ) -> Int {
   outcome = search.best_substitution(swaps, lemma.sequent, request.sequent)
-  saved = state.pairs.get(key)?.saved
-  if best_match(swaps, lemma.sequent, request.sequent, saved?.substitution, outcome.substitution)
-      is some(found) {
-    if is_news(found, saved) {
-      state.pairs.put(key, Pair {
-        request_author_id: request.author_id,
-        lemma_author_id: lemma.author_id,
-        saved: SavedMatch {
-          substitution: found.substitution,
-          unmet_count: found.unmet.size,
-          id: tx.new_id(),
-          found_at: tx.now,
-        },
-      })
-    }
-  } else {
+  earlier = state.pairs.get(key)
+  best = best_match(
+    swaps,
+    lemma.sequent,
+    request.sequent,
+    earlier?.saved?.substitution,
+    outcome.substitution,
+  )
+  pair = Pair {
+    request_author_id: request.author_id,
+    lemma_author_id: lemma.author_id,
+    saved: if best is some(found) { to_save(edit tx, found, earlier?.saved) } else { none },
+    is_undecided: outcome.gave_up and best?.answers_request() != true,
+  }
+
+  if pair.saved is none and not pair.is_undecided {
     state.pairs.remove(key)
+  } else if earlier != pair {
+    state.pairs.put(key, pair)
   }
 
   outcome.steps
@@ -117,8 +119,15 @@ fn best_match(
   if kept is some(standing) and standing.unmet.size <= found.unmet.size { standing } else { found }
 }
 
-// A pair may be compared many times, and its authors hear again only if the match has changed.
-fn is_news(found: Match, saved: SavedMatch?) -> Bool {
-  earlier = saved else return true
-  found.substitution != earlier.substitution or found.unmet.size != earlier.unmet_count
+// A new id is a new notice. A pair may be compared many times, so it gets one only if the match has
+// changed.
+fn to_save(edit tx: Tx, found: Match, earlier: SavedMatch?) -> SavedMatch {
+  unmet_count = found.unmet.size
+  if earlier is some(saved)
+      and saved.substitution == found.substitution
+      and saved.unmet_count == unmet_count {
+    return saved
+  }
+
+  SavedMatch { substitution: found.substitution, unmet_count, id: tx.new_id(), found_at: tx.now }
 }

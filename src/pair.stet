@@ -1,29 +1,43 @@
-// What's stored about a request and a lemma that match.
+// What's stored about a request and a lemma that match, or that the search gave up on.
 import server/store
 import ./matches { Substitution }
 
 pub data PairKey { request_id: Text, lemma_id: Text }
 pub PairKey is Ordered
 
+pub fn PairKey.other_than(self, id: Str) -> Str {
+  if @request_id == id { @lemma_id } else { @request_id }
+}
+
 // This was verified under the swaps of its day, so it's verified again before it's shown.
 pub data SavedMatch { substitution: Substitution, unmet_count: Size, id: Text, found_at: Moment }
 
-pub data Pair { request_author_id: Text, lemma_author_id: Text, saved: SavedMatch }
+pub data Pair {
+  request_author_id: Text,
+  lemma_author_id: Text,
+  saved: SavedMatch?,
+  is_undecided: Bool,
+}
 
 // A member's notices are the matches in their `inbox`, so none can reach just one of the authors.
 pub data PairIndexes {
   statement: store.Index<Text>,
+  undecided: store.Index<Text>,
   answered_request: store.Index<Text>,
   inbox: store.Index<(Text, Text)>,
 }
 
 pub PairIndexes is store.Indexes<PairKey, Pair> {
   fn add_keys(edit self, key: PairKey, pair: Pair) {
-    @statement.add(key.request_id)
-    @statement.add(key.lemma_id)
-    if pair.saved.unmet_count == 0 { @answered_request.add(key.request_id) }
+    for id in [key.request_id, key.lemma_id] {
+      @statement.add(id)
+      if pair.is_undecided { @undecided.add(id) }
+    }
+
+    saved = pair.saved else return
+    if saved.unmet_count == 0 { @answered_request.add(key.request_id) }
     for author_id in Set.of([pair.request_author_id, pair.lemma_author_id]) {
-      @inbox.add((author_id, pair.saved.id))
+      @inbox.add((author_id, saved.id))
     }
   }
 }

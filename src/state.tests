@@ -67,7 +67,7 @@ fn may_save(request_id: Str, request_author_id: Str, lemma_id: Str, lemma_author
     state.statements.insert("1", Statement { ..statement_by("bo"), kind: :proved })
     state.pairs.insert(
       PairKey { request_id, lemma_id },
-      Pair { request_author_id, lemma_author_id, saved },
+      Pair { request_author_id, lemma_author_id, saved, is_undecided: false },
     )
   })
 }

@@ -31,7 +31,8 @@ pub fn of_request(state: State, swaps: Swaps, id: Str, request: Sequent) -> Stat
   }
 
   for row in state.pairs.all_with_key(it => it.answered_request, id) {
-    (lemma_id, substitution) = (row.key().lemma_id, row.value().saved.substitution)
+    saved = row.value().saved else panic("only a pair with a match is in this index")
+    (lemma_id, substitution) = (row.key().lemma_id, saved.substitution)
     lemma = state.statements.get(lemma_id) else continue
     found = matches.verify(swaps, lemma.sequent, request, substitution) else continue
     if lemma.kind is :proved and found.answers_request() {

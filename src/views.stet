@@ -28,8 +28,9 @@ pub data StatementView is Json {
   formula: Text,
   assumptions: List<Text>,
   posted_at: Moment,
-  status: Status?,     // Only a request has one.
-  is_searching: Bool,  // It's still being compared with the rest of the board.
+  status: Status?,       // Only a request has one.
+  is_searching: Bool,    // It's still being compared with the rest of the board.
+  undecided_count: Int,  // The statements that the search gave up comparing it with.
 }
 
 pub fn statement(state: State, swaps: Swaps, id: Str, stored: Statement) -> StatementView {
@@ -47,6 +48,7 @@ pub fn statement(state: State, swaps: Swaps, id: Str, stored: Statement) -> Stat
       :proved => none
     },
     is_searching: state.searches.has(id),
+    undecided_count: state.pairs.count_by(it => it.undecided, id),
   }
 }
 
@@ -61,9 +63,10 @@ pub data MatchView is Json {
 
 // Returns none if the match no longer holds, as when one of its statements has been withdrawn.
 pub fn standing_match(state: State, swaps: Swaps, key: PairKey, pair: Pair) -> MatchView? {
+  saved = try pair.saved
   request = try state.statements.get(key.request_id)
   lemma = try state.statements.get(key.lemma_id)
-  found = try matches.verify(swaps, lemma.sequent, request.sequent, pair.saved.substitution)
+  found = try matches.verify(swaps, lemma.sequent, request.sequent, saved.substitution)
 
   // A variable of the lemma that's left open gets an underscore, which nobody's own can start with.
   names = request.variable_names + lemma.variable_names.map(name => "_{name}")
@@ -73,8 +76,8 @@ pub fn standing_match(state: State, swaps: Swaps, key: PairKey, pair: Pair) -> M
   }
 
   MatchView {
-    id: pair.saved.id,
-    found_at: pair.saved.found_at,
+    id: saved.id,
+    found_at: saved.found_at,
     request: statement(state, swaps, key.request_id, request),
     lemma: statement(state, swaps, key.lemma_id, lemma),
     substitution,
