@@ -39,7 +39,7 @@ fn main() {
   port = settings.port("PORT") else 8080
 
   http_config = http.Config {
-    max_body: 65_536,
+    max_body: 131_072,  // This has room for the longest statement or list of swaps.
     staff_role: maintainer_role,
     logged_params: ["id"],  // The log shows each write's :id, so it mustn't be a secret.
   }

@@ -1,31 +1,92 @@
-// A check of the built server, with real sockets and files. It's given the program's path in
-// PROGRAM, a free port in PORT, and that port's address in URL.
+// Runs the largest inputs through the built server, with real sockets and files. It's given the
+// program's path in PROGRAM, a free port in PORT, and that port's address in URL.
 import exec
 import json { Json }
 import settings
+import tasks
 import unix
 import web
 
 data Login is Json { name: Text, password: Text }
-data Joined is Json { token: Text }
-data Posted is Json { id: Text }
+data Session is Json { token: Text }
+data Swaps is Json { operators: List<Text> }
+data Draft is Json { kind: Text, title: Text, note: Text, formula: Text, assumptions: List<Text> }
+data Statement is Json { id: Text, is_searching: Bool, undecided_count: Int }
+data Notice is Json { substitution: Map<Text, Text>, remaining_assumptions: List<Text> }
+data Notices is Json { items: List<Notice> }
+
+const maintainer = Login { name: "emmy", password: "a long password" }
 
 // Starts the server, and waits until it says that it's ready.
 fn start() -> exec.Child {
   program = settings.program("PROGRAM") else panic("PROGRAM isn't set")
-  options = exec.Start { output: :pipe, error: :inherit, overrides: exec.any_environment() }
+  options = exec.Start {
+    output: :pipe,
+    error: :inherit,
+    overrides: exec.any_environment(),
+    env: [
+      exec.Variable { name: "MAINTAINER_NAME", value: maintainer.name },
+      exec.Variable { name: "MAINTAINER_PASSWORD", value: maintainer.password },
+    ],
+  }
+
   :started(server) = exec.start(program, options) else panic("the server didn't start")
   if Exec.stream(server, :output)?.next() is none { panic("the server didn't start") }
   server
 }
 
+fn post(api: web.Client, kind: Str, formula: Str, assumptions: List<Text> = []) -> Text {
+  draft = Draft { kind, title: "é".repeat(200), note: "é".repeat(2_000), formula, assumptions }
+  api.post_json<Statement>("/statements", json.encode(draft)).id
+}
+
+fn when_searched(api: web.Client, id: Str) -> Statement {
+  for _ in 0..600 {
+    statement = api.get_json<Statement>("/statements/{id}")
+    if not statement.is_searching { return statement }
+    _ = tasks.sleep(100ms)
+  }
+
+  panic("the search didn't end")
+}
+
+fn call_of(name: Str, arguments: [Text]) -> Text { "{name}({arguments.join(", ")})" }
+
+// Each of these comparisons runs until the search gives up.
+fn check_hard_pairs(api: web.Client) {
+  for _ in 0..100 {
+    _ = post(api, "wanted", call_of("f", List.filled(33, "0 + 1")))
+  }
+
+  sums = List.filled_by(30, i => "?a{i} + ?b{i}") + ["?x + ?y", "?y + ?z", "?z + ?x"]
+  lemma = post(api, "proved", call_of("f", sums))
+  if when_searched(api, lemma).undecided_count != 100 { panic("a hard pair was dropped") }
+}
+
 fn main() {
   url = settings.url("URL") else panic("URL isn't set")
   var api = web.Client { site: web.site(url) }, server = start()
-  login = Login { name: "ann", password: "a long password" }
-  token = api.post_json<Joined>("/join", json.encode(login)).token
+  token = api.post_json<Session>("/login", json.encode(maintainer)).token
   api.auth = web.bearer_from_secret(copy token, url)
-  _ = api.post_json<Posted>("/statements", `{"kind":"wanted","title":"a","formula":"p"}`)
+
+  swaps = Swaps { operators: List.filled_by(999, i => "f{i.zero_pad(63)}") + ["+"] }
+  _ = api.request("/swaps", web.Request { method: "PUT", body: :json(json.encode(swaps)) })
+
+  // The longest request, filled into a lemma as often as it can be, makes the largest notice.
+  longest = call_of("g", List.filled(255, "n".repeat(64)))
+  _ = post(api, "wanted", longest)
+  lemma = post(api, "proved", "?p", [call_of("h", List.filled(254, "?p"))])
+
+  _ = exec.stop(server, :kill, 0s)
+  server = start()
+  _ = when_searched(api, lemma)
+  [notice] = api.get_json<Notices>("/notices").items else panic("there should be one notice")
+  if notice.substitution.get("?p") != longest { panic("the substitution is wrong") }
+  if notice.remaining_assumptions != [call_of("h", List.filled(254, longest))] {
+    panic("the remaining assumption is wrong")
+  }
+
+  check_hard_pairs(api)
 
   // On Windows, :term is a kill.
   stopped = exec.stop(server, :term, 10s)
