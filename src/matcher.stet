@@ -38,25 +38,12 @@ fn continue_search(edit state: State, edit tx: Tx, id: Str) {
       continue
     }
 
-    steps += match statement.kind {
-      :wanted => compare(
-        edit state,
-        edit tx,
-        swaps,
-        PairKey { request_id: id, lemma_id: other_id },
-        statement,
-        other,
-      )
-      :proved => compare(
-        edit state,
-        edit tx,
-        swaps,
-        PairKey { request_id: other_id, lemma_id: id },
-        other,
-        statement,
-      )
+    (key, request, lemma) = match statement.kind {
+      :wanted => (PairKey { request_id: id, lemma_id: other_id }, statement, other)
+      :proved => (PairKey { request_id: other_id, lemma_id: id }, other, statement)
     }
 
+    steps += compare(edit state, edit tx, swaps, key, request, lemma)
     comparisons += 1
     progress.after = other_id
   }
