@@ -92,8 +92,6 @@ proof fn filling_keeps_the_value(
     } by {
       filling_keeps_the_value(meaning, variables, xs[i], substitution)
     }
-
-    prove values(meaning, variables, ys) == values(meaning, inner, xs)
   }
 }
 
@@ -114,15 +112,10 @@ proof fn swaps_keep_the_value(
       prove every i in 0..xs.size { left[i] == right[i] } by {
         swaps_keep_the_value(meaning, variables, swaps, xs[i], ys[i])
       }
-
-      prove left == right
     } else {
       swaps_keep_the_value(meaning, variables, swaps, xs[0], ys[1])
       swaps_keep_the_value(meaning, variables, swaps, xs[1], ys[0])
-      prove swaps.has(symbol)
       prove commutes(meaning, symbol, left[0], left[1])
-      prove left == [left[0], left[1]] and right == [left[1], left[0]]
-      prove meaning.at(symbol, left) == meaning.at(symbol, right)
     }
   }
 }

@@ -35,10 +35,7 @@ pub fn of_request(state: State, swaps: Swaps, id: Str, request: Sequent) -> Stat
     (lemma_id, substitution) = (row.key().lemma_id, saved.substitution)
     lemma = state.statements.get(lemma_id) else continue
     found = matches.verify(swaps, lemma.sequent, request, substitution) else continue
-    if lemma.kind is :proved and found.answers_request() {
-      prove answers(swaps, lemma.sequent, request, substitution)
-      return :answered
-    }
+    if lemma.kind is :proved and found.answers_request() { return :answered }
   }
 
   :open
