@@ -16,3 +16,24 @@
    and even if the server crashes.
 5. Only a maintainer decides which operators may be swapped.
 6. Nobody can post in my name or change my statements, and only I or a maintainer can withdraw one.
+
+## Other rules
+- Anyone may sign up, and every member can read every statement and match. Accounts can't be deleted.
+- A swap exchanges the two arguments of one symbol. It never regroups, so `a + b + c` isn't
+  `a + (b + c)`, and it doesn't apply where the symbol has one argument or three.
+- Symbols have no built-in meaning. `=` is swapped only if it's declared, `a > b` isn't `b < a`, `1.0`
+  isn't `1`, and `p -> q` as a formula isn't `q` with the assumption `p`.
+- A request's own variables are never filled in, so a lemma about `0` doesn't match one about `?x`.
+- A request may have more assumptions than the lemma needs, in any order.
+- Of several substitutions, the one that leaves the fewest assumptions is announced. A lemma's
+  variable `?b` that nothing fixes is shown as `?_b`, and may be chosen freely.
+- A pair that the search gives up on is the one exception to rule 4. If a match had been found by
+  then, it's announced, though a better one may exist.
+- Someone who wrote both statements gets one notice.
+- When the swaps change, requests are searched again. A match whose substitution or number of
+  remaining assumptions changes gets a new notice, in place of its old one.
+- When a statement or a swap is withdrawn, the matches that relied on it vanish at once, with their
+  notices, and their requests reopen. Nobody is told of a match that has vanished.
+- A statement can't be edited. Withdraw it and post it again. Duplicates are allowed.
+- A member may have 10,000 statements. A title has 1 to 200 characters, a note up to 2,000, and the
+  list of swaps up to 1,000 operators.

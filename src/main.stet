@@ -1,4 +1,12 @@
 // The Wanted Lemmas Board: members post statements that they want or have proved.
+//
+// What keeps each of the rules in NOTES.md:
+// 1. A substitution is real. Only `matches.verify` makes a Match, and a notice is written from one.
+// 2. A request stays open. That's the claim on `status.of_request`, and meaning.stet has the
+//    reason.
+// 3. Renaming changes nothing. The parser numbers the variables, and matching never sees a name.
+// 4. Both authors hear, once. A search is saved with its statement, and one row is both notices.
+// 5 and 6. Who may do what. `State.rules` refuses any other change, whichever route tries.
 
 import cores
 import settings
