@@ -6,7 +6,7 @@
 //    reason.
 // 3. Renaming changes nothing. The parser numbers the variables, and matching never sees a name.
 // 4. Both authors hear, once. A search is saved with its statement, and one row is both notices.
-// 5 and 6. Who may do what. `State.rules` refuses any other change, whichever route tries.
+// 5 and 6. Who may do what. `State.rules` says that, and every route and job is proved to keep it.
 
 import cores
 import settings

@@ -40,18 +40,26 @@ pub State is saved_state.Stored {
     // A new table won't compile until it's listed here.
     State { statements, swaps, pairs, searches: _, rechecks: _, cleanups: _ } = after
 
-    own_name =
-      statements.all_new_values(before.statements, row => row.author_id, id => id == tx.user_id)
-    tx.guard_rule("a member posts only in their own name", own_name)
+    // Readers see the name and not the id, so both have to be the member's.
+    own_name = statements.all_new_values(
+      before.statements,
+      row => (row.author_id, row.author_name),
+      ((id, name)) => id == tx.user_id and tx.members.get(id)?.name == name,
+    )
+    kept_own_name = tx.keeps_rule("a member posts only in their own name", own_name)
+    proved require kept_own_name
 
     may_withdraw = tx.role >= maintainer_role
       or statements.all_old_rows(before.statements, row => row.author_id == tx.user_id)
-    tx.guard_rule("only its author or a maintainer withdraws a statement", may_withdraw)
+    kept_may_withdraw =
+      tx.keeps_rule("only its author or a maintainer withdraws a statement", may_withdraw)
+    proved require kept_may_withdraw
 
     // A match is about the statements as they were posted.
     never_edited =
       statements.all_changes(before.statements, (_, was, now) => was is none or now is none)
-    tx.guard_rule("a statement is never edited", never_edited)
+    kept_never_edited = tx.keeps_rule("a statement is never edited", never_edited)
+    proved require kept_never_edited
 
     within_quota = statements.all_new_values(
       before.statements,
@@ -65,7 +73,8 @@ pub State is saved_state.Stored {
     )
 
     by_maintainer = swaps.all_changes(before.swaps, (_, _, _) => tx.role >= maintainer_role)
-    tx.guard_rule("only a maintainer changes the swaps", by_maintainer)
+    kept_by_maintainer = tx.keeps_rule("only a maintainer changes the swaps", by_maintainer)
+    proved require kept_by_maintainer
 
     rightly_addressed = pairs.all_changes(before.pairs, (key, _, now) => {
       pair = now else return true
@@ -73,6 +82,8 @@ pub State is saved_state.Stored {
         and after.is_by(key.lemma_id, :proved, pair.lemma_author_id)
     })
 
-    tx.guard_rule("a notice goes to the authors of a request and a lemma", rightly_addressed)
+    kept_rightly_addressed =
+      tx.keeps_rule("a notice goes to the authors of a request and a lemma", rightly_addressed)
+    proved require kept_rightly_addressed
   }
 }

@@ -1,12 +1,13 @@
 // These tests break each rule in `State.rules` on purpose. The routes never do, so nothing else
 // would notice if a rule were weakened or removed.
+import server/members { Member }
 import ./pair { SavedMatch }
 import ./parser
 
-fn statement_by(author: Str) -> Statement {
+fn statement_by(author: Member) -> Statement {
   Statement {
-    author_id: author,
-    author_name: author,
+    author_id: author.id,
+    author_name: author.name,
     kind: :wanted,
     title: "a",
     note: "",
@@ -16,64 +17,95 @@ fn statement_by(author: Str) -> Statement {
   }
 }
 
-// Returns whether the rules let `user_id` make this edit, when Ann has the statement "0".
-fn is_allowed(user_id: Str, role: Int = 0, make_edit: fn(edit State)) -> Bool {
+// Emmy is the maintainer.
+data Club { ann: Member, bo: Member, emmy: Member, accounts: members.Members }
+
+fn join(edit tx: Tx, name: Str) -> Member {
+  members.add_account(edit tx, name, members.no_password(), database).to_member()
+}
+
+fn Club.new() -> Club {
+  var tx = saved_state.fake_tx("", Moment.epoch())
+  (ann, bo, emmy) = (join(edit tx, "ann"), join(edit tx, "bo"), join(edit tx, "emmy"))
+  Club { ann, bo, emmy: Member { ..emmy, role: maintainer_role }, accounts: tx.members }
+}
+
+// Returns whether the rules let the member make this edit, when Ann has the statement "0".
+fn Club.allows(self, member: Member, make_edit: fn(edit State)) -> Bool {
   var before = State {}
-  before.statements.insert("0", statement_by("ann"))
-  var after = copy before, tx = saved_state.fake_tx(user_id, Moment.epoch(), role)
+  before.statements.insert("0", statement_by(@ann))
+  var after = copy before, tx = saved_state.fake_tx(member.id, Moment.epoch(), member.role)
+  tx.members = copy @accounts
   make_edit(edit after)
   saved_state.run_rules(before, after, edit tx)
   tx.broken_rule is none
 }
 
 test "only its author or a maintainer withdraws a statement" {
-  expect is_allowed("ann", state => state.statements.remove("0"))
-  expect not is_allowed("bo", state => state.statements.remove("0"))
-  expect is_allowed("emmy", maintainer_role, state => state.statements.remove("0"))
+  club = Club()
+  expect club.allows(club.ann, state => state.statements.remove("0"))
+  expect not club.allows(club.bo, state => state.statements.remove("0"))
+  expect club.allows(club.emmy, state => state.statements.remove("0"))
+}
+
+fn Club.may_post(self, member: Member, signed_as: Member) -> Bool {
+  @allows(member, state => state.statements.insert("1", statement_by(signed_as)))
 }
 
 test "a member posts only in their own name" {
-  expect not is_allowed(
-    "emmy",
-    maintainer_role,
-    state => state.statements.insert("1", statement_by("ann")),
-  )
-  expect is_allowed("bo", state => state.statements.insert("1", statement_by("bo")))
-  expect not is_allowed("bo", state => state.statements.insert("1", statement_by("ann")))
+  club = Club()
+  expect club.may_post(club.bo, signed_as: club.bo)
+  expect not club.may_post(club.bo, signed_as: club.ann)
+  expect not club.may_post(club.emmy, signed_as: club.ann)
+  expect not club.may_post(club.bo, signed_as: Member { ..club.bo, name: "ann" })
+  expect not club.may_post(club.bo, signed_as: Member { ..club.ann, name: "bo" })
+
+  // A background job's change is made for nobody.
+  nobody = Member { id: "", name: "ann", role: 0 }
+  expect not club.may_post(nobody, signed_as: nobody)
 }
 
 test "a statement is never edited" {
-  edited = Statement { ..statement_by("ann"), kind: :proved }
-  expect not is_allowed("ann", state => state.statements.put("0", edited))
+  club = Club()
+  edited = Statement { ..statement_by(club.ann), kind: :proved }
+  expect not club.allows(club.ann, state => state.statements.put("0", edited))
 }
 
 test "a member has at most 10,000 statements" {
-  count = each(10_000, 10_001)
-  statement = statement_by("ann")
+  (club, count) = (Club(), each(10_000, 10_001))
+  statement = statement_by(club.ann)
   allowed =
-    is_allowed("ann", state => for i in 1..count { state.statements.insert("{i}", statement) })
+    club.allows(club.ann, state => for i in 1..count { state.statements.insert("{i}", statement) })
   expect allowed == (count == 10_000)
 }
 
 test "only a maintainer changes the swaps" {
-  expect is_allowed("emmy", maintainer_role, state => state.swaps.insert("+", Moment.epoch()))
-  expect not is_allowed("ann", state => state.swaps.insert("+", Moment.epoch()))
+  club = Club()
+  expect club.allows(club.emmy, state => state.swaps.insert("+", Moment.epoch()))
+  expect not club.allows(club.ann, state => state.swaps.insert("+", Moment.epoch()))
 }
 
 // Bo posts the lemma "1", and a match is saved.
-fn may_save(request_id: Str, request_author_id: Str, lemma_id: Str, lemma_author_id: Str) -> Bool {
+fn Club.may_save(self, request_id: Str, requester: Member, lemma_id: Str, prover: Member) -> Bool {
   saved = SavedMatch { substitution: [], unmet_count: 0, id: "m", found_at: Moment.epoch() }
-  is_allowed("bo", state => {
-    state.statements.insert("1", Statement { ..statement_by("bo"), kind: :proved })
+  @allows(@bo, state => {
+    state.statements.insert("1", Statement { ..statement_by(@bo), kind: :proved })
     state.pairs.insert(
       PairKey { request_id, lemma_id },
-      Pair { request_author_id, lemma_author_id, saved, is_undecided: false },
+      Pair {
+        request_author_id: requester.id,
+        lemma_author_id: prover.id,
+        saved,
+        is_undecided: false,
+      },
     )
   })
 }
 
 test "a notice goes to the authors of a request and a lemma" {
-  expect may_save("0", "ann", "1", "bo")
-  expect not may_save("0", "cy", "1", "bo") and not may_save("0", "ann", "1", "cy")
-  expect not may_save("0", "ann", "0", "ann") and not may_save("1", "bo", "1", "bo")
+  club = Club()
+  Club { ann, bo, emmy, .. } = club
+  expect club.may_save("0", ann, "1", bo)
+  expect not club.may_save("0", emmy, "1", bo) and not club.may_save("0", ann, "1", emmy)
+  expect not club.may_save("0", ann, "0", ann) and not club.may_save("1", bo, "1", bo)
 }

@@ -42,7 +42,19 @@ pub data StatementIndexes {
 
 pub StatementIndexes is store.Indexes<Text, Statement> {
   fn add_keys(edit self, _id: Text, statement: Statement) {
-    for shape in statement.shapes() { @shape.add((statement.kind.name, shape)) }
+    // A search among one kind of statement never meets the other kind.
+    claim every key: (Text, Text) {
+      if @shape.has(key) { (old @shape).has(key) or key.0 == statement.kind.name }
+    }
+
+    for shape in statement.shapes() {
+      invariant every key: (Text, Text) {
+        if @shape.has(key) { (old @shape).has(key) or key.0 == statement.kind.name }
+      }
+
+      @shape.add((statement.kind.name, shape))
+    }
+
     if statement.kind is :wanted {
       for symbol in statement.sequent.operators() { @request_operator.add(symbol) }
     }
