@@ -29,6 +29,19 @@ pub data PairIndexes {
 
 pub PairIndexes is store.Indexes<PairKey, Pair> {
   fn add_keys(edit self, key: PairKey, pair: Pair) {
+    claim if pair.saved is some(saved) and saved.unmet_count == 0 {
+      @answered_request.has(key.request_id)
+    }
+
+    // A match is in the inboxes of its two authors, and in nobody else's.
+    claim every entry: (Text, Text) {
+      @inbox.has(entry)
+        == ((old @inbox).has(entry)
+          or (pair.saved is some(saved)
+            and entry.1 == saved.id
+            and (entry.0 == pair.request_author_id or entry.0 == pair.lemma_author_id)))
+    }
+
     for id in [key.request_id, key.lemma_id] {
       @statement.add(id)
       if pair.is_undecided { @undecided.add(id) }
@@ -36,8 +49,9 @@ pub PairIndexes is store.Indexes<PairKey, Pair> {
 
     saved = pair.saved else return
     if saved.unmet_count == 0 { @answered_request.add(key.request_id) }
-    for author_id in Set.of([pair.request_author_id, pair.lemma_author_id]) {
-      @inbox.add((author_id, saved.id))
+    @inbox.add((pair.request_author_id, saved.id))
+    if pair.lemma_author_id != pair.request_author_id {
+      @inbox.add((pair.lemma_author_id, saved.id))
     }
   }
 }
