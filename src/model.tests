@@ -5,8 +5,24 @@ import random { Rng }
 pub type Formula = unknown(Int) | call(Text, List<Formula>)
 pub data Sample { conclusion: Formula, assumptions: List<Formula> }
 
-// A sample has the variables 0 to 2.
-pub const usual_names: List<Text> = ["x", "y", "z"]
+// A small sample has the variables 0 to 2, and a large one may have all of these.
+pub const usual_names: List<Text> = ["x", "y", "z", "u", "v", "w", "m", "n"]
+
+// README.md's operators, from the loosest to the tightest.
+pub type Form = prefix | unchained | to_the_left | to_the_right
+
+pub const levels: List<(Form, List<Text>)> = [
+  (:unchained, ["<->"]),
+  (:to_the_right, ["->"]),
+  (:to_the_right, ["||"]),
+  (:to_the_right, ["&&"]),
+  (:prefix, ["!"]),
+  (:unchained, ["=", "!=", "<", "<=", ">", ">=", "|", "∈", "⊆"]),
+  (:to_the_left, ["+", "-", "∪"]),
+  (:to_the_left, ["*", "/", "%", "∩", "∘"]),
+  (:prefix, ["-"]),
+  (:to_the_right, ["^"]),
+]
 
 // Sorts the arguments of each symbol in `swaps`, so formulas that differ by those get one text.
 pub fn Formula.written(self, names: [Text] = usual_names, swaps: [Text] = []) -> Text {
@@ -15,19 +31,25 @@ pub fn Formula.written(self, names: [Text] = usual_names, swaps: [Text] = []) ->
     :call(symbol, arguments) => {
       var parts = arguments.map(argument => argument.written(names, swaps))
       if parts.size == 2 and swaps.has(symbol) { parts.sort() }
-      if parts.is_empty() { symbol } else { "{symbol}({parts.join(", ")})" }
+      is_operator = levels.any(((_, symbols)) => symbols.has(symbol))
+      match parts {
+        [] => symbol
+        [operand] if is_operator => "({symbol}{operand})"
+        [left, right] if is_operator => "({left} {symbol} {right})"
+        else => "{symbol}({parts.join(", ")})"
+      }
     }
   }
 }
 
-fn Formula.with_values(self, values: [Formula]) -> Formula {
+pub fn Formula.with_values(self, values: [Formula]) -> Formula {
   match self {
     :unknown(number) => values[number]
     :call(symbol, arguments) => :call(symbol, arguments.map(it => it.with_values(values)))
   }
 }
 
-fn Formula.parts(self) -> List<Formula> {
+pub fn Formula.parts(self) -> List<Formula> {
   var parts: List<Formula> = [self]
   if self is :call(_, arguments) {
     for argument in arguments { parts.append(argument.parts()) }
@@ -36,8 +58,8 @@ fn Formula.parts(self) -> List<Formula> {
   parts
 }
 
-// Fills the lemma's variables with the request's parts in every way. Returns the fewest assumptions
-// that are left unmet, or none if no way gives the request's conclusion.
+// Fills a small lemma's variables with the request's parts in every way. Returns the fewest
+// assumptions that are left unmet, or none if no way gives the request's conclusion.
 pub fn fewest_unmet(swaps: [Text], lemma: Sample, request: Sample) -> Int? {
   wanted = request.conclusion.written(usual_names, swaps)
   given = request.assumptions.map(it => it.written(usual_names, swaps))
@@ -60,6 +82,62 @@ pub fn fewest_unmet(swaps: [Text], lemma: Sample, request: Sample) -> Int? {
   }
 
   counts.min()
+}
+
+// Gives the same answer for samples of any size, by lining up the two formulas in every way.
+pub fn fewest_unmet_by_lining_up(swaps: [Text], lemma: Sample, request: Sample) -> Int? {
+  ways = line_up(swaps, lemma.conclusion, request.conclusion, List.filled(usual_names.size, none))
+  ways.map(values => fewest_left(swaps, lemma.assumptions, request.assumptions, values)).min()
+}
+
+// What each variable stands for so far, written with its swappable arguments sorted.
+type Values = List<Text?>
+
+// Returns every way to add to `values` so that the pattern becomes the target.
+fn line_up(swaps: [Text], pattern: Formula, target: Formula, values: Values) -> List<Values> {
+  match pattern {
+    :unknown(number) => {
+      var extended = copy values
+      extended[number] = target.written(usual_names, swaps)
+      if values[number] is none or values == extended { [extended] } else { [] }
+    }
+    :call(symbol, patterns) => {
+      :call(other, targets) = target else return []
+      if symbol != other or patterns.size != targets.size { return [] }
+      var orders: List<List<Formula>> = [targets]
+      if targets.size == 2 and swaps.has(symbol) { orders.push(targets.reversed()) }
+
+      var found = Set<Values>()
+      for order in orders {
+        var ways: List<Values> = [values]
+        for index, argument in patterns {
+          ways = ways.flat_map(way => line_up(swaps, argument, order[index], way))
+        }
+
+        found.extend(ways)
+      }
+
+      found.keys()
+    }
+  }
+}
+
+// Each assumption is either left unmet, or lined up with one that's given.
+fn fewest_left(swaps: [Text], needed: [Formula], given: [Formula], values: Values) -> Int {
+  first = needed.first() else return 0
+  var fewest = 1 + fewest_left(swaps, needed[1..], given, values)
+  for way in Set.of(given.flat_map(target => line_up(swaps, first, target, values))) {
+    fewest = min(fewest, fewest_left(swaps, needed[1..], given, way))
+  }
+
+  fewest
+}
+
+test "the two models agree on small samples" (seed: u64) {
+  var rng = random.new(seed)
+  (swaps, lemma) = (any_swaps(edit rng), any_lemma(edit rng))
+  request = request_near(edit rng, lemma)
+  expect fewest_unmet_by_lining_up(swaps, lemma, request) == fewest_unmet(swaps, lemma, request)
 }
 
 fn any_formula(edit rng: Rng, depth: Int) -> Formula {
@@ -111,7 +189,7 @@ pub fn any_swaps(edit rng: Rng) -> List<Text> {
 
 // Returns other names for the variables, which may be the usual ones in another order.
 pub fn any_names(edit rng: Rng) -> List<Text> {
-  var names = usual_names + ["c", "f", "α'"]
+  var names = usual_names + ["c", "f", "α'", "x₁", "x.y", "x_", "X"]
   rng.shuffle(edit names)
   names
 }

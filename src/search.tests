@@ -1,4 +1,5 @@
 import random
+import ./large_samples
 import ./matches
 import ./model { Sample }
 import ./parser
@@ -70,25 +71,35 @@ fn parsed(sample: Sample, names: [Text] = model.usual_names) -> Sequent {
   sequent(sample.conclusion.written(names), sample.assumptions.map(it => it.written(names)))
 }
 
-test "the search finds just what trying every substitution finds" (seed: u64) {
-  var rng = random.new(seed)
-  (symbols, lemma) = (model.any_swaps(edit rng), model.any_lemma(edit rng))
-  (swaps, request) = (Set.of(symbols), model.request_near(edit rng, lemma))
+fn fewest_found(symbols: [Text], lemma: Sample, request: Sample) -> Int? {
+  swaps = Set.of(symbols)
   outcome = best_substitution(swaps, parsed(lemma), parsed(request))
   expect not outcome.gave_up
+  verified = matches.verify(swaps, parsed(lemma), parsed(request), try outcome.substitution)
+  (verified else panic("it's wrong")).unmet.size
+}
 
-  unmet_count: Int? = outcome.substitution.map(substitution => {
-    verified = matches.verify(swaps, parsed(lemma), parsed(request), substitution)
-    (verified else panic("it's wrong")).unmet.size
-  })
+test "the search finds just what trying every substitution finds" (seed: u64) {
+  var rng = random.new(seed)
+  (swaps, lemma) = (model.any_swaps(edit rng), model.any_lemma(edit rng))
+  request = model.request_near(edit rng, lemma)
+  expect fewest_found(swaps, lemma, request) == model.fewest_unmet(swaps, lemma, request)
+}
 
-  expect unmet_count == model.fewest_unmet(symbols, lemma, request)
+test "on large statements, the search finds just what lining them up finds" (seed: u64) {
+  var rng = random.new(seed)
+  (swaps, theme) = (large_samples.any_swaps(edit rng), large_samples.any_theme(edit rng))
+  request = theme.any_request(edit rng)
+  expect fewest_found(swaps, theme.lemma, request)
+    == model.fewest_unmet_by_lining_up(swaps, theme.lemma, request)
 }
 
 test "renaming variables doesn't change what the search is given" (seed: u64) {
   var rng = random.new(seed)
-  sample = model.any_lemma(edit rng)
-  expect parsed(sample, model.any_names(edit rng)) == parsed(sample)
+  theme = large_samples.any_theme(edit rng)
+  for sample in [model.any_lemma(edit rng), theme.lemma, theme.any_request(edit rng)] {
+    expect parsed(sample, model.any_names(edit rng)) == parsed(sample)
+  }
 }
 
 test "the samples have answers, partial matches and misses" {

@@ -1,4 +1,5 @@
 import random
+import ./large_samples
 import ./model
 import ./parser
 
@@ -16,6 +17,15 @@ test "the index never hides a match" (seed: u64) {
   lemma = model.any_lemma(edit rng)
   request = model.request_near(edit rng, lemma)
   if model.fewest_unmet(["f", "g"], lemma, request) is not none {
+    expect all(tree(request.conclusion.written())).has(longest(tree(lemma.conclusion.written())))
+  }
+}
+
+test "the index never hides a match of large statements" (seed: u64) {
+  var rng = random.new(seed)
+  (swaps, theme) = (large_samples.any_swaps(edit rng), large_samples.any_theme(edit rng))
+  (lemma, request) = (theme.lemma, theme.any_request(edit rng))
+  if model.fewest_unmet_by_lining_up(swaps, lemma, request) is not none {
     expect all(tree(request.conclusion.written())).has(longest(tree(lemma.conclusion.written())))
   }
 }
