@@ -1,45 +1,11 @@
 // These tests run the real server on a simulated network, disk and clock.
-import json
-import random
 import tasks
 import server/access_test { Customer }
 import server/request_search
-import server/scenarios { Reply, TestClient, anonymous, as_user, kill, start, stored_rows, wait }
-import ./model { Sample }
+import server/scenarios { Reply, TestClient, anonymous, kill, start, stored_rows, wait }
+import ./clients { declare, draft, log_in, maintainer_settings, offer, sign_up, want }
 
-fn with_server(scenario: fn()) {
-  settings = ["MAINTAINER_NAME=emmy", "MAINTAINER_PASSWORD=emmy password"]
-  scenarios.run(main, settings: settings, scenario)
-}
-
-fn enter(path: Str, name: Str) -> TestClient {
-  as_user(name).with_login(anonymous().post(path, "name={name}&password={name}+password", :form))
-}
-
-fn sign_up(name: Str) -> TestClient { enter("/join", name) }
-fn log_in(name: Str) -> TestClient { enter("/login", name) }
-
-fn draft(kind: Str, formula: Str, assumptions: List<Text> = [], title: Str = "a fact") -> Text {
-  json.object()
-    .put("kind", kind)
-    .put("title", title)
-    .put("formula", formula)
-    .put("assumptions", assumptions)
-    .finish()
-}
-
-// These post a wanted and a proved statement, and return its id.
-fn want(member: TestClient, formula: Str, assumptions: List<Text> = []) -> Text {
-  member.post("/statements", draft("wanted", formula, assumptions)).text_at("id")
-}
-
-fn offer(member: TestClient, formula: Str, assumptions: List<Text> = []) -> Text {
-  member.post("/statements", draft("proved", formula, assumptions)).text_at("id")
-}
-
-fn declare(member: TestClient, operators: List<Text>) -> Reply {
-  member.put("/swaps", json.object().put("operators", operators).finish())
-}
+fn with_server(scenario: fn()) { scenarios.run(main, settings: maintainer_settings, scenario) }
 
 // Returns the ids on one page of a list.
 fn ids_in(page: Reply) -> List<Text> {
@@ -320,77 +286,6 @@ test "whatever fails while members post at once, each match is announced once" w
     for n in 0..4 { expect post_number(authors[n % 2], n).status() == 201 }
     wait(2m)  // A background step that failed is retried within a minute.
     for author in authors { expect ids_in(notices_of(author)).size == 4 }
-  })
-}
-
-data Posted { id: Text, author: Size, sample: Sample }
-
-fn post_renamed(edit rng: random.Rng, authors: [TestClient], kind: Str, sample: Sample) -> Posted {
-  (author, names) = (Size(rng.below(authors.size)), model.any_names(edit rng))
-  body =
-    draft(kind, sample.conclusion.written(names), sample.assumptions.map(it => it.written(names)))
-  Posted { id: authors[author].post("/statements", body).text_at("id"), author, sample }
-}
-
-// Returns each notice's request, lemma and number of remaining assumptions.
-fn summaries(notices: Reply) -> List<(Text, Text, Int)> {
-  List.filled_by(
-    Size(notices.int_at("items.size")),
-    i => (
-      notices.text_at("items.{i}.request.id"),
-      notices.text_at("items.{i}.lemma.id"),
-      notices.int_at("items.{i}.remaining_assumptions.size"),
-    ),
-  )
-}
-
-// The model never sees the names that the variables were posted under, or the order of events.
-test "after any history, the notices and statuses are the model's" (seed: u64) with scenarios {
-  set_time_limit(2m)
-  with_server(() => {
-    (emmy, authors) = (log_in("emmy"), [sign_up("ann"), sign_up("bo"), sign_up("cy")])
-    var rng = random.new(seed), swaps = List<Text>()
-    var lemmas = List<Posted>(), requests = List<Posted>()
-    themes = [model.any_lemma(edit rng), model.any_lemma(edit rng), model.any_lemma(edit rng)]
-    for _ in 0..20 {
-      theme = themes[rng.below(themes.size)]
-      match rng.below(10) {
-        0..=2 => lemmas.push(post_renamed(edit rng, authors, "proved", theme))
-        3..=5 => {
-          sample = model.request_near(edit rng, theme)
-          requests.push(post_renamed(edit rng, authors, "wanted", sample))
-        }
-        6 | 7 => {
-          swaps = model.any_swaps(edit rng)
-          expect declare(emmy, swaps).status() == 200
-        }
-        8 => {
-          edit posts = if rng.below(2) == 0 { lemmas } else { requests }
-          if posts.pop() is some(last) {
-            expect emmy.delete("/statements/{last.id}").status() == 204
-          }
-        }
-        else => wait(1s)
-      }
-    }
-
-    var expected = List.filled(authors.size, List<(Text, Text, Int)>())
-    for request in requests {
-      var status: Text = "open"
-      for lemma in lemmas {
-        unmet_count = model.fewest_unmet(swaps, lemma.sample, request.sample) else continue
-        if unmet_count == 0 { status = "answered" }
-        for author in Set.of([request.author, lemma.author]) {
-          expected[author].push((request.id, lemma.id, unmet_count))
-        }
-      }
-
-      expect status_of(emmy, request.id) == status
-    }
-
-    for index, author in authors {
-      expect summaries(notices_of(author)).sorted() == expected[index].sorted()
-    }
   })
 }
 

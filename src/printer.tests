@@ -1,4 +1,8 @@
+import random
+import ./large_samples
+import ./model
 import ./parser
+import ./reading
 
 fn reprinted(formula: Str) -> Text {
   parsed = parser.parse(formula, [])
@@ -51,4 +55,11 @@ test "any two operators, nested either way, read back the same" {
       }
     }
   }
+}
+
+test "a member reads what's printed as the formula that was posted" (seed: u64) {
+  var rng = random.new(seed)
+  theme = large_samples.any_theme(edit rng)
+  (posted, names) = (theme.any_request(edit rng).conclusion, model.any_names(edit rng))
+  expect reading.formula_in(reprinted(posted.written(names)), names) == posted
 }

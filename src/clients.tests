@@ -1,0 +1,37 @@
+// What members do in the scenes of main.tests and history.tests.
+import json
+import server/scenarios { Reply, TestClient, anonymous, as_user }
+
+pub const maintainer_settings: List<Text> = [
+  "MAINTAINER_NAME=emmy",
+  "MAINTAINER_PASSWORD=emmy password",
+]
+
+fn enter(path: Str, name: Str) -> TestClient {
+  as_user(name).with_login(anonymous().post(path, "name={name}&password={name}+password", :form))
+}
+
+pub fn sign_up(name: Str) -> TestClient { enter("/join", name) }
+pub fn log_in(name: Str) -> TestClient { enter("/login", name) }
+
+pub fn draft(kind: Str, formula: Str, assumptions: List<Text> = [], title: Str = "a fact") -> Text {
+  json.object()
+    .put("kind", kind)
+    .put("title", title)
+    .put("formula", formula)
+    .put("assumptions", assumptions)
+    .finish()
+}
+
+// These post a wanted and a proved statement, and return its id.
+pub fn want(member: TestClient, formula: Str, assumptions: List<Text> = []) -> Text {
+  member.post("/statements", draft("wanted", formula, assumptions)).text_at("id")
+}
+
+pub fn offer(member: TestClient, formula: Str, assumptions: List<Text> = []) -> Text {
+  member.post("/statements", draft("proved", formula, assumptions)).text_at("id")
+}
+
+pub fn declare(member: TestClient, operators: List<Text>) -> Reply {
+  member.put("/swaps", json.object().put("operators", operators).finish())
+}

@@ -1,0 +1,177 @@
+// Plays generated histories on the real server, and compares what members are told with the model.
+// The model never sees the order of events, and matches without the names of the variables.
+import json { Json }
+import random { Rng }
+import server/scenarios { TestClient, wait }
+import ./clients { declare, draft, log_in, maintainer_settings, sign_up }
+import ./large_samples { Theme }
+import ./main
+import ./model { Sample }
+import ./reading { Named }
+
+// The parts of the replies that a member reads.
+data Shown is Json {
+  id: Text,
+  formula: Text,
+  assumptions: List<Text>,
+  status: Text?,
+  is_searching: Bool,
+}
+
+data Notice is Json {
+  id: Text,
+  request: Shown,
+  lemma: Shown,
+  substitution: Map<Text, Text>,
+  remaining_assumptions: List<Text>,
+}
+
+data Notices is Json { items: List<Notice>, next: Text? }
+
+fn read_all(member: TestClient, path: Str) -> List<Notice> {
+  page = json.decode<Notices>(member.get("{path}?limit=200").body)
+  expect page.next is none
+  page.items
+}
+
+// A request's id and a lemma's, and the number of assumptions that remain.
+type Summary = (Text, Text, Int)
+
+fn Notice.summary(self) -> Summary { (@request.id, @lemma.id, @remaining_assumptions.size) }
+
+// Small statements match by chance more often, and large ones reach further.
+type Topic = small(Sample) | large(Theme)
+
+fn Topic.lemma(self) -> Sample {
+  match self {
+    :small(lemma) => lemma
+    :large(theme) => theme.lemma
+  }
+}
+
+fn Topic.any_request(self, edit rng: Rng) -> Sample {
+  match self {
+    :small(lemma) => model.request_near(edit rng, lemma)
+    :large(theme) => theme.any_request(edit rng)
+  }
+}
+
+data Posted { author: Size, statement: Named }
+
+// What's on the board, as the members who put it there know it.
+type Board {
+  rng: Rng,
+  topics: List<Topic>,
+  maintainer: TestClient,
+  authors: List<TestClient>,
+  swaps: List<Text> = [],
+  lemmas: Map<Text, Posted> = Map(),
+  requests: Map<Text, Posted> = Map(),
+}
+
+fn Board.new(seed: u64, is_large: Bool) -> Board {
+  var rng = random.new(seed), topics = List<Topic>()
+  for _ in 0..3 {
+    topics.push(
+      if is_large {
+        :large(large_samples.any_theme(edit rng))
+      } else {
+        :small(model.any_lemma(edit rng))
+      }
+    )
+  }
+
+  authors: List<TestClient> = [sign_up("ann"), sign_up("bo"), sign_up("cy")]
+  Board { rng, topics, maintainer: log_in("emmy"), authors }
+}
+
+fn Board.post(edit self, kind: Str, sample: Sample) {
+  (author, names) = (Size(@rng.below(@authors.size)), model.any_names(edit @rng))
+  body =
+    draft(kind, sample.conclusion.written(names), sample.assumptions.map(it => it.written(names)))
+  id = @authors[author].post("/statements", body).text_at("id")
+  edit posts = if kind == "proved" { @lemmas } else { @requests }
+  posts[id] = Posted { author, statement: Named { sample, names } }
+}
+
+fn Board.take_any_step(edit self) {
+  topic = @topics[@rng.below(@topics.size)]
+  match @rng.below(10) {
+    0..=2 => @post("proved", topic.lemma())
+    3..=5 => @post("wanted", topic.any_request(edit @rng))
+    6 | 7 => {
+      @swaps = match topic {
+        :small(_) => model.any_swaps(edit @rng)
+        :large(_) => large_samples.any_swaps(edit @rng)
+      }
+
+      expect declare(@maintainer, @swaps).status() == 200
+    }
+    8 => {
+      edit posts = if @rng.below(2) == 0 { @lemmas } else { @requests }
+      id = @rng.choice(posts.keys()) else return
+      expect @maintainer.delete("/statements/{id}").status() == 204
+      _ = posts.swap_remove(id)
+    }
+    else => wait(1s)
+  }
+}
+
+fn Board.expected_matches(self) -> List<Summary> {
+  var matches = List<Summary>()
+  for request_id, request in @requests {
+    for lemma_id, lemma in @lemmas {
+      (general, special) = (lemma.statement.sample, request.statement.sample)
+      unmet_count = model.fewest_unmet_by_lining_up(@swaps, general, special) else continue
+      matches.push((request_id, lemma_id, unmet_count))
+    }
+  }
+
+  matches.sorted()
+}
+
+fn Board.concerns(self, author: Size, summary: Summary) -> Bool {
+  @requests[summary.0].author == author or @lemmas[summary.1].author == author
+}
+
+fn Board.expect_true(self, notice: Notice) {
+  (lemma, request) = (@lemmas[notice.lemma.id].statement, @requests[notice.request.id].statement)
+  lemma.expect_shown_as(notice.lemma.formula, notice.lemma.assumptions)
+  request.expect_shown_as(notice.request.formula, notice.request.assumptions)
+  reading.expect_true_match(
+    @swaps, lemma, request, notice.substitution, notice.remaining_assumptions,
+  )
+}
+
+// Call this once the background work is done.
+fn Board.expect_the_model(self) {
+  expected = @expected_matches()
+  for id, _ in @requests {
+    is_answered = expected.any(it => it.0 == id and it.2 == 0)
+    shown = json.decode<Shown>(@maintainer.get("/statements/{id}").body)
+    expect not shown.is_searching and shown.status == if is_answered { "answered" } else { "open" }
+  }
+
+  for id in @requests.keys() + @lemmas.keys() {
+    listed = read_all(@maintainer, "/statements/{id}/matches")
+    expect listed.map(it => it.summary()).sorted()
+      == expected.filter(it => it.0 == id or it.1 == id)
+  }
+
+  for index, author in @authors {
+    notices = read_all(author, "/notices")
+    expect notices.map(it => it.summary()).sorted() == expected.filter(it => @concerns(index, it))
+    for notice in notices { @expect_true(notice) }
+  }
+}
+
+test "after any history, the notices and statuses are the model's" (seed: u64, is_large: Bool)
+    with scenarios {
+  set_time_limit(2m)
+  scenarios.run(main.main, settings: maintainer_settings, () => {
+    var board = Board(seed, is_large)
+    for _ in 0..20 { board.take_any_step() }
+    wait(5s)
+    board.expect_the_model()
+  })
+}
