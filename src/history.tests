@@ -2,7 +2,7 @@
 // The model never sees the order of events, and matches without the names of the variables.
 import json { Json }
 import random { Rng }
-import server/scenarios { TestClient, wait }
+import server/scenarios { TestClient, kill, power_loss, set_disk_fault, start, wait }
 import ./clients { declare, draft, log_in, maintainer_settings, sign_up }
 import ./large_samples { Theme }
 import ./main
@@ -56,7 +56,7 @@ fn Topic.any_request(self, edit rng: Rng) -> Sample {
   }
 }
 
-data Posted { author: Size, statement: Named }
+data Posted { author: Size, statement: Named, declarations_since: Int = 0 }
 
 // What's on the board, as the members who put it there know it.
 type Board {
@@ -94,18 +94,25 @@ fn Board.post(edit self, kind: Str, sample: Sample) {
   posts[id] = Posted { author, statement: Named { sample, names } }
 }
 
+fn Board.declare(edit self, swaps: List<Text>) {
+  expect declare(@maintainer, swaps).status() == 200
+  @swaps = swaps
+  for _, edit posted in @requests { posted.declarations_since += 1 }
+  for _, edit posted in @lemmas { posted.declarations_since += 1 }
+}
+
 fn Board.take_any_step(edit self) {
   topic = @topics[@rng.below(@topics.size)]
   match @rng.below(10) {
     0..=2 => @post("proved", topic.lemma())
     3..=5 => @post("wanted", topic.any_request(edit @rng))
     6 | 7 => {
-      @swaps = match topic {
+      swaps = match topic {
         :small(_) => model.any_swaps(edit @rng)
         :large(_) => large_samples.any_swaps(edit @rng)
       }
 
-      expect declare(@maintainer, @swaps).status() == 200
+      @declare(swaps)
     }
     8 => {
       edit posts = if @rng.below(2) == 0 { @lemmas } else { @requests }
@@ -173,5 +180,83 @@ test "after any history, the notices and statuses are the model's" (seed: u64, i
     for _ in 0..20 { board.take_any_step() }
     wait(5s)
     board.expect_the_model()
+  })
+}
+
+// A member who only ever asks for what's new, and keeps all that they've been told.
+type Poller { author: Size, heard: List<Notice> = [] }
+
+fn Poller.poll(edit self, board: Board, limit: Int) {
+  path = "/notices?limit={limit}&after={@heard.last()?.id else ""}"
+  var from: Text = ""
+  loop {
+    page = json.decode<Notices>(board.authors[@author].get("{path}&from={from}").body)
+    for notice in page.items {
+      @expect_news(board, notice)
+      @heard.push(notice)
+    }
+
+    from = page.next else return
+  }
+}
+
+fn Notice.is_on_same_pair(self, other: Notice) -> Bool {
+  @request.id == other.request.id and @lemma.id == other.lemma.id
+}
+
+// A notice is true when it's read, and only a change of the swaps can bring another on its pair.
+fn Poller.expect_news(self, board: Board, notice: Notice) {
+  board.expect_true(notice)
+  expect board.concerns(@author, notice.summary())
+  expect @heard.all(earlier => earlier.id < notice.id)
+  (request, lemma) = (board.requests[notice.request.id], board.lemmas[notice.lemma.id])
+  expect @heard.count(earlier => earlier.is_on_same_pair(notice))
+    <= min(request.declarations_since, lemma.declarations_since)
+}
+
+fn Poller.expect_up_to_date(self, board: Board) {
+  for notice in read_all(board.authors[@author], "/notices") {
+    latest = @heard.last_where(earlier => earlier.is_on_same_pair(notice))
+    expect latest?.id == notice.id and latest?.substitution == notice.substitution
+    expect latest?.summary() == notice.summary()
+  }
+}
+
+fn crash(edit rng: Rng) {
+  if rng.below(2) == 0 { kill() } else { power_loss() }
+  start([])
+}
+
+test "members who poll all along hear of every match, through crashes and changes of mind" (
+  seed: u64,
+  is_large: Bool,
+) with scenarios {
+  set_time_limit(2m)
+  scenarios.run(main.main, settings: maintainer_settings, () => {
+    var board = Board(seed, is_large)
+    var pollers = List.filled_by(board.authors.size, author => Poller { author })
+    for _ in 0..10 { board.take_any_step() }
+
+    // On a slow disk, polls and crashes come while the background work is unfinished.
+    set_disk_fault(:slow(100ms))
+    for _ in 0..20 {
+      swaps_before = board.swaps
+      board.take_any_step()
+      if board.rng.below(8) == 0 { crash(edit board.rng) }
+      for edit poller in pollers {
+        limit = 1 + board.rng.below(4)
+        if board.rng.below(3) == 0 { poller.poll(board, limit) }
+      }
+
+      if board.swaps != swaps_before and board.rng.below(2) == 0 { board.declare(swaps_before) }
+    }
+
+    set_disk_fault(:ok)
+    wait(10s)
+    board.expect_the_model()
+    for edit poller in pollers {
+      poller.poll(board, limit: 200)
+      poller.expect_up_to_date(board)
+    }
   })
 }

@@ -2,7 +2,9 @@
 import tasks
 import server/access_test { Customer }
 import server/request_search
-import server/scenarios { Reply, TestClient, anonymous, kill, start, stored_rows, wait }
+import server/scenarios {
+  Reply, TestClient, anonymous, kill, set_disk_fault, start, stored_rows, wait,
+}
 import ./clients { declare, draft, log_in, maintainer_settings, offer, sign_up, want }
 
 fn with_server(scenario: fn()) { scenarios.run(main, settings: maintainer_settings, scenario) }
@@ -230,6 +232,50 @@ test "authors hear again when a swap meets an assumption, or no longer does" wit
     third = notices_of(ann, after: second.text_at("items.0.id"))
     expect third.json_at("items.0.remaining_assumptions") == `["1 != 0"]`
     expect third.text_at("items.0.request.status") == "open"
+  })
+}
+
+// Reads a member's notices while a list of swaps is in force, and restores the list before it. The
+// slow disk keeps the requests from being searched in between.
+fn notices_during(member: TestClient, interim: List<Text>, restored: List<Text>) -> Reply {
+  emmy = log_in("emmy")
+  wait(5s)
+  set_disk_fault(:slow(100ms))
+  expect declare(emmy, interim).status() == 200
+  notices = member.get("/notices")
+  expect declare(emmy, restored).status() == 200
+  set_disk_fault(:ok)
+  notices
+}
+
+test "a member who polls while a swap is briefly withdrawn still hears of its matches"
+    with scenarios {
+  with_server(() => {
+    ann = sign_up("ann")
+    _ = declare(log_in("emmy"), ["+"])
+    _ = (offer(ann, "?a + 0 = ?a"), offer(ann, "p(?a + ?b)"))
+    for n in 1..=10 { _ = want(ann, "0 + {n} = {n}") }
+    wait(5s)
+    _ = want(ann, "p(1 + 2)")
+
+    [unaffected] = ids_in(notices_during(ann, interim: [], restored: ["+"])) else panic("not one")
+    expect ids_in(notices_of(ann, after: unaffected)).size == 10
+    expect ids_in(notices_of(ann))[0] == unaffected
+  })
+}
+
+test "a member who polls while a swap is briefly declared hears that assumptions remain after all"
+    with scenarios {
+  with_server(() => {
+    ann = sign_up("ann")
+    _ = offer(ann, "p(?a)", ["?a != 0"])
+    for n in 1..=10 { _ = want(ann, "p({n})", ["0 != {n}"]) }
+
+    too_good = notices_during(ann, interim: ["!="], restored: [])
+    expect too_good.json_at("items.9.remaining_assumptions") == "[]"
+    corrected = notices_of(ann, after: too_good.text_at("items.9.id"))
+    expect ids_in(corrected).size == 10
+    expect corrected.int_at("items.9.remaining_assumptions.size") == 1
   })
 }
 

@@ -70,10 +70,17 @@ fn compare(
     earlier?.saved?.substitution,
     outcome.substitution,
   )
+  announced = if earlier?.saved is some(saved)
+      and was_always_shown(state, lemma.sequent, request.sequent, saved) {
+    some(saved)
+  } else {
+    none
+  }
+
   pair = Pair {
     request_author_id: request.author_id,
     lemma_author_id: lemma.author_id,
-    saved: if best is some(found) { to_save(edit tx, found, earlier?.saved) } else { none },
+    saved: if best is some(found) { to_save(edit tx, found, announced) } else { none },
     is_undecided: outcome.gave_up and best?.answers_request() != true,
   }
 
@@ -104,6 +111,17 @@ fn best_match(
   found = matches.verify(swaps, lemma, request, substitution)
     else panic("the search only proposes true matches")
   if kept is some(standing) and standing.unmet.size <= found.unmet.size { standing } else { found }
+}
+
+// A notice is shown under the swaps of the moment, so a list that was soon replaced may have hidden
+// it, or changed its remaining assumptions. A member who polled just then has moved past its id.
+fn was_always_shown(state: State, lemma: Sequent, request: Sequent, saved: SavedMatch) -> Bool {
+  for row in state.interim_swaps.all().after(saved.id) {
+    shown = matches.verify(row.value(), lemma, request, saved.substitution)
+    if shown?.unmet.size != saved.unmet_count { return false }
+  }
+
+  true
 }
 
 // A new id is a new notice. A pair may be compared many times, so it gets one only if the match has

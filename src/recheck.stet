@@ -5,6 +5,7 @@ import server/jobs
 import server/saved_state { Tx }
 import ./matcher
 import ./state { database, State }
+import ./term { Swaps }
 import ./work { Recheck }
 
 const requests_per_change = 100
@@ -15,9 +16,17 @@ pub fn add_jobs(edit router: http.Router<Text>) {
   })
 }
 
-// If the symbol is already being rechecked, that starts over.
-pub fn start(edit state: State, symbol: Str, now: Moment) {
-  state.rechecks.put(symbol, Recheck { due: now })
+// Call this when the list `replaced` gives way to one that differs in the symbols `changed`. If one
+// of those is already being rechecked, that starts over.
+pub fn start(edit state: State, edit tx: Tx, replaced: Swaps, changed: Set<Text>) {
+  if changed.is_empty() { return }
+  if state.rechecks.size() == 0 and state.searches.size() == 0 {
+    state.interim_swaps.clear()  // Every notice is up to date.
+  } else {
+    state.interim_swaps.insert(tx.new_id(), replaced)
+  }
+
+  for symbol in changed { state.rechecks.put(symbol, Recheck { due: tx.now }) }
 }
 
 fn continue_recheck(edit state: State, edit tx: Tx, symbol: Str) {

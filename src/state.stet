@@ -12,6 +12,10 @@ pub type State {
   // Each symbol whose two arguments may be swapped, and when it was declared.
   pub swaps: store.Table<Text, Moment> = store.Table(),
 
+  // The lists of swaps that were replaced while searches were unfinished, each under an id from the
+  // moment that it was replaced. Members may have read their notices under these.
+  pub interim_swaps: store.Table<Text, Swaps> = store.Table(),
+
   pub pairs: store.Table<PairKey, Pair, store.InMemory, PairIndexes> = store.Table(),
   pub searches: store.Table<Text, Search, store.InMemory, SearchIndexes> = store.Table(),
   pub rechecks: store.Table<Text, Recheck, store.InMemory, RecheckIndexes> = store.Table(),
@@ -38,7 +42,8 @@ pub State is saved_state.Stored {
 
   fn rules(before: State, after: State, edit tx: Tx) {
     // A new table won't compile until it's listed here.
-    State { statements, swaps, pairs, searches: _, rechecks: _, cleanups: _ } = after
+    State { statements, swaps, pairs, interim_swaps: _, searches: _, rechecks: _, cleanups: _ } =
+      after
 
     // Readers see the name and not the id, so both have to be the member's.
     own_name = statements.all_new_values(

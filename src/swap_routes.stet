@@ -36,7 +36,7 @@ fn declare(maintainer: Staff<Text>, request: Request, declaration: Declaration) 
     (added, dropped) = (symbols.difference(declared), declared.difference(symbols))
     for symbol in added { state.swaps.insert(symbol, tx.now) }
     for symbol in dropped { state.swaps.remove(symbol) }
-    for symbol in added.union(dropped) { recheck.start(edit state, symbol, tx.now) }
+    recheck.start(edit state, edit tx, replaced: declared, changed: added.union(dropped))
     http.json_of(200, view(state))
   })
 }
