@@ -4,8 +4,9 @@ import server/http
 import server/jobs
 import server/saved_state { Tx }
 import ./matcher
+import ./matches { same, supplies }
 import ./state { database, State }
-import ./term { Swaps }
+import ./term { Sequent, Swaps, Term }
 import ./work { Recheck }
 
 const requests_per_change = 100
@@ -38,4 +39,44 @@ fn continue_recheck(edit state: State, edit tx: Tx, symbol: Str) {
   if batch.size < requests_per_change { return state.rechecks.remove(symbol) }
   due = work.next_turn(progress.due, tx.now)
   state.rechecks.put(symbol, Recheck { due, after: batch[batch.size - 1].0 })
+}
+
+// Two lists of swaps that agree on a request's operators give it the same matches, with the same
+// assumptions left.
+pub proof fn other_swaps_change_no_match(
+  before: Swaps,
+  after: Swaps,
+  request: Sequent,
+  term: Term,
+) {
+  require every symbol: Text {
+    if request.has_operator(symbol) { before.has(symbol) == after.has(symbol) }
+  }
+
+  claim same(before, term, request.conclusion) == same(after, term, request.conclusion)
+  claim supplies(before, request, term) == supplies(after, request, term)
+
+  only_its_operators_matter(before, after, term, request.conclusion)
+  prove every given in request.assumptions {
+    same(before, term, given) == same(after, term, given)
+  } by {
+    only_its_operators_matter(before, after, term, given)
+  }
+}
+
+proof fn only_its_operators_matter(before: Swaps, after: Swaps, a: Term, b: Term) {
+  require every symbol: Text {
+    if b.has_operator(symbol) { before.has(symbol) == after.has(symbol) }
+  }
+
+  claim same(before, a, b) == same(after, a, b)
+
+  if a is :apply(_, xs) and b is :apply(symbol, ys) {
+    prove if ys.size == 2 { b.has_operator(symbol) }
+    prove every i in 0..xs.size, j in 0..ys.size {
+      same(before, xs[i], ys[j]) == same(after, xs[i], ys[j])
+    } by {
+      only_its_operators_matter(before, after, xs[i], ys[j])
+    }
+  }
 }

@@ -1,8 +1,9 @@
 // A statement on the board, as it's stored.
 import json { Json }
 import server/store
+import ./matches { Substitution, filled, same }
 import ./shapes
-import ./term { Sequent }
+import ./term { Sequent, Swaps }
 
 pub type Kind = wanted | proved
 pub Kind is Json
@@ -33,6 +34,28 @@ pub fn Statement.shapes(self) -> List<Text> {
   }
 }
 
+// So whichever of a matching pair is searched for, one of its shapes is a key of the other.
+pub proof fn a_matching_pair_shares_a_shape(
+  swaps: Swaps,
+  lemma: Statement,
+  request: Statement,
+  substitution: Substitution,
+) {
+  require lemma.kind is :proved and request.kind is :wanted
+  require same(swaps, filled(lemma.sequent.conclusion, substitution), request.sequent.conclusion)
+  claim lemma.shapes() is [shape] and request.shapes().has(shape)
+
+  prove every shape: Text {
+    if shapes.has_shape(lemma.sequent.conclusion, shape) {
+      shapes.has_shape(request.sequent.conclusion, shape)
+    }
+  } by {
+    shapes.a_match_keeps_shapes(
+      swaps, lemma.sequent.conclusion, request.sequent.conclusion, substitution, shape,
+    )
+  }
+}
+
 pub data StatementIndexes {
   shape: store.Index<(Text, Text)>,
   request_operator: store.Index<Text>,
@@ -47,6 +70,14 @@ pub StatementIndexes is store.Indexes<Text, Statement> {
       if @shape.has(key) { (old @shape).has(key) or key.0 == statement.kind.name }
     }
 
+    // A search can find it by each of its shapes, and a recheck by each of a request's operators.
+    claim every shape in statement.shapes() { @shape.has((statement.kind.name, shape)) }
+    claim if statement.kind is :wanted {
+      every symbol: Text {
+        if statement.sequent.has_operator(symbol) { @request_operator.has(symbol) }
+      }
+    }
+
     for shape in statement.shapes() {
       invariant every key: (Text, Text) {
         if @shape.has(key) { (old @shape).has(key) or key.0 == statement.kind.name }
@@ -56,7 +87,12 @@ pub StatementIndexes is store.Indexes<Text, Statement> {
     }
 
     if statement.kind is :wanted {
-      for symbol in statement.sequent.operators() { @request_operator.add(symbol) }
+      operators = statement.sequent.operators().keys()
+      for done, symbol in operators {
+        invariant every i in 0..done { @request_operator.has(operators[i]) }
+
+        @request_operator.add(symbol)
+      }
     }
 
     @author.add(statement.author_id)

@@ -20,6 +20,8 @@ pub fn Term.depth(self) -> Int {
 
 // Returns the symbols that are applied to two arguments, which are those that a swap could affect.
 pub fn Sequent.operators(self) -> Set<Text> {
+  claim every symbol: Text { result.has(symbol) == @has_operator(symbol) }
+
   var operators = Set<Text>()
   @conclusion.add_operators(edit operators)
   for assumption in @assumptions { assumption.add_operators(edit operators) }
@@ -27,7 +29,22 @@ pub fn Sequent.operators(self) -> Set<Text> {
 }
 
 fn Term.add_operators(self, edit operators: Set<Text>) {
+  claim every symbol: Text {
+    operators.has(symbol) == ((old operators).has(symbol) or @has_operator(symbol))
+  }
+
   :apply(symbol, arguments) = self else return
   if arguments.size == 2 { operators.add(symbol) }
   for argument in arguments { argument.add_operators(edit operators) }
+}
+
+pub spec fn Sequent.has_operator(self, symbol: Text) -> Bool {
+  @conclusion.has_operator(symbol)
+    or any assumption in @assumptions { assumption.has_operator(symbol) }
+}
+
+pub spec fn Term.has_operator(self, symbol: Text) -> Bool {
+  self is :apply(applied, arguments)
+    and ((applied == symbol and arguments.size == 2)
+      or any argument in arguments { argument.has_operator(symbol) })
 }
