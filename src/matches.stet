@@ -1,5 +1,7 @@
 // Decides whether a substitution turns a lemma into a request. This module alone can make a Match,
 // so however a substitution was found, it's announced only after `verify` has passed it.
+part proofs/matches
+
 import ./term { Sequent, Swaps, Term }
 
 // Item n is what the lemma's variable n is filled with.
@@ -33,6 +35,22 @@ pub spec fn filled(term: Term, substitution: [Term]) -> Term {
 
 pub spec fn supplies(swaps: Swaps, request: Sequent, assumption: Term) -> Bool {
   any given in request.assumptions { same(swaps, assumption, given) }
+}
+
+// The substitution turns the lemma's conclusion into the request's.
+pub spec fn fits(swaps: Swaps, lemma: Sequent, request: Sequent, substitution: [Term]) -> Bool {
+  same(swaps, filled(lemma.conclusion, substitution), request.conclusion)
+}
+
+pub spec fn count_unmet(
+  swaps: Swaps,
+  lemma: Sequent,
+  request: Sequent,
+  substitution: [Term],
+) -> Int {
+  lemma.assumptions.count(
+    assumption => not supplies(swaps, request, filled(assumption, substitution))
+  )
 }
 
 pub fn verify(swaps: Swaps, lemma: Sequent, request: Sequent, substitution: [Term]) -> Match? {

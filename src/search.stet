@@ -3,9 +3,11 @@
 //
 // Matching with swaps is NP-complete, so the search gives up after a number of steps. It counts
 // steps and not time, so that the same two sequents always get the same answer.
-import ./matches { Substitution }
-import ./term { Sequent, Swaps }
-import ./term_graph { Graph, NodeId }
+part proofs/search
+
+import ./matches { Substitution, count_unmet, filled, fits, same, supplies }
+import ./term { Sequent, Swaps, Term }
+import ./term_graph { Graph, NodeId, are_distinct, spell_out, stands_for }
 
 pub const max_steps = 1_000_000
 
@@ -20,6 +22,17 @@ pub fn best_substitution(
   request: Sequent,
   step_limit: Int = max_steps,
 ) -> Outcome {
+  claim if result.substitution is some(found) { fits(swaps, lemma, request, found) }
+  claim if result.gave_up { result.steps >= step_limit }
+
+  // Unless it gives up, it misses no match, and no substitution leaves fewer assumptions unmet.
+  claim every other: Substitution {
+    if fits(swaps, lemma, request, other) and not result.gave_up {
+      result.substitution is some(found)
+        and count_unmet(swaps, lemma, request, found) <= count_unmet(swaps, lemma, request, other)
+    }
+  }
+
   (patterns, targets) = (Graph(swaps, lemma), Graph(swaps, request))
   problem = Problem { swaps, patterns, targets }
   start = Branch {
@@ -27,18 +40,31 @@ pub fn best_substitution(
     goals: [Goal { pattern: patterns.conclusion, target: targets.conclusion }],
   }
 
+  prove problem.is_valid()
+  prove problem.is_sound(start)
+  prove every values: Substitution {
+    if problem.is_match(values) { problem.leads_to(start, values) }
+  }
+
   var search = Search { pending: [start], steps: patterns.nodes.size + targets.nodes.size }
   while search.steps < step_limit and search.pending.pop() is some(branch) {
+    invariant search.is_sound(problem)
+    invariant every values: Substitution {
+      if problem.is_match(values) { search.covers(problem, values) }
+    }
+
     search.explore(problem, branch)
   }
 
-  substitution = search.best.map(best => List.filled_by(lemma.variable_count, number => {
-    if best.bindings[number] is some(id) {
-      targets.term(id)
-    } else {
-      :variable(request.variable_count + number)
-    }
-  }))
+  substitution = search.best.map(best => problem.substitution(best, request.variable_count))
+  prove every values: Substitution {
+    problem.is_match(values) == fits(swaps, lemma, request, values)
+      and problem.unmet_from(0, values) == count_unmet(swaps, lemma, request, values)
+  } by {
+    graphs_match_as_sequents_do(problem, lemma, request, values)
+  }
+
+  prove if search.best is some(best) and substitution is some(found) { problem.allows(best, found) }
 
   Outcome { substitution, gave_up: not search.pending.is_empty(), steps: search.steps }
 }
@@ -58,9 +84,42 @@ data Branch {
   unmet_count: Int = 0,
 }
 
+// The variables that the branch leaves open get the numbers from `first_unused` on.
+fn Problem.substitution(self, branch: Branch, first_unused: Size) -> Substitution {
+  proved require @is_valid()
+  claim @agrees(branch.bindings, result)
+
+  values: Substitution = List.filled_by(branch.bindings.size, number => {
+    if branch.bindings[number] is some(id) {
+      @targets.term(id)
+    } else {
+      :variable(first_unused + number)
+    }
+  })
+
+  prove every number in 0..branch.bindings.size {
+    if branch.bindings[number] is some(id) { @has_value(number, id, values) }
+  } by {
+    prove branch.bindings[number] is some(id)
+      and id < @targets.terms.size
+      and values[number] == @targets.terms[id]
+    matches.same_is_reflexive(@swaps, values[number])
+  }
+
+  values
+}
+
 type Search { pending: List<Branch>, best: Branch? = none, steps: Int }
 
 fn Search.explore(edit self, problem: Problem, take branch: Branch) {
+  proved require problem.is_valid() and @is_sound(problem) and problem.is_sound(branch)
+  claim @is_sound(problem)
+  claim every values: Substitution {
+    if (old self).covers(problem, values) or problem.leads_to(old branch, values) {
+      @covers(problem, values)
+    }
+  }
+
   @steps += branch.bindings.size + branch.choices.size  // for the copy that made this branch
   if not @settle_goals(problem, edit branch) or not @is_promising(problem, branch) { return }
 
@@ -71,12 +130,41 @@ fn Search.explore(edit self, problem: Problem, take branch: Branch) {
   } else if problem.patterns.assumptions.get(branch.next_assumption) is some(pattern) {
     branch.next_assumption += 1
     @pending.push(Branch { ..branch, unmet_count: branch.unmet_count + 1 })
-    for target in reverse problem.targets.assumptions {
-      @pending.push(Branch { ..branch, goals: [Goal { pattern, target }] })
-    }
+    @try_to_meet(problem, branch, pattern)
   } else {
     if branch.unmet_count == 0 { @pending.clear() }
     @best = branch
+  }
+}
+
+// Adds a branch for each of the request's assumptions that the pattern might be.
+fn Search.try_to_meet(edit self, problem: Problem, branch: Branch, pattern: NodeId) {
+  spec targets = problem.targets.assumptions
+  proved require every target in targets {
+    problem.is_sound(Branch { ..branch, goals: [Goal { pattern, target }] })
+  }
+
+  proved require @is_sound(problem)
+  claim @is_sound(problem)
+  claim every values: Substitution {
+    if (old self).covers(problem, values) or any target in targets {
+      problem.leads_to(Branch { ..branch, goals: [Goal { pattern, target }] }, values)
+    } {
+      @covers(problem, values)
+    }
+  }
+
+  for done, target in reverse problem.targets.assumptions {
+    invariant @is_sound(problem)
+    invariant every values: Substitution {
+      if (old self).covers(problem, values) or any i in done..targets.size {
+        problem.leads_to(Branch { ..branch, goals: [Goal { pattern, target: targets[i] }] }, values)
+      } {
+        @covers(problem, values)
+      }
+    }
+
+    @pending.push(Branch { ..branch, goals: [Goal { pattern, target }] })
   }
 }
 
@@ -86,7 +174,19 @@ fn swapped(pair: (Goal, Goal)) -> (Goal, Goal) {
 
 // Does all the matching that needs no choice, and returns false at a mismatch.
 fn Search.settle_goals(edit self, problem: Problem, edit branch: Branch) -> Bool {
+  proved require problem.is_valid()
+  claim if result { branch.goals.is_empty() }
+  claim branch.bindings.size == old branch.bindings.size
+  claim every values: Substitution {
+    problem.allows(old branch, values) == (result and problem.allows(branch, values))
+  }
+
   while branch.goals.pop() is some(goal) {
+    invariant branch.bindings.size == old branch.bindings.size
+    invariant every values: Substitution {
+      problem.allows(old branch, values) == problem.allows(branch, values)
+    }
+
     @steps += 1
     match problem.split(goal) {
       :mismatch => return false
@@ -94,14 +194,22 @@ fn Search.settle_goals(edit self, problem: Problem, edit branch: Branch) -> Bool
         if not may_bind(branch.bindings[number], goal.target) { return false }
         branch.bindings[number] = goal.target
       }
-      :in_order(patterns, targets) => for index, pattern in patterns {
-        branch.goals.push(Goal { pattern, target: targets[index] })
-      }
+      :in_order(patterns, targets) => add_goals(edit branch.goals, patterns, targets)
       :either_order(pair) => branch.choices.push(pair)
     }
   }
 
   true
+}
+
+fn add_goals(edit goals: List<Goal>, patterns: [NodeId], targets: [NodeId]) {
+  proved require patterns.size == targets.size
+  claim goals.size == old goals.size + patterns.size and (old goals).is_prefix_of(goals)
+  claim every i in 0..patterns.size {
+    goals[old goals.size + i] == Goal { pattern: patterns[i], target: targets[i] }
+  }
+
+  for index, pattern in patterns { goals.push(Goal { pattern, target: targets[index] }) }
 }
 
 fn may_bind(binding: NodeId?, target: NodeId) -> Bool { binding is none or binding == target }
@@ -110,6 +218,10 @@ fn may_bind(binding: NodeId?, target: NodeId) -> Bool { binding is none or bindi
 type Split = mismatch | variable(Size) | in_order([NodeId], [NodeId]) | either_order((Goal, Goal))
 
 fn Problem.split(self, goal: Goal) -> Split {
+  proved require @is_valid()
+  claim if result is :in_order(patterns, targets) { patterns.size == targets.size }
+  claim every values: Substitution { @holds(goal, values) == @split_holds(goal, result, values) }
+
   match @patterns.nodes[goal.pattern] {
     :variable(number) => :variable(number)
     :apply(symbol, patterns) => {
@@ -129,27 +241,55 @@ fn Problem.split(self, goal: Goal) -> Split {
 // Returns false only if the branch can't lead to a better answer than the best so far. Without this
 // look ahead, a late mismatch would be met again under every combination of the earlier swaps.
 fn Search.is_promising(edit self, problem: Problem, branch: Branch) -> Bool {
+  proved require problem.is_valid()
+  claim if result and @best is some(best) { branch.unmet_count < best.unmet_count }
+  claim every values: Substitution {
+    if not result and problem.allows(branch, values) {
+      @best is some(best) and best.unmet_count <= problem.cost(branch, values)
+    }
+  }
+
   for pair in branch.choices {
     if not @pair_may_fit(problem, branch, pair) { return false }
   }
 
   to_beat = @best?.unmet_count else return true
   var unmet_count = branch.unmet_count
-  for pattern in problem.patterns.assumptions[branch.next_assumption..] {
-    if not problem.targets.assumptions.any(target => @may_fit(problem, branch, Goal {
-      pattern,
-      target,
-    })) {
-      unmet_count += 1
+  for index in branch.next_assumption..problem.patterns.assumptions.size {
+    invariant branch.unmet_count <= unmet_count
+    invariant every values: Substitution {
+      if problem.agrees(branch.bindings, values) {
+        unmet_count + problem.unmet_from(index, values) <= problem.cost(branch, values)
+      }
     }
+
+    if not @may_be_met(problem, branch, problem.patterns.assumptions[index]) { unmet_count += 1 }
   }
 
   unmet_count < to_beat
 }
 
+fn Search.may_be_met(edit self, problem: Problem, branch: Branch, pattern: NodeId) -> Bool {
+  proved require problem.is_valid()
+  claim every values: Substitution {
+    if problem.agrees(branch.bindings, values) and problem.is_met(pattern, values) { result }
+  }
+
+  for target in problem.targets.assumptions {
+    if @may_fit(problem, branch, Goal { pattern, target }) { return true }
+  }
+
+  false
+}
+
 // Tests a goal as if each use of an unbound variable could be filled differently.
 // allow(may-not-terminate): each call goes down a level of the pattern, whose depth the parser limits
 fn Search.may_fit(edit self, problem: Problem, branch: Branch, goal: Goal) -> Bool {
+  proved require problem.is_valid()
+  claim every values: Substitution {
+    if problem.agrees(branch.bindings, values) and problem.holds(goal, values) { result }
+  }
+
   @steps += 1
   match problem.split(goal) {
     :mismatch => false
@@ -166,6 +306,11 @@ fn Search.may_fit(edit self, problem: Problem, branch: Branch, goal: Goal) -> Bo
 }
 
 fn Search.pair_may_fit(edit self, problem: Problem, branch: Branch, pair: (Goal, Goal)) -> Bool {
+  proved require problem.is_valid()
+  claim every values: Substitution {
+    if problem.agrees(branch.bindings, values) and problem.either_holds(pair, values) { result }
+  }
+
   for (first, second) in [pair, swapped(pair)] {
     if @may_fit(problem, branch, first) and @may_fit(problem, branch, second) { return true }
   }
