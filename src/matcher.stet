@@ -3,7 +3,7 @@
 import server/http
 import server/jobs
 import server/saved_state { Tx }
-import ./matches { Match, Substitution }
+import ./matches { Match, Substitution, count_unmet, fits }
 import ./pair { Pair, PairKey, SavedMatch }
 import ./search
 import ./state { database, State }
@@ -52,6 +52,19 @@ fn continue_search(edit state: State, edit tx: Tx, id: Str) {
   state.searches.put(id, progress)
 }
 
+spec fn is_true(saved: SavedMatch, swaps: Swaps, lemma: Sequent, request: Sequent) -> Bool {
+  fits(swaps, lemma, request, saved.substitution)
+    and saved.unmet_count == count_unmet(swaps, lemma, request, saved.substitution)
+}
+
+spec fn is_best(saved: SavedMatch, swaps: Swaps, lemma: Sequent, request: Sequent) -> Bool {
+  every other: Substitution {
+    if fits(swaps, lemma, request, other) {
+      saved.unmet_count <= count_unmet(swaps, lemma, request, other)
+    }
+  }
+}
+
 // Brings the pair's row up to date, and returns the number of steps that the search took.
 fn compare(
   edit state: State,
@@ -61,6 +74,32 @@ fn compare(
   request: Statement,
   lemma: Statement,
 ) -> Int {
+  claim if state.pairs.row(key)?.saved is some(saved) {
+    is_true(saved, swaps, lemma.sequent, request.sequent)
+  }
+
+  // If the lemma fits, the pair is left with its best match, or else is listed as undecided.
+  claim every other: Substitution {
+    if fits(swaps, lemma.sequent, request.sequent, other) {
+      state.pairs.row(key) is some(row)
+        and (row.is_undecided
+          or (row.saved is some(saved)
+            and saved.unmet_count <= count_unmet(swaps, lemma.sequent, request.sequent, other)))
+    }
+  }
+
+  claim if state.pairs.row(key)?.is_undecided == true { result >= search.max_steps }
+
+  // Comparing a pair again brings no second notice, if its match has stood and is still the best.
+  claim if (old state).pairs.row(key)?.saved is some(saved)
+      and is_true(saved, swaps, lemma.sequent, request.sequent)
+      and is_best(saved, swaps, lemma.sequent, request.sequent)
+      and was_always_shown(old state, lemma.sequent, request.sequent, saved) {
+    state.pairs.row(key)?.saved == saved
+  }
+
+  claim state.pairs.differs_only_at(old state.pairs, key)
+
   outcome = search.best_substitution(swaps, lemma.sequent, request.sequent)
   earlier = state.pairs.get(key)
   best = best_match(

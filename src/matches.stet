@@ -67,9 +67,17 @@ pub fn verify(swaps: Swaps, lemma: Sequent, request: Sequent, substitution: [Ter
     every i in found.unmet { i < lemma.assumptions.size }
   }
 
+  claim if result is some(found) {
+    found.unmet.size == count_unmet(swaps, lemma, request, substitution)
+  }
+
   if not is_same(swaps, fill(lemma.conclusion, substitution), request.conclusion) { return none }
   var unmet = List<Size>()
   for index, assumption in lemma.assumptions {
+    invariant unmet.size == lemma.assumptions[..index].count(
+      it => not supplies(swaps, request, filled(it, substitution))
+    )
+
     needed = fill(assumption, substitution)
     if not request.assumptions.any(given => is_same(swaps, needed, given)) { unmet.push(index) }
   }

@@ -2,7 +2,7 @@
 // row isn't sent by accident.
 import json { Json }
 import server/store
-import ./matches
+import ./matches { count_unmet, fits }
 import ./pair { Pair, PairKey }
 import ./printer { print }
 import ./state { State }
@@ -63,6 +63,20 @@ pub data MatchView is Json {
 
 // Returns none if the match no longer holds, as when one of its statements has been withdrawn.
 pub fn standing_match(state: State, swaps: Swaps, key: PairKey, pair: Pair) -> MatchView? {
+  claim if pair.saved is some(saved)
+      and state.statements.row(key.request_id) is some(request)
+      and state.statements.row(key.lemma_id) is some(lemma)
+      and fits(swaps, lemma.sequent, request.sequent, saved.substitution) {
+    result is some(shown)
+      and shown.id == saved.id
+      and shown.request.id == key.request_id
+      and shown.lemma.id == key.lemma_id
+      and shown.remaining_assumptions.size
+        == count_unmet(swaps, lemma.sequent, request.sequent, saved.substitution)
+  } else {
+    result is none
+  }
+
   saved = try pair.saved
   request = try state.statements.get(key.request_id)
   lemma = try state.statements.get(key.lemma_id)
