@@ -6,7 +6,7 @@ import server/scenarios { TestClient, kill, power_loss, set_disk_fault, start, w
 import ./clients { declare, draft, log_in, maintainer_settings, sign_up }
 import ./large_samples { Theme }
 import ./main
-import ./model { Sample }
+import ./model { Formula, Sample }
 import ./reading { Named }
 
 // The parts of the replies that a member reads.
@@ -29,9 +29,12 @@ data Notice is Json {
 data Notices is Json { items: List<Notice>, next: Text? }
 
 fn read_all(member: TestClient, path: Str) -> List<Notice> {
-  page = json.decode<Notices>(member.get("{path}?limit=200").body)
-  expect page.next is none
-  page.items
+  var notices = List<Notice>(), from: Text = ""
+  loop {
+    page = json.decode<Notices>(member.get("{path}?limit=200&from={from}").body)
+    notices.extend(page.items)
+    from = page.next else return notices
+  }
 }
 
 // A request's id and a lemma's, and the number of assumptions that remain.
@@ -222,6 +225,17 @@ fn Poller.expect_up_to_date(self, board: Board) {
   }
 }
 
+// Lets the background work finish, and expects that everyone has then heard of every match.
+fn Board.settle(self, edit pollers: List<Poller>) {
+  set_disk_fault(:ok)
+  wait(10s)
+  @expect_the_model()
+  for edit poller in pollers {
+    poller.poll(self, limit: 200)
+    poller.expect_up_to_date(self)
+  }
+}
+
 fn crash(edit rng: Rng) {
   if rng.below(2) == 0 { kill() } else { power_loss() }
   start([])
@@ -251,12 +265,85 @@ test "members who poll all along hear of every match, through crashes and change
       if board.swaps != swaps_before and board.rng.below(2) == 0 { board.declare(swaps_before) }
     }
 
-    set_disk_fault(:ok)
-    wait(10s)
-    board.expect_the_model()
-    for edit poller in pollers {
-      poller.poll(board, limit: 200)
-      poller.expect_up_to_date(board)
+    board.settle(edit pollers)
+  })
+}
+
+fn applied(symbol: Str, arguments: List<Formula> = []) -> Formula { :call(symbol, arguments) }
+
+// Which kind of statement there are many of.
+type Crowd = lemmas | requests
+
+// Posts 130 statements of one kind, and then on a slow disk one of the other, which matches them
+// all if `+` is declared. A change compares only 100 pairs, or sends 100 requests for a new search.
+fn Board.post_crowd(edit self, crowd: Crowd) {
+  (x, y, zero) = (Formula.unknown(0), Formula.unknown(1), applied("0"))
+  request = Sample { conclusion: applied("+", [zero, applied("1")]), assumptions: [] }
+
+  // These fall under three of the request's shapes, and the first needs the swap.
+  conclusions: List<Formula> = [applied("+", [x, zero]), applied("+", [x, y]), x]
+  lemmas = conclusions.map(conclusion => Sample { conclusion, assumptions: [] })
+  for n in 0..130 {
+    match crowd {
+      :lemmas => @post("proved", lemmas[max(n % 20 - 17, 0)])
+      :requests => @post("wanted", request)
     }
+  }
+
+  wait(5s)
+  set_disk_fault(:slow(100ms))
+  match crowd {
+    :lemmas => @post("wanted", request)
+    :requests => @post("proved", lemmas[0])
+  }
+}
+
+fn Board.crash_while_searching(edit self, edit pollers: List<Poller>) {
+  for _ in 0..3 {
+    wait(120ms)
+    crash(edit @rng)
+    for edit poller in pollers { poller.poll(self, limit: 200) }
+  }
+}
+
+test "a search or a recheck that takes several changes goes on after each crash" with scenarios {
+  set_time_limit(2m)
+  crowd = each(Crowd.all)
+  scenarios.run(main.main, settings: maintainer_settings, () => {
+    var board = Board(1, is_large: false)
+    var pollers = List.filled_by(board.authors.size, author => Poller { author })
+    board.declare(["+"])
+    board.post_crowd(crowd)
+    board.crash_while_searching(edit pollers)
+    board.settle(edit pollers)
+
+    board.declare([])
+    board.settle(edit pollers)
+    set_disk_fault(:slow(100ms))
+    board.declare(["+"])
+    board.crash_while_searching(edit pollers)
+    board.settle(edit pollers)
+    expect board.expected_matches().size == 130
+  })
+}
+
+test "no match is lost if a swap is restored at any stage of its recheck" with scenarios {
+  set_time_limit(2m)
+  (crowd, pause) = (each(Crowd.all), each(0ms, 150ms, 250ms, 450ms))
+  scenarios.run(main.main, settings: maintainer_settings, () => {
+    var board = Board(1, is_large: false)
+    var pollers = List.filled_by(board.authors.size, author => Poller { author })
+    board.declare(["+"])
+    board.post_crowd(crowd)
+    wait(5s)
+    board.post("proved", Sample { conclusion: :unknown(0), assumptions: [] })
+    wait(20s)
+
+    // The latest notices need no swap, so polling takes members past those that are hidden.
+    board.declare([])
+    wait(pause)
+    for edit poller in pollers { poller.poll(board, limit: 200) }
+    board.declare(["+"])
+    board.settle(edit pollers)
   })
 }

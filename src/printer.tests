@@ -1,6 +1,6 @@
 import random
 import ./large_samples
-import ./model
+import ./model { Formula }
 import ./parser
 import ./reading
 
@@ -62,4 +62,20 @@ test "a member reads what's printed as the formula that was posted" (seed: u64) 
   theme = large_samples.any_theme(edit rng)
   (posted, names) = (theme.any_request(edit rng).conclusion, model.any_names(edit rng))
   expect reading.formula_in(reprinted(posted.written(names)), names) == posted
+}
+
+test "a member reads any two operators, nested either way, as they were posted" {
+  (a, b) = (Formula.call("a", []), Formula.call("b", []))
+  for inner in applications_to(a, b) {
+    for posted in applications_to(inner, b) + applications_to(a, inner) {
+      expect reading.formula_in(reprinted(posted.written()), []) == posted
+    }
+  }
+}
+
+// Applies each operator in README.md's table. A prefix is given just the first operand.
+fn applications_to(left: Formula, right: Formula) -> List<Formula> {
+  model.levels.flat_map(((form, symbols)) => symbols.map(symbol => {
+    Formula.call(symbol, if form is :prefix { [left] } else { [left, right] })
+  }))
 }
