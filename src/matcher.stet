@@ -20,6 +20,11 @@ pub fn add_jobs(edit router: http.Router<Text>) {
 }
 
 pub fn start_search(edit state: State, id: Str, statement: Statement, now: Moment) {
+  // An unfinished search starts over, since the pairs behind it were compared under other swaps.
+  claim state.searches.row(id) is some(started)
+    and started.shapes == statement.shapes()
+    and started.after is none
+
   state.searches.put(id, Search { due: now, shapes: statement.shapes() })
 }
 

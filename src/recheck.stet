@@ -17,17 +17,44 @@ pub fn add_jobs(edit router: http.Router<Text>) {
   })
 }
 
-// Call this when the list `replaced` gives way to one that differs in the symbols `changed`. If one
-// of those is already being rechecked, that starts over.
-pub fn start(edit state: State, edit tx: Tx, replaced: Swaps, changed: Set<Text>) {
+pub fn replace_swaps(edit state: State, edit tx: Tx, symbols: Swaps) {
+  claim every symbol: Text { (state.swaps.row(symbol) is not none) == symbols.has(symbol) }
+
+  // If a symbol is already being rechecked, that starts over.
+  claim every symbol: Text {
+    state.swaps.row(symbol) == (old state).swaps.row(symbol) or is_at_start(state, symbol)
+  }
+
+  declared = state.swappable()
+  changed = symbols.difference(declared).union(declared.difference(symbols)).keys()
   if changed.is_empty() { return }
   if state.rechecks.size() == 0 and state.searches.size() == 0 {
     state.interim_swaps.clear()  // Every notice is up to date.
   } else {
-    state.interim_swaps.insert(tx.new_id(), replaced)
+    state.interim_swaps.insert(tx.new_id(), declared)
   }
 
-  for symbol in changed { state.rechecks.put(symbol, Recheck { due: tx.now }) }
+  for done, symbol in changed {
+    invariant every other: Text {
+      if changed[..done].has(other) {
+        (state.swaps.row(other) is not none) == symbols.has(other) and is_at_start(state, other)
+      } else {
+        state.swaps.row(other) == (old state).swaps.row(other)
+      }
+    }
+
+    if symbols.has(symbol) {
+      state.swaps.insert(symbol, tx.now)
+    } else {
+      state.swaps.remove(symbol)
+    }
+
+    state.rechecks.put(symbol, Recheck { due: tx.now })
+  }
+}
+
+spec fn is_at_start(state: State, symbol: Text) -> Bool {
+  state.rechecks.row(symbol) is some(recheck) and recheck.after is none
 }
 
 fn continue_recheck(edit state: State, edit tx: Tx, symbol: Str) {

@@ -42,8 +42,7 @@ pub State is saved_state.Stored {
 
   fn rules(before: State, after: State, edit tx: Tx) {
     // A new table won't compile until it's listed here.
-    State { statements, swaps, pairs, interim_swaps: _, searches: _, rechecks: _, cleanups: _ } =
-      after
+    State { statements, swaps, pairs, interim_swaps: _, searches, rechecks, cleanups: _ } = after
 
     // Readers see the name and not the id, so both have to be the member's.
     own_name = statements.all_new_values(
@@ -80,6 +79,15 @@ pub State is saved_state.Stored {
     by_maintainer = swaps.all_changes(before.swaps, (_, _, _) => tx.role >= maintainer_role)
     kept_by_maintainer = tx.keeps_rule("only a maintainer changes the swaps", by_maintainer)
     proved require kept_by_maintainer
+
+    search_follows =
+      statements.all_changes(before.statements, (id, _, now) => now is none or searches.has(id))
+    kept_search_follows = tx.keeps_rule("a new statement is searched", search_follows)
+    proved require kept_search_follows
+
+    recheck_follows = swaps.all_changes(before.swaps, (symbol, _, _) => rechecks.has(symbol))
+    kept_recheck_follows = tx.keeps_rule("a changed swap is rechecked", recheck_follows)
+    proved require kept_recheck_follows
 
     rightly_addressed = pairs.all_changes(before.pairs, (key, _, now) => {
       pair = now else return true

@@ -17,6 +17,18 @@ fn statement_by(author: Member) -> Statement {
   }
 }
 
+// These save the background work that has to follow, so that a test breaks only the rule it's
+// about.
+fn State.post(edit self, id: Str, statement: Statement) {
+  @statements.put(id, statement)
+  @searches.put(id, Search { due: Moment.epoch(), shapes: [] })
+}
+
+fn State.declare(edit self, symbol: Str) {
+  @swaps.insert(symbol, Moment.epoch())
+  @rechecks.put(symbol, Recheck { due: Moment.epoch() })
+}
+
 // Emmy is the maintainer.
 data Club { ann: Member, bo: Member, emmy: Member, accounts: members.Members }
 
@@ -49,7 +61,7 @@ test "only its author or a maintainer withdraws a statement" {
 }
 
 fn Club.may_post(self, member: Member, signed_as: Member) -> Bool {
-  @allows(member, state => state.statements.insert("1", statement_by(signed_as)))
+  @allows(member, state => state.post("1", statement_by(signed_as)))
 }
 
 test "a member posts only in their own name" {
@@ -68,28 +80,33 @@ test "a member posts only in their own name" {
 test "a statement is never edited" {
   club = Club()
   edited = Statement { ..statement_by(club.ann), kind: :proved }
-  expect not club.allows(club.ann, state => state.statements.put("0", edited))
+  expect not club.allows(club.ann, state => state.post("0", edited))
 }
 
 test "a member has at most 10,000 statements" {
   (club, count) = (Club(), each(10_000, 10_001))
   statement = statement_by(club.ann)
-  allowed =
-    club.allows(club.ann, state => for i in 1..count { state.statements.insert("{i}", statement) })
+  allowed = club.allows(club.ann, state => for i in 1..count { state.post("{i}", statement) })
   expect allowed == (count == 10_000)
 }
 
 test "only a maintainer changes the swaps" {
   club = Club()
-  expect club.allows(club.emmy, state => state.swaps.insert("+", Moment.epoch()))
-  expect not club.allows(club.ann, state => state.swaps.insert("+", Moment.epoch()))
+  expect club.allows(club.emmy, state => state.declare("+"))
+  expect not club.allows(club.ann, state => state.declare("+"))
+}
+
+test "a new statement or a changed swap is saved with its search" {
+  club = Club()
+  expect not club.allows(club.bo, state => state.statements.insert("1", statement_by(club.bo)))
+  expect not club.allows(club.emmy, state => state.swaps.insert("+", Moment.epoch()))
 }
 
 // Bo posts the lemma "1", and a match is saved.
 fn Club.may_save(self, request_id: Str, requester: Member, lemma_id: Str, prover: Member) -> Bool {
   saved = SavedMatch { substitution: [], unmet_count: 0, id: "m", found_at: Moment.epoch() }
   @allows(@bo, state => {
-    state.statements.insert("1", Statement { ..statement_by(@bo), kind: :proved })
+    state.post("1", Statement { ..statement_by(@bo), kind: :proved })
     state.pairs.insert(
       PairKey { request_id, lemma_id },
       Pair {

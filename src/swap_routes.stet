@@ -32,11 +32,7 @@ fn declare(maintainer: Staff<Text>, request: Request, declaration: Declaration) 
   }
 
   database.write(request, maintainer, (state, tx) => {
-    declared = state.swappable()
-    (added, dropped) = (symbols.difference(declared), declared.difference(symbols))
-    for symbol in added { state.swaps.insert(symbol, tx.now) }
-    for symbol in dropped { state.swaps.remove(symbol) }
-    recheck.start(edit state, edit tx, replaced: declared, changed: added.union(dropped))
+    recheck.replace_swaps(edit state, edit tx, symbols)
     http.json_of(200, view(state))
   })
 }
