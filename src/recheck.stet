@@ -84,11 +84,7 @@ pub proof fn other_swaps_change_no_match(
   claim supplies(before, request, term) == supplies(after, request, term)
 
   only_its_operators_matter(before, after, term, request.conclusion)
-  prove every given in request.assumptions {
-    same(before, term, given) == same(after, term, given)
-  } by {
-    only_its_operators_matter(before, after, term, given)
-  }
+  prove every given in request.assumptions { same(before, term, given) == same(after, term, given) }
 }
 
 proof fn only_its_operators_matter(before: Swaps, after: Swaps, a: Term, b: Term) {
@@ -98,8 +94,7 @@ proof fn only_its_operators_matter(before: Swaps, after: Swaps, a: Term, b: Term
 
   claim same(before, a, b) == same(after, a, b)
 
-  if a is :apply(_, xs) and b is :apply(symbol, ys) {
-    prove if ys.size == 2 { b.has_operator(symbol) }
+  if a is :apply(_, xs) and b is :apply(_, ys) {
     prove every i in 0..xs.size, j in 0..ys.size {
       same(before, xs[i], ys[j]) == same(after, xs[i], ys[j])
     } by {

@@ -43,16 +43,11 @@ pub proof fn renaming_keeps_a_match(
       same(swaps, filled(pattern, carried), filled(target, request_renaming))
     }
   } by {
+    // `carried` does three fillings in turn, and the last of them is done to both sides.
     spec undone = composed(lemma_undoing, substitution)
     filling_twice_composes(pattern, lemma_undoing, substitution)
     filling_twice_composes(pattern, undone, request_renaming)
     matches.filling_keeps_same(swaps, filled(pattern, undone), target, request_renaming)
-  }
-
-  prove every i in 0..lemma.assumptions.size {
-    if supplies(swaps, request, filled(lemma.assumptions[i], substitution)) {
-      supplies(swaps, new_request, filled(new_lemma.assumptions[i], carried))
-    }
   }
 }
 

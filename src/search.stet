@@ -40,12 +40,6 @@ pub fn best_substitution(
     goals: [Goal { pattern: patterns.conclusion, target: targets.conclusion }],
   }
 
-  prove problem.is_valid()
-  prove problem.is_sound(start)
-  prove every values: Substitution {
-    if problem.is_match(values) { problem.leads_to(start, values) }
-  }
-
   var search = Search { pending: [start], steps: patterns.nodes.size + targets.nodes.size }
   while search.steps < step_limit and search.pending.pop() is some(branch) {
     invariant search.is_sound(problem)
@@ -57,6 +51,8 @@ pub fn best_substitution(
   }
 
   substitution = search.best.map(best => problem.substitution(best, request.variable_count))
+
+  // The loop's invariants are about the graphs, and the claims are about the sequents.
   prove every values: Substitution {
     problem.is_match(values) == fits(swaps, lemma, request, values)
       and problem.unmet_from(0, values) == count_unmet(swaps, lemma, request, values)
@@ -100,9 +96,6 @@ fn Problem.substitution(self, branch: Branch, first_unused: Size) -> Substitutio
   prove every number in 0..branch.bindings.size {
     if branch.bindings[number] is some(id) { @has_value(number, id, values) }
   } by {
-    prove branch.bindings[number] is some(id)
-      and id < @targets.terms.size
-      and values[number] == @targets.terms[id]
     matches.same_is_reflexive(@swaps, values[number])
   }
 
@@ -154,16 +147,7 @@ fn Search.try_to_meet(edit self, problem: Problem, branch: Branch, pattern: Node
     }
   }
 
-  for done, target in reverse problem.targets.assumptions {
-    invariant @is_sound(problem)
-    invariant every values: Substitution {
-      if (old self).covers(problem, values) or any i in done..targets.size {
-        problem.leads_to(Branch { ..branch, goals: [Goal { pattern, target: targets[i] }] }, values)
-      } {
-        @covers(problem, values)
-      }
-    }
-
+  for target in reverse problem.targets.assumptions {
     @pending.push(Branch { ..branch, goals: [Goal { pattern, target }] })
   }
 }

@@ -67,6 +67,5 @@ fn is_answer(swaps: Swaps, lemma: Sequent, request: Sequent, substitution: Subst
   claim result == answers(swaps, lemma, request, substitution)
 
   found = matches.verify(swaps, lemma, request, substitution) else return false
-  prove if found.unmet.first() is some(index) { found.unmet.has(index) }
   found.answers_request()
 }

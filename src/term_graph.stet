@@ -110,13 +110,7 @@ fn Builder.add_all(edit self, swaps: Swaps, written: [Term]) -> List<NodeId> {
   claim all_stand_for(swaps, @terms, result, written)
 
   var ids = List<NodeId>()
-  for done, term in written {
-    invariant @is_valid(swaps) and (old @terms).is_prefix_of(@terms)
-    invariant ids.size == done
-      and every i in 0..done { stands_for(swaps, @terms, ids[i], written[i]) }
-
-    ids.push(@add(swaps, term))
-  }
+  for term in written { ids.push(@add(swaps, term)) }
 
   ids
 }

@@ -55,10 +55,13 @@ pub proof fn same_terms_compare_alike(swaps: Swaps, a: Term, like_a: Term, b: Te
   require same(swaps, a, like_a) and same(swaps, b, like_b)
   claim same(swaps, a, b) == same(swaps, like_a, like_b)
 
+  // From `like_a` through `a` and `b` to `like_b`.
   same_is_symmetric(swaps, a, like_a)
-  same_is_symmetric(swaps, b, like_b)
   same_is_transitive(swaps, like_a, a, b)
   same_is_transitive(swaps, like_a, b, like_b)
+
+  // And from `a` through the other two to `b`.
+  same_is_symmetric(swaps, b, like_b)
   same_is_transitive(swaps, a, like_a, like_b)
   same_is_transitive(swaps, a, like_b, b)
 }

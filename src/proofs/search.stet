@@ -205,8 +205,6 @@ proof fn assumptions_are_counted_alike(
       )
     }
 
-    prove problem.is_met(pattern, values)
-      == supplies(problem.swaps, request, filled(needed, values))
     assumptions_are_counted_alike(problem, lemma, request, values, index + 1)
   }
 }

@@ -50,9 +50,4 @@ proof fn same_terms_have_one_id(swaps: Swaps, builder: Builder, i: NodeId, j: No
       same_terms_have_one_id(swaps, builder, xs[m], ys[n])
     }
   }
-
-  prove if same(swaps, terms[i], terms[j]) { are_alike(swaps, nodes[i], nodes[j]) }
-  prove if are_alike(swaps, nodes[i], nodes[j]) {
-    key_of(swaps, nodes[i]) == key_of(swaps, nodes[j])
-  }
 }
