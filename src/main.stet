@@ -2,10 +2,12 @@
 //
 // What keeps each of the rules in NOTES.md:
 // 1. A substitution is real. Only `matches.verify` makes a Match, and a notice is written from one.
-// 2. A request stays open. That's the claim on `status.of_request`, and meaning.stet has the
+// 2. A request stays open. Those are the claims on `status.of_request`, and meaning.stet has the
 //    reason.
-// 3. Renaming changes nothing. The parser numbers the variables, and matching never sees a name.
-// 4. Both authors hear, once. A search is saved with its statement, and one row is both notices.
+// 3. Renaming changes nothing. The parser numbers the variables, matching never sees a name, and
+//    renaming.stet shows that the numbers don't matter either.
+// 4. Both authors hear, once. `State.rules` has a search saved with each statement, the claims on
+//    `matcher.compare` say what it finds, and one row is both notices. history.tests has the rest.
 // 5 and 6. Who may do what. `State.rules` says that, and every route and job is proved to keep it.
 
 import cores
