@@ -235,6 +235,22 @@ test "authors hear again when a swap meets an assumption, or no longer does" wit
   })
 }
 
+test "authors hear again when a swap changes which assumption remains" with scenarios {
+  with_server(() => {
+    (emmy, ann) = (log_in("emmy"), sign_up("ann"))
+    _ = declare(emmy, ["+"])
+    _ = offer(emmy, "p(?a)", ["0 < ?a + 1", "?a * 2 != 0"])
+    _ = want(ann, "p(x)", ["0 < 1 + x", "2 * x != 0"])
+    first = notices_of(ann)
+    expect first.json_at("items.0.remaining_assumptions") == `["x * 2 != 0"]`
+
+    _ = declare(emmy, ["*"])
+    news = notices_of(ann, after: first.text_at("items.0.id"))
+    expect ids_in(news).size == 1 and ids_in(notices_of(emmy)) == ids_in(news)
+    expect news.json_at("items.0.remaining_assumptions") == `["0 < x + 1"]`
+  })
+}
+
 // Reads a member's notices while a list of swaps is in force, and restores the list before it. The
 // slow disk keeps the requests from being searched in between.
 fn notices_during(member: TestClient, interim: List<Text>, restored: List<Text>) -> Reply {
