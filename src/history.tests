@@ -221,7 +221,7 @@ fn Poller.expect_up_to_date(self, board: Board) {
   for notice in read_all(board.authors[@author], "/notices") {
     latest = @heard.last_where(earlier => earlier.is_on_same_pair(notice))
     expect latest?.id == notice.id and latest?.substitution == notice.substitution
-    expect latest?.summary() == notice.summary()
+    expect latest?.remaining_assumptions == notice.remaining_assumptions
   }
 }
 
@@ -270,6 +270,41 @@ test "members who poll all along hear of every match, through crashes and change
 }
 
 fn applied(symbol: Str, arguments: List<Formula> = []) -> Formula { :call(symbol, arguments) }
+
+// Each assumption has an operator of its own, and so is met or not by one swap.
+fn sample_about(operators: [Text], left: Formula, right: Formula) -> Sample {
+  assumptions = operators.map(operator => applied(operator, [left, right]))
+  Sample { conclusion: applied("p", [Formula.unknown(0)]), assumptions }
+}
+
+test "members know which assumptions remain, however the swaps are traded" (seed: u64)
+    with scenarios {
+  set_time_limit(2m)
+  scenarios.run(main.main, settings: maintainer_settings, () => {
+    var board = Board(seed, is_large: false)
+    var pollers = List.filled_by(board.authors.size, author => Poller { author })
+    var operators: List<Text> = ["+", "*", "=", "f"]
+    (x, zero) = (Formula.unknown(0), applied("0"))
+    board.post("proved", sample_about(operators, x, zero))
+    for count in 2..=4 {
+      board.post("wanted", sample_about(operators[..count], zero, x))
+    }
+
+    // On a slow disk, a list may be replaced before any request has been searched under it.
+    for _ in 0..4 {
+      set_disk_fault(:slow(100ms))
+      for _ in 0..=board.rng.below(3) {
+        board.rng.shuffle(edit operators)
+        board.declare(copy operators[..1 + board.rng.below(2)])
+        for edit poller in pollers {
+          if board.rng.below(2) == 0 { poller.poll(board, limit: 200) }
+        }
+      }
+
+      board.settle(edit pollers)
+    }
+  })
+}
 
 // Which kind of statement there are many of.
 type Crowd = lemmas | requests

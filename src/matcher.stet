@@ -70,6 +70,23 @@ spec fn is_best(saved: SavedMatch, swaps: Swaps, lemma: Sequent, request: Sequen
   }
 }
 
+// Under each list of swaps that was replaced since the match was saved, it held, and left the very
+// assumptions that it leaves now.
+spec fn has_stood(
+  state: State,
+  saved: SavedMatch,
+  swaps: Swaps,
+  lemma: Sequent,
+  request: Sequent,
+) -> Bool {
+  every id: Text {
+    if id > saved.id and state.interim_swaps.row(id) is some(past) {
+      matches.verify(past, lemma, request, saved.substitution)
+        == matches.verify(swaps, lemma, request, saved.substitution)
+    }
+  }
+}
+
 // Brings the pair's row up to date, and returns the number of steps that the search took.
 fn compare(
   edit state: State,
@@ -99,8 +116,15 @@ fn compare(
   claim if (old state).pairs.row(key)?.saved is some(saved)
       and is_true(saved, swaps, lemma.sequent, request.sequent)
       and is_best(saved, swaps, lemma.sequent, request.sequent)
-      and was_always_shown(old state, lemma.sequent, request.sequent, saved) {
+      and has_stood(old state, saved, swaps, lemma.sequent, request.sequent) {
     state.pairs.row(key)?.saved == saved
+  }
+
+  // Any other match gets a new notice, so that a member who polls isn't left with an outdated one.
+  claim if state.pairs.row(key)?.saved is some(saved) {
+    Tx.new_id returned saved.id
+      or ((old state).pairs.row(key)?.saved == saved
+        and has_stood(old state, saved, swaps, lemma.sequent, request.sequent))
   }
 
   claim state.pairs.differs_only_at(old state.pairs, key)

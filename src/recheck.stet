@@ -25,6 +25,11 @@ pub fn replace_swaps(edit state: State, edit tx: Tx, symbols: Swaps) {
     state.swaps.row(symbol) == (old state).swaps.row(symbol) or is_at_start(state, symbol)
   }
 
+  // Members may have read their notices under the list that's replaced, so it's remembered.
+  claim if (old state).swappable() != symbols {
+    any id: Text { state.interim_swaps.row(id) == (old state).swappable() }
+  }
+
   declared = state.swappable()
   changed = symbols.difference(declared).union(declared.difference(symbols)).keys()
   if changed.is_empty() { return }
