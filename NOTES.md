@@ -30,9 +30,9 @@
 - A pair that the search gives up on is the one exception to rule 4. If a match had been found by
   then, it's announced, though a better one may exist.
 - Someone who wrote both statements gets one notice.
-- When the swaps change, requests are searched again. A match whose substitution or number of
-  remaining assumptions changes gets a new notice, in place of its old one. That's so even if the
-  swaps are changed straight back, so that someone who polled in between hears how things ended.
+- When the swaps change, requests are searched again. A match whose substitution or remaining
+  assumptions change gets a new notice, in place of its old one. That's so even if the swaps are
+  changed straight back, so that someone who polled in between hears how things ended.
 - When a statement or a swap is withdrawn, the matches that relied on it vanish at once, with their
   notices, and their requests reopen. Nobody is told of a match that has vanished.
 - A statement can't be edited. Withdraw it and post it again. Duplicates are allowed.

@@ -278,10 +278,10 @@ test "a member who polls while a swap is briefly withdrawn still hears of its ma
     expect ids_in(notices_of(ann, after: unaffected)).size == 10
     expect ids_in(notices_of(ann))[0] == unaffected
 
-    // The list that was briefly in force is forgotten at the next change on a quiet board.
-    expect stored_rows("interim_swaps").size == 1
+    // A change on a quiet board forgets every list but the one that it replaces.
+    expect stored_rows("interim_swaps").size == 2
     _ = declare(log_in("emmy"), ["+", "*"])
-    expect stored_rows("interim_swaps").is_empty()
+    expect stored_rows("interim_swaps").size == 1
   })
 }
 

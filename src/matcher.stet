@@ -80,9 +80,9 @@ spec fn has_stood(
   request: Sequent,
 ) -> Bool {
   every id: Text {
-    if id > saved.id and state.interim_swaps.row(id) is some(past) {
-      matches.verify(past, lemma, request, saved.substitution)
-        == matches.verify(swaps, lemma, request, saved.substitution)
+    if id > saved.id and state.past_swaps.row(id) is some(past) {
+      matches.verify(past, lemma, request, saved.substitution)?.unmet
+        == matches.verify(swaps, lemma, request, saved.substitution)?.unmet
     }
   }
 }
@@ -138,9 +138,8 @@ fn compare(
     earlier?.saved?.substitution,
     outcome.substitution,
   )
-  announced = if earlier?.saved is some(saved)
-      and was_always_shown(state, lemma.sequent, request.sequent, saved) {
-    some(saved)
+  saved = if best is some(found) {
+    some(to_save(state, edit tx, lemma.sequent, request.sequent, found, earlier?.saved))
   } else {
     none
   }
@@ -148,7 +147,7 @@ fn compare(
   pair = Pair {
     request_author_id: request.author_id,
     lemma_author_id: lemma.author_id,
-    saved: if best is some(found) { to_save(edit tx, found, announced) } else { none },
+    saved,
     is_undecided: outcome.gave_up and best?.answers_request() != true,
   }
 
@@ -181,26 +180,46 @@ fn best_match(
   if kept is some(standing) and standing.unmet.size <= found.unmet.size { standing } else { found }
 }
 
-// A notice is shown under the swaps of the moment, so a list that was soon replaced may have hidden
-// it, or changed its remaining assumptions. A member who polled just then has moved past its id.
-fn was_always_shown(state: State, lemma: Sequent, request: Sequent, saved: SavedMatch) -> Bool {
-  for row in state.interim_swaps.all().after(saved.id) {
-    shown = matches.verify(row.value(), lemma, request, saved.substitution)
-    if shown?.unmet.size != saved.unmet_count { return false }
-  }
-
-  true
-}
-
 // A new id is a new notice. A pair may be compared many times, so it gets one only if the match has
 // changed.
-fn to_save(edit tx: Tx, found: Match, earlier: SavedMatch?) -> SavedMatch {
+fn to_save(
+  state: State,
+  edit tx: Tx,
+  lemma: Sequent,
+  request: Sequent,
+  found: Match,
+  earlier: SavedMatch?,
+) -> SavedMatch {
   unmet_count = found.unmet.size
   if earlier is some(saved)
       and saved.substitution == found.substitution
-      and saved.unmet_count == unmet_count {
+      and saved.unmet_count == unmet_count
+      and was_always_shown(state, saved.id, lemma, request, found) {
     return saved
   }
 
   SavedMatch { substitution: found.substitution, unmet_count, id: tx.new_id(), found_at: tx.now }
+}
+
+// A notice is shown under the swaps of the moment, so an earlier list may have hidden it, or left
+// other assumptions. A member who polled back then has moved past its id.
+fn was_always_shown(
+  state: State,
+  notice_id: Str,
+  lemma: Sequent,
+  request: Sequent,
+  found: Match,
+) -> Bool {
+  claim result == every id: Text {
+    if id > notice_id and state.past_swaps.row(id) is some(past) {
+      matches.verify(past, lemma, request, found.substitution)?.unmet == found.unmet
+    }
+  }
+
+  for row in state.past_swaps.all().after(notice_id) {
+    shown = matches.verify(row.value(), lemma, request, found.substitution)
+    if shown?.unmet != found.unmet { return false }
+  }
+
+  true
 }

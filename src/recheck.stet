@@ -27,17 +27,16 @@ pub fn replace_swaps(edit state: State, edit tx: Tx, symbols: Swaps) {
 
   // Members may have read their notices under the list that's replaced, so it's remembered.
   claim if (old state).swappable() != symbols {
-    any id: Text { state.interim_swaps.row(id) == (old state).swappable() }
+    any id: Text { state.past_swaps.row(id) == (old state).swappable() }
   }
 
   declared = state.swappable()
   changed = symbols.difference(declared).union(declared.difference(symbols)).keys()
   if changed.is_empty() { return }
-  if state.rechecks.size() == 0 and state.searches.size() == 0 {
-    state.interim_swaps.clear()  // Every notice is up to date.
-  } else {
-    state.interim_swaps.insert(tx.new_id(), declared)
-  }
+
+  // With no work left, every notice is up to date, so the lists before this one no longer matter.
+  if state.rechecks.size() == 0 and state.searches.size() == 0 { state.past_swaps.clear() }
+  state.past_swaps.insert(tx.new_id(), declared)
 
   for done, symbol in changed {
     invariant every other: Text {

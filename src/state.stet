@@ -12,9 +12,9 @@ pub type State {
   // Each symbol whose two arguments may be swapped, and when it was declared.
   pub swaps: store.Table<Text, Moment> = store.Table(),
 
-  // The lists of swaps that were replaced while searches were unfinished, each under an id from the
-  // moment that it was replaced. Members may have read their notices under these.
-  pub interim_swaps: store.Table<Text, Swaps> = store.Table(),
+  // The latest lists of swaps to be replaced, each under an id from the moment that it was. Members
+  // may have read their notices under these.
+  pub past_swaps: store.Table<Text, Swaps> = store.Table(),
 
   pub pairs: store.Table<PairKey, Pair, store.InMemory, PairIndexes> = store.Table(),
   pub searches: store.Table<Text, Search, store.InMemory, SearchIndexes> = store.Table(),
@@ -22,7 +22,7 @@ pub type State {
   pub cleanups: store.Table<Text, Cleanup, store.InMemory, CleanupIndexes> = store.Table(),
 }
 
-pub State is store.Tables
+pub State is store.Tables { past_swaps as "interim_swaps" }
 
 pub const database = saved_state.Database<State>.new()
 
@@ -42,7 +42,7 @@ pub State is saved_state.Stored {
 
   fn rules(before: State, after: State, edit tx: Tx) {
     // A new table won't compile until it's listed here.
-    State { statements, swaps, pairs, interim_swaps: _, searches, rechecks, cleanups: _ } = after
+    State { statements, swaps, pairs, past_swaps: _, searches, rechecks, cleanups: _ } = after
 
     // Readers see the name and not the id, so both have to be the member's.
     own_name = statements.all_new_values(
