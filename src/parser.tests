@@ -57,6 +57,11 @@ test "a mistake is named and located" {
   expect problem_in("a < b <= c") == :chained
 }
 
+test "a full stop doesn't make another variable or another number" {
+  expect problem_in("?a + 0 = ?a.") is not none
+  expect problem_in("?a * 0 = 0.") is not none
+}
+
 test "each limit is exact" {
   expect problem_in("a".repeat(64)) is none and problem_in("a".repeat(65)) == :long_name
   expect problem_in("1".repeat(64)) is none and problem_in("1".repeat(65)) == :long_name
