@@ -62,6 +62,16 @@ test "a full stop doesn't make another variable or another number" {
   expect problem_in("?a * 0 = 0.") is not none
 }
 
+test "punctuation is never taken into the name or the number before it" {
+  word = each("?a", "?x₁", "?α'", "?m.1", "pi", "Nat.zero", "0", "1.5")
+  mark = each(".", "..", "...", "…", ",", ";", ":", "?", "!", "\"", "$", "\\")
+  after = each("", " ", " + 1", "+1", " = ?b")
+  expect problem_in("1 * {word}{after}") is none
+  expect problem_in("f({word}{mark})") is not none
+  expect problem_in("1 * {word}{mark}{after}") is not none
+  expect problem_in("{word}{mark}(1)") is not none
+}
+
 test "each limit is exact" {
   expect problem_in("a".repeat(64)) is none and problem_in("a".repeat(65)) == :long_name
   expect problem_in("1".repeat(64)) is none and problem_in("1".repeat(65)) == :long_name
