@@ -18,6 +18,7 @@ pub table Problem  | message: Literal {
   applied_variable | "a variable can't take arguments"
   chained          | "these operators can't be chained without parentheses"
   long_name        | "a name or a number may have at most 64 bytes"
+  final_dot        | "a name or a number can't end with a dot"
   too_many_symbols | "a statement may have at most 256 symbols"
   too_deep         | "a formula may be at most 64 levels deep"
 }
@@ -143,19 +144,21 @@ fn Parser.arguments(edit self) -> List<Term> {
 
 fn Parser.name(edit self) -> Text? {
   if not unicode.is_letter(try @input.peek()) { return none }
-  name: Text = @input.eat_chars_while(continues_name)
-  if name.size > max_name_bytes { fail @error(:long_name) }
-  name
+  @word(continues_name)
 }
 
 fn continues_name(c: Char) -> Bool {
   unicode.is_letter(c) or c is '0'..='9' | '₀'..='₉' | '_' | '.' | '\''
 }
 
-fn Parser.number(edit self) -> Text {
-  number: Text = @input.eat_chars_while(c => c is '0'..='9' | '.')
-  if number.size > max_name_bytes { fail @error(:long_name) }
-  number
+fn Parser.number(edit self) -> Text { @word(c => c is '0'..='9' | '.') }
+
+// Reads a name or a number. If it could end with a full stop, `?a.` would be a second variable.
+fn Parser.word(edit self, continues: fn(Char) -> Bool) -> Text {
+  word: Text = @input.eat_chars_while(continues)
+  if word.size > max_name_bytes { fail @error(:long_name) }
+  if word.ends_with(".") { fail @error(:final_dot) }
+  word
 }
 
 fn Parser.close(edit self) {

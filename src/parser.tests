@@ -58,8 +58,8 @@ test "a mistake is named and located" {
 }
 
 test "a full stop doesn't make another variable or another number" {
-  expect problem_in("?a + 0 = ?a.") is not none
-  expect problem_in("?a * 0 = 0.") is not none
+  expect problem_in("?a + 0 = ?a.") == :final_dot
+  expect problem_in("?a * 0 = 0.") == :final_dot
 }
 
 test "punctuation is never taken into the name or the number before it" {
