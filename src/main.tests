@@ -166,6 +166,16 @@ test "both authors get one notice, and nobody else does" with scenarios {
   })
 }
 
+test "a poll after something that isn't an id is refused, and not told that nothing is new"
+    with scenarios {
+  with_server(() => {
+    ann = sign_up("ann")
+    _ = (want(ann, "p(1)"), offer(ann, "p(?n)"))
+    refusal = notices_of(ann, after: "undefined")
+    expect refusal.status() == 400 and refusal.text_at("field") == "after"
+  })
+}
+
 fn status_of(member: TestClient, id: Str) -> Text {
   wait(5s)
   shown = member.get("/statements/{id}")
