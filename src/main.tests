@@ -176,6 +176,22 @@ test "a poll after something that isn't an id is refused, and not told that noth
   })
 }
 
+test "`after` takes an id or nothing, and no other text" with scenarios {
+  with_server(() => {
+    ann = sign_up("ann")
+    _ = (want(ann, "p(1)"), want(ann, "p(2)"), offer(ann, "p(?n)"))
+    [first, second] = ids_in(notices_of(ann)) else panic("not two")
+    cursor = ann.get("/notices?limit=1").text_at("next")
+    garbled: List<Text> = [first.upper_ascii(), first[1..], "{first} ", "\"{first}\""]
+    for after in garbled + [cursor, "null", "1", "z".repeat(32), "é".repeat(16)] {
+      expect ann.get("/notices?after={after.percent_encode()}").text_at("field") == "after"
+    }
+
+    expect ids_in(ann.get("/notices?after={first}")) == [second]
+    expect ids_in(ann.get("/notices?after=")) == [first, second]
+  })
+}
+
 fn status_of(member: TestClient, id: Str) -> Text {
   wait(5s)
   shown = member.get("/statements/{id}")
