@@ -42,13 +42,19 @@ fn list_undecided(
   })
 }
 
-// `after` is the id of the last notice that the caller has seen.
-data Polling is http.Query { after: Text = "", from: Text = "", limit: PageSize = 50 }
+const id_digits = ascii_set("0123456789abcdef")
+
+// Notices are in the order of their ids, and other text, such as "null", may sort after them all.
+type NoticeId = Text where it.size == 32 and it.skip(0, id_digits) == 32, "isn't a notice's id"
+
+// `after` is the last notice that the caller has seen.
+data Polling is http.Query { after: NoticeId?, from: Text = "", limit: PageSize = 50 }
 
 fn list_notices(caller: SignedIn<Text>, request: Request, polling: Polling) -> Page<MatchView> {
   database.read(request, state => {
     swaps = state.swappable()
-    rows = state.pairs.all_by(it => it.inbox).under(caller.id).after((caller.id, polling.after))
+    inbox = state.pairs.all_by(it => it.inbox).under(caller.id)
+    rows = inbox.after((caller.id, polling.after else ""))
     views.page(rows.page(polling.from, polling.limit, (key, pair) => {
       views.standing_match(state, swaps, key, pair)
     }))
