@@ -1,3 +1,4 @@
+import tasks
 import ./parser
 
 fn sequent(conclusion: Str, assumptions: List<Text> = []) -> Sequent {
@@ -30,4 +31,19 @@ test "an assumption is met only by the request's own" {
   lemma = sequent("p(?a)", ["0 < ?a", "q(?a + 1)"])
   expect unmet(lemma, sequent("p(2)", ["q(1 + 2)", "0 < 3"]), ["2"]) == some([0])
   expect unmet(lemma, sequent("p(2)", ["q(1 + 2)", "0 < 2"]), ["2"]) == some([])
+}
+
+fn call_of(name: Str, argument: Str, count: Size) -> Text {
+  "{name}({List.filled(count, argument).join(", ")})"
+}
+
+// Every writer waits while a match is checked. Its memory stands in for its time, which would vary.
+fn unmet_in_little_memory(lemma: Sequent, request: Sequent, values: List<Text>) -> List<Size>? {
+  tasks.isolated(limits: tasks.Limits { memory: 512 << 10 }, () => unmet(lemma, request, values))
+}
+
+test "an assumption that repeats a large value is cheap to check" {
+  large = call_of("g", "n".repeat(64), 255)
+  lemma = sequent("?p", [call_of("h", "?p", 254)])
+  expect unmet_in_little_memory(lemma, sequent(large), [large]) == some([0])
 }
