@@ -47,3 +47,16 @@ test "an assumption that repeats a large value is cheap to check" {
   lemma = sequent("?p", [call_of("h", "?p", 254)])
   expect unmet_in_little_memory(lemma, sequent(large), [large]) == some([0])
 }
+
+test "no check costs more than its statements, wherever a variable is repeated" {
+  large = each(call_of("g", "n".repeat(64), 250), "1" + " + 1".repeat(60))
+  (count, copies) = each((1, 240), (20, 11))
+  repeated = each(call_of("h", "?p", copies), "?p" + " + ?p".repeat(min(copies / 2, 60)))
+  assumptions = List.filled(count, repeated)
+
+  expect unmet_in_little_memory(sequent(repeated), sequent(large), [large]) is none
+  expect unmet_in_little_memory(sequent("?p", assumptions), sequent(large, ["q"]), [large])?.size
+    == count
+  expect unmet_in_little_memory(sequent("q", assumptions), sequent("q", [large]), [large])?.size
+    == count
+}
