@@ -71,15 +71,15 @@ pub fn verify(swaps: Swaps, lemma: Sequent, request: Sequent, substitution: [Ter
     found.unmet.size == count_unmet(swaps, lemma, request, substitution)
   }
 
-  if not is_same(swaps, fill(lemma.conclusion, substitution), request.conclusion) { return none }
+  if not becomes(swaps, lemma.conclusion, substitution, request.conclusion) { return none }
   var unmet = List<Size>()
   for index, assumption in lemma.assumptions {
     invariant unmet.size == lemma.assumptions[..index].count(
       it => not supplies(swaps, request, filled(it, substitution))
     )
 
-    needed = fill(assumption, substitution)
-    if not request.assumptions.any(given => is_same(swaps, needed, given)) { unmet.push(index) }
+    is_supplied = request.assumptions.any(given => becomes(swaps, assumption, substitution, given))
+    if not is_supplied { unmet.push(index) }
   }
 
   Match { substitution, unmet }
@@ -94,6 +94,29 @@ pub fn fill(term: Term, substitution: [Term]) -> Term {
     :variable(number) => substitution[number]
     :apply(symbol, arguments) =>
       :apply(symbol, arguments.map(argument => fill(argument, substitution)))
+  }
+}
+
+// This never fills the pattern in, since one that repeats a variable would grow a hundredfold.
+fn becomes(swaps: Swaps, pattern: Term, substitution: [Term], target: Term) -> Bool {
+  claim result == same(swaps, filled(pattern, substitution), target)
+
+  match pattern {
+    :variable(number) => is_same(swaps, substitution[number], target)
+    :apply(f, xs) => {
+      :apply(g, ys) = target else return false
+      if f != g or xs.size != ys.size { return false }
+      for index, x in xs {
+        if not becomes(swaps, x, substitution, ys[index]) {
+          return xs.size == 2
+            and swaps.has(f)
+            and becomes(swaps, xs[0], substitution, ys[1])
+            and becomes(swaps, xs[1], substitution, ys[0])
+        }
+      }
+
+      true
+    }
   }
 }
 
