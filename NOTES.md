@@ -6,6 +6,21 @@
 - **Can one lemma supply another's assumption?** Today only the request's own assumptions count, as
   the spec says "that the request doesn't supply".
 - **Is "proved" checked?** Today the board takes the author's word for it.
+- **May one member fill the server, or hold up everyone's notices?** Today they can, and anyone may
+  sign up. Every match is kept in memory, so 1,000 lemmas `?p` and 1,000 requests take 680 MB, and
+  160 posts made for the purpose fill a 2 GB server. Nobody can then post until a maintainer
+  withdraws them, one by one. Searches share one queue too, where 1,300 long statements delayed a
+  colleague's by 18 s. A cap on matches would break rule 4, and a new account gets round any quota,
+  so the alternative is to admit members by invitation, and let a maintainer remove one.
+- **Should a member hear that a match has vanished?** Today they don't, so someone who only polls
+  with `after` goes on believing that their request is answered when it has reopened.
+- **Should `?l.length` and `?xⁿ` be refused?** Today each is one variable, as Lean's `?m.1` is. So a
+  lemma `0 <= ?l.length` says more than its author meant, and answers the request `0 <= -1`.
+- **Should both authors get a notice when the search gives up?** Today it only shows in
+  `undecided_count`. Honest statements can get there: a sum of ten products with twenty assumptions,
+  one of them not supplied, is listed as undecided, though its best match is announced.
+- **Should a maintainer be removable, and a name that imitates another be refused?** Today a
+  maintainer keeps the role and the password for good, and `еmmy` with a Cyrillic е may join.
 
 ## Rules that must always hold
 1. The substitution in a match really turns the lemma into the statement that I wanted, with no
