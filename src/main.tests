@@ -50,6 +50,27 @@ test "a bad formula is refused, and the reply says where" with scenarios {
   })
 }
 
+test "a variable with a dot or a superscript is refused, and so answers no false request"
+    with scenarios {
+  with_server(() => {
+    bob = sign_up("bob")
+    for (lemma, field, column) in [
+      (draft("proved", "?s ∩ ?sᶜ = empty"), "formula", 8),
+      (draft("proved", "0 <= ?l.length"), "formula", 8),
+      (draft("proved", "?p.1 = ?p.1"), "formula", 3),
+      (draft("proved", "p(?A)", ["det(?Aᵀ) = 1"]), "assumptions[0]", 7),
+    ] {
+      refusal = bob.post("/statements", lemma)
+      expect refusal.status() == 400 and refusal.text_at("error") == "bad_formula"
+      expect refusal.text_at("field") == field and refusal.contains("at character {column}:")
+      expect refusal.contains("write a function instead")
+    }
+
+    allowed = "q(?xᵢ, ?x₁, ?x', Nat.zero, ℝˣ, 1.5)"
+    expect bob.post("/statements", draft("proved", allowed)).text_at("formula") == allowed
+  })
+}
+
 test "the board is listed newest first, by kind or by author, in pages" with scenarios {
   with_server(() => {
     (ann, bo) = (sign_up("ann"), sign_up("bo"))
