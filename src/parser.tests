@@ -85,3 +85,37 @@ test "each limit is exact" {
 }
 
 test "no text makes the parser panic" (text: Text) { _ = problem_in(text) }
+
+// Unicode decomposes these modifier letters too, but as subscripts or as half-width forms.
+fn is_lowered_or_narrow(c: Char) -> Bool {
+  c is 'ᵢ'..='ᵪ' | 'ₐ'..='ₜ' | 'ⱼ' | '\u{1e051}'..='\u{1e06a}' | 'ͺ' | 'ｰ' | 'ﾞ' | 'ﾟ'
+}
+
+// This goes by the library's tables, so it notices a letter that a later Unicode adds.
+fn is_raised(c: Char) -> Bool {
+  if c is 'ª' | 'º' { return true }
+  unicode.category(c) is :modifier_letter
+    and unicode.nfkd("{c}") != unicode.nfd("{c}")
+    and not is_lowered_or_narrow(c)
+}
+
+test "a variable may have any letter but a superscript, and other names may have any at all" {
+  for code in 0..=0x10ffff {
+    c = Char.of(u32(code)) else continue
+    if not unicode.is_letter(c) { continue }
+    expect (problem_in("?{c}") is not none) == is_raised(c)
+    expect (problem_in("?a{c}") is not none) == is_raised(c)
+    expect problem_in("{c}(a{c})") is none
+  }
+}
+
+test "a variable never takes in something that's done to it" {
+  variable = each("?a", "?x₁", "?α'", "?xᵢ", "?long_name")
+  operation = each(".length", ".1", ".fst.snd", ".map(f)", "ⁿ", "ᶜ", "ᵀᵀ", "ᵒᵖ", "ⁿ₁", "²", "⁻¹")
+  for (before, after) in [("", ""), ("f(", ", 1)"), ("{variable} = -", " + 1")] {
+    formula = "{before}{variable}{operation}{after}"
+    column = "{before}{variable}".char_count() + 1
+    expect parse(formula, []) fails SyntaxError { assumption: none, column: (column), .. }
+    expect parse("p", [formula]) fails SyntaxError { assumption: some(0), column: (column), .. }
+  }
+}
