@@ -14,8 +14,6 @@
   so the alternative is to admit members by invitation, and let a maintainer remove one.
 - **Should a member hear that a match has vanished?** Today they don't, so someone who only polls
   with `after` goes on believing that their request is answered when it has reopened.
-- **Should `?l.length` and `?xⁿ` be refused?** Today each is one variable, as Lean's `?m.1` is. So a
-  lemma `0 <= ?l.length` says more than its author meant, and answers the request `0 <= -1`.
 - **Should both authors get a notice when the search gives up?** Today it only shows in
   `undecided_count`. Honest statements can get there: a sum of ten products with twenty assumptions,
   one of them not supplied, is listed as undecided, though its best match is announced.
@@ -38,6 +36,8 @@
   `a + (b + c)`, and it doesn't apply where the symbol has one argument or three.
 - Symbols have no built-in meaning. `=` is swapped only if it's declared, `a > b` isn't `b < a`, `1.0`
   isn't `1`, and `p -> q` as a formula isn't `q` with the assumption `p`.
+- A statement that was accepted with a variable such as `?l.length` or `?sᶜ` stays on the board, and
+  each of those is still one variable in it, until someone withdraws it.
 - A request's own variables are never filled in, so a lemma about `0` doesn't match one about `?x`.
 - A request may have more assumptions than the lemma needs, in any order.
 - Of several substitutions, the one that leaves the fewest assumptions is announced. A lemma's

@@ -189,7 +189,7 @@ pub fn any_swaps(edit rng: Rng) -> List<Text> {
 
 // Returns other names for the variables, which may be the usual ones in another order.
 pub fn any_names(edit rng: Rng) -> List<Text> {
-  var names = usual_names + ["c", "f", "α'", "x₁", "x.y", "x_", "X"]
+  var names = usual_names + ["c", "f", "α'", "x₁", "xᵢ", "x_", "X"]
   rng.shuffle(edit names)
   names
 }

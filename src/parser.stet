@@ -16,6 +16,8 @@ pub table Problem  | message: Literal {
   unclosed         | "expected a closing parenthesis"
   unnamed_variable | "a variable is a question mark and then a name that starts with a letter"
   applied_variable | "a variable can't take arguments"
+  dotted_variable  | "a variable's name can't have a dot, so write a function instead"
+  raised_variable  | "a variable's name can't have a superscript, so write a function instead"
   chained          | "these operators can't be chained without parentheses"
   long_name        | "a name or a number may have at most 64 bytes"
   final_dot        | "a name or a number can't end with a dot"
@@ -127,11 +129,32 @@ fn Parser.operand(edit self) -> Term {
 
 fn Parser.variable(edit self) -> Term {
   name = @name() else fail @error(:unnamed_variable)
+  @check_variable_name(name)
   if @input.skip_to_token() == some('(') { fail @error(:applied_variable) }
   if @variable_names.find(name) is some(number) { return :variable(number) }
   number = @variable_names.size
   @variable_names.push(name)
   :variable(number)
+}
+
+// A dot or a superscript does something to a variable. If it were part of the name that has just
+// been read, `?s` and `?sᶜ` would stand for unrelated values.
+fn Parser.check_variable_name(self, name: Str) {
+  (_, rest) = unicode.split_prefix_where(name, c => c != '.' and not is_superscript_letter(c))
+  if rest.is_empty() { return }
+  var mistake = @error(if rest.starts_with(".") { :dotted_variable } else { :raised_variable })
+  mistake.column -= rest.char_count()
+  fail mistake
+}
+
+// The letters whose decomposition has the tag <super> in Unicode 17. The library leaves out tags.
+fn is_superscript_letter(c: Char) -> Bool {
+  Int(c) is 0xaa | 0xba | 0x2b0..=0x2b8 | 0x2e0..=0x2e4 | 0x10fc
+    or Int(c) is 0x1d2c..=0x1d2e | 0x1d30..=0x1d3a | 0x1d3c..=0x1d4d | 0x1d4f..=0x1d61 | 0x1d78
+    or Int(c) is 0x1d9b..=0x1dbf | 0x2071 | 0x207f | 0x2c7d | 0x2d6f | 0xa69c | 0xa69d | 0xa770
+    or Int(c) is 0xa7f1..=0xa7f4 | 0xa7f8 | 0xa7f9 | 0xab5c..=0xab5f | 0xab69
+    or Int(c) is 0x10781..=0x10785 | 0x10787..=0x107b0 | 0x107b2..=0x107ba
+    or Int(c) is 0x1e030..=0x1e050 | 0x1e06b..=0x1e06d
 }
 
 fn Parser.arguments(edit self) -> List<Term> {

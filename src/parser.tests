@@ -63,7 +63,7 @@ test "a full stop doesn't make another variable or another number" {
 }
 
 test "punctuation is never taken into the name or the number before it" {
-  word = each("?a", "?x₁", "?α'", "?m.1", "pi", "Nat.zero", "0", "1.5")
+  word = each("?a", "?x₁", "?α'", "m.1", "pi", "Nat.zero", "0", "1.5")
   mark = each(".", "..", "...", "…", ",", ";", ":", "?", "!", "\"", "$", "\\")
   after = each("", " ", " + 1", "+1", " = ?b")
   expect problem_in("1 * {word}{after}") is none
