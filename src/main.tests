@@ -128,7 +128,7 @@ test "a lemma is matched with a request, whichever is posted first" with scenari
     unmatched = want(ann, "2 * 3 / 2 = 2")
 
     found = matches_of(ann, lemma)
-    expect found.int_at("items.size") == 2
+    expect found.int_at("items.size") == 2 and found.text_at("items.0.kind") == "match"
     expect found.text_at("items.0.request.id") == earlier
     expect found.json_at("items.0.substitution") == `{"?a":"?y","?b":"?x + 1"}`
     expect found.json_at("items.0.remaining_assumptions") == `["?y != 0"]`
@@ -172,6 +172,7 @@ test "both authors get one notice, and nobody else does" with scenarios {
     _ = (want(ann, "p(1)"), offer(bo, "p(?n)", ["q(?n)"]), want(cy, "q(1)"))
     first = notices_of(ann)
     expect ids_in(first).size == 1 and notices_of(bo).body == first.body
+    expect first.text_at("items.0.kind") == "match"
     expect first.json_at("items.0.substitution") == `{"?n":"1"}`
     expect first.json_at("items.0.remaining_assumptions") == `["q(1)"]`
     expect ids_in(notices_of(cy)).is_empty()

@@ -3,7 +3,7 @@ import error
 import server/http { Request, SignedIn }
 import server/verbs { Verbs }
 import ./state { database }
-import ./views { MatchView, Page, PageSize, StatementView }
+import ./views { NoticeView, Page, PageSize, StatementView }
 
 pub fn add_routes(edit router: http.Router<Text>) {
   router.read("GET /statements/:id/matches", list_matches)
@@ -13,13 +13,13 @@ pub fn add_routes(edit router: http.Router<Text>) {
 
 data Paging is http.Query { from: Text = "", limit: PageSize = 50 }
 
-fn list_matches(_: SignedIn<Text>, request: Request, id: Str, paging: Paging) -> Page<MatchView> {
+fn list_matches(_: SignedIn<Text>, request: Request, id: Str, paging: Paging) -> Page<NoticeView> {
   database.read(request, state => {
     if not state.statements.has(id) { fail error.not_found() }
     swaps = state.swappable()
     rows = state.pairs.all_with_key(it => it.statement, id)
     views.page(rows.page(paging.from, paging.limit, (key, pair) => {
-      views.standing_match(state, swaps, key, pair)
+      some(NoticeView.matched(try views.standing_match(state, swaps, key, pair)))
     }))
   })
 }
@@ -50,13 +50,13 @@ type NoticeId = Text where it.size == 32 and it.skip(0, id_digits) == 32, "isn't
 // `after` is the last notice that the caller has seen.
 data Polling is http.Query { after: NoticeId?, from: Text = "", limit: PageSize = 50 }
 
-fn list_notices(caller: SignedIn<Text>, request: Request, polling: Polling) -> Page<MatchView> {
+fn list_notices(caller: SignedIn<Text>, request: Request, polling: Polling) -> Page<NoticeView> {
   database.read(request, state => {
     swaps = state.swappable()
     inbox = state.pairs.all_by(it => it.inbox).under(caller.id)
     rows = inbox.after((caller.id, polling.after else ""))
     views.page(rows.page(polling.from, polling.limit, (key, pair) => {
-      views.standing_match(state, swaps, key, pair)
+      some(NoticeView.matched(try views.standing_match(state, swaps, key, pair)))
     }))
   })
 }

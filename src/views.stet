@@ -52,7 +52,14 @@ pub fn statement(state: State, swaps: Swaps, id: Str, stored: Statement) -> Stat
   }
 }
 
-pub data MatchView is Json {
+pub type NoticeView = matched(MatchView)
+
+pub NoticeView is Json {
+  tag = :member("kind")
+  matched as "match"
+}
+
+pub data MatchView {
   id: Text,
   found_at: Moment,
   request: StatementView,
