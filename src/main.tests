@@ -9,10 +9,12 @@ import ./clients { declare, draft, log_in, maintainer_settings, offer, sign_up, 
 
 fn with_server(scenario: fn()) { scenarios.run(main, settings: maintainer_settings, scenario) }
 
-// Returns the ids on one page of a list.
-fn ids_in(page: Reply) -> List<Text> {
-  List.filled_by(Size(page.int_at("items.size")), i => page.text_at("items.{i}.id"))
+// Returns one field of each item on a page of a list.
+fn column_of(page: Reply, field: Str) -> List<Text> {
+  List.filled_by(Size(page.int_at("items.size")), i => page.text_at("items.{i}.{field}"))
 }
+
+fn ids_in(page: Reply) -> List<Text> { column_of(page, "id") }
 
 test "a statement is saved once for each idempotency key, and colleagues can read it"
     with scenarios {
@@ -296,6 +298,63 @@ test "authors hear again when a swap changes which assumption remains" with scen
     news = notices_of(ann, after: first.text_at("items.0.id"))
     expect ids_in(news).size == 1 and ids_in(notices_of(emmy)) == ids_in(news)
     expect news.json_at("items.0.remaining_assumptions") == `["0 < x + 1"]`
+  })
+}
+
+// Expects a poll to say just that a match of this open request has ended, and returns its id.
+fn ending_in(poll: Reply, request: Str) -> Text {
+  expect column_of(poll, "kind") == ["match_ended"]
+  expect poll.text_at("items.0.request.id") == request
+  expect poll.text_at("items.0.request.status") == "open"
+  poll.text_at("items.0.id")
+}
+
+test "a member who polls hears each time that a lemma is withdrawn, even after a crash"
+    with scenarios {
+  with_server(() => {
+    (ann, bob) = (sign_up("ann"), sign_up("bob"))
+    (first, second) = (offer(bob, "?a + 0 = ?a"), offer(bob, "7 + ?z = 7", ["zero(?z)"]))
+    request = want(ann, "7 + 0 = 7")
+    expect column_of(notices_of(ann), "kind") == ["match", "match"]
+    expect status_of(ann, request) == "answered"
+    last_match = ids_in(notices_of(ann))[1]
+
+    expect bob.delete("/statements/{first}").status() == 204
+    kill()
+    start([])
+    ending = ending_in(notices_of(ann, after: last_match), request)
+    expect ids_in(notices_of(bob, after: last_match)).is_empty()
+    expect column_of(matches_of(ann, request), "lemma.id") == [second]
+
+    expect bob.delete("/statements/{second}").status() == 204
+    later = ending_in(notices_of(ann, after: ending), request)
+    shown = ann.get("/statements/{request}").body
+    expect notices_of(ann).json_at("items")
+      == "[\{\"kind\":\"match_ended\",\"id\":\"{later}\",\"request\":{shown}}]"
+
+    expect ann.delete("/statements/{request}").status() == 204
+    expect ids_in(ann.get("/notices")).is_empty() and ids_in(notices_of(ann)).is_empty()
+  })
+}
+
+test "a member who polls hears that a swap has ended a match, and that it's back" with scenarios {
+  with_server(() => {
+    (emmy, ann, bob) = (log_in("emmy"), sign_up("ann"), sign_up("bob"))
+    _ = declare(emmy, ["*"])
+    _ = offer(bob, "?a * 1 = ?a")
+    request = want(ann, "1 * 2 = 2")
+    expect status_of(ann, request) == "answered"
+    first = notices_of(ann).text_at("items.0.id")
+
+    _ = declare(emmy, [])
+    ending = ending_in(notices_of(ann, after: first), request)
+
+    _ = declare(emmy, ["*"])
+    news = notices_of(ann, after: ending)
+    expect column_of(news, "kind") == ["match"]
+    expect news.json_at("items.0.substitution") == `{"?a":"2"}`
+    expect ids_in(notices_of(ann)) == [ending] + ids_in(news)
+    expect notices_of(ann).text_at("items.0.request.status") == "answered"
   })
 }
 
