@@ -18,7 +18,7 @@ data Shown is Json {
   is_searching: Bool,
 }
 
-data Notice is Json {
+data Notice {
   id: Text,
   request: Shown,
   lemma: Shown,
@@ -26,16 +26,46 @@ data Notice is Json {
   remaining_assumptions: List<Text>,
 }
 
-data Notices is Json { items: List<Notice>, next: Text? }
+data Ending { id: Text, request: Shown }
 
-fn read_all(member: TestClient, path: Str) -> List<Notice> {
-  var notices = List<Notice>(), from: Text = ""
-  loop {
-    page = json.decode<Notices>(member.get("{path}?limit=200&from={from}").body)
-    notices.extend(page.items)
-    from = page.next else return notices
+type Item = matched(Notice) | match_ended(Ending)
+
+Item is Json {
+  tag = :member("kind")
+  matched as "match"
+}
+
+fn Item.id(self) -> Text {
+  match self {
+    :matched(notice) => notice.id
+    :match_ended(ending) => ending.id
   }
 }
+
+fn matches_in(items: [Item]) -> List<Notice> {
+  items.filter_map(item => if item is :matched(notice) { some(notice) } else { none })
+}
+
+fn endings_in(items: [Item]) -> List<Ending> {
+  items.filter_map(item => if item is :match_ended(ending) { some(ending) } else { none })
+}
+
+data Page is Json { items: List<Item>, next: Text? }
+
+fn read_all(member: TestClient, path: Str, limit: Int = 200, after: Str = "") -> List<Item> {
+  var items = List<Item>(), from: Text = ""
+  loop {
+    page = json.decode<Page>(member.get("{path}?limit={limit}&after={after}&from={from}").body)
+    expect page.items.size == limit or (page.items.size < limit and page.next is none)
+    items.extend(page.items)
+    from = page.next else return items
+  }
+}
+
+// A request's id and a lemma's.
+type PairIds = (Text, Text)
+
+fn Notice.pair(self) -> PairIds { (@request.id, @lemma.id) }
 
 // A request's id and a lemma's, and the number of assumptions that remain.
 type Summary = (Text, Text, Int)
@@ -70,6 +100,7 @@ type Board {
   swaps: List<Text> = [],
   lemmas: Map<Text, Posted> = Map(),
   requests: Map<Text, Posted> = Map(),
+  ended: List<PairIds> = [],  // A pair is added each time that it stops matching.
 }
 
 fn Board.new(seed: u64, is_large: Bool) -> Board {
@@ -99,9 +130,38 @@ fn Board.post(edit self, kind: Str, sample: Sample) {
 
 fn Board.declare(edit self, swaps: List<Text>) {
   expect declare(@maintainer, swaps).status() == 200
+  before = @matching_pairs()
   @swaps = swaps
+  @note_what_ended(before)
   for _, edit posted in @requests { posted.declarations_since += 1 }
   for _, edit posted in @lemmas { posted.declarations_since += 1 }
+}
+
+fn Board.withdraw_any(edit self) {
+  ids = if @rng.below(2) == 0 { @lemmas.keys() } else { @requests.keys() }
+  id = @rng.choice(ids) else return
+  @withdraw(id)
+}
+
+fn Board.withdraw(edit self, id: Str) {
+  expect @maintainer.delete("/statements/{id}").status() == 204
+  @forget((other, _) => other == id)
+}
+
+// Call this once the statements have been withdrawn from the server.
+fn Board.forget(edit self, is_gone: fn(Text, Posted) -> Bool) {
+  before = @matching_pairs()
+  @lemmas.retain((id, posted) => not is_gone(id, posted))
+  @requests.retain((id, posted) => not is_gone(id, posted))
+  @note_what_ended(before)
+}
+
+fn Board.matching_pairs(self) -> Set<PairIds> {
+  Set.of(@expected_matches().map(((request_id, lemma_id, _)) => (request_id, lemma_id)))
+}
+
+fn Board.note_what_ended(edit self, before: Set<PairIds>) {
+  @ended.extend(before.difference(@matching_pairs()).keys())
 }
 
 fn Board.take_any_step(edit self) {
@@ -117,12 +177,7 @@ fn Board.take_any_step(edit self) {
 
       @declare(swaps)
     }
-    8 => {
-      edit posts = if @rng.below(2) == 0 { @lemmas } else { @requests }
-      id = @rng.choice(posts.keys()) else return
-      expect @maintainer.delete("/statements/{id}").status() == 204
-      _ = posts.swap_remove(id)
-    }
+    8 => @withdraw_any()
     else => wait(1s)
   }
 }
@@ -153,6 +208,13 @@ fn Board.expect_true(self, notice: Notice) {
   )
 }
 
+// An ending is only for the author of a request that's on the board, and that has lost a match.
+fn Board.expect_true_ending(self, author: Size, ending: Ending) {
+  request = @requests[ending.request.id]
+  expect request.author == author and @ended.any(pair => pair.0 == ending.request.id)
+  request.statement.expect_shown_as(ending.request.formula, ending.request.assumptions)
+}
+
 // Call this once the background work is done.
 fn Board.expect_the_model(self) {
   expected = @expected_matches()
@@ -164,14 +226,23 @@ fn Board.expect_the_model(self) {
 
   for id in @requests.keys() + @lemmas.keys() {
     listed = read_all(@maintainer, "/statements/{id}/matches")
-    expect listed.map(it => it.summary()).sorted()
+    expect endings_in(listed).is_empty()
+    expect matches_in(listed).map(it => it.summary()).sorted()
       == expected.filter(it => it.0 == id or it.1 == id)
   }
 
   for index, author in @authors {
-    notices = read_all(author, "/notices")
+    items = read_all(author, "/notices")
+    (notices, endings) = (matches_in(items), endings_in(items))
     expect notices.map(it => it.summary()).sorted() == expected.filter(it => @concerns(index, it))
     for notice in notices { @expect_true(notice) }
+
+    expect Set.of(endings.map(it => it.request.id)).size == endings.size
+    for ending in endings {
+      @expect_true_ending(index, ending)
+      expect ending.request
+        == json.decode<Shown>(author.get("/statements/{ending.request.id}").body)
+    }
   }
 }
 
@@ -187,45 +258,67 @@ test "after any history, the notices and statuses are the model's" (seed: u64, i
 }
 
 // A member who only ever asks for what's new, and keeps all that they've been told.
-type Poller { author: Size, heard: List<Notice> = [] }
+type Poller {
+  author: Size,
+  heard: List<Item> = [],
+  relied_on: Set<PairIds> = Set(),  // The matches of their requests that they know, and that hold.
+  mistaken_in: Set<PairIds> = Set(),  // Those that have ended, with no word since.
+  ended_count: Size = 0,  // How much of the board's `ended` those two take in.
+}
 
 fn Poller.poll(edit self, board: Board, limit: Int) {
-  path = "/notices?limit={limit}&after={@heard.last()?.id else ""}"
-  var from: Text = ""
-  loop {
-    page = json.decode<Notices>(board.authors[@author].get("{path}&from={from}").body)
-    for notice in page.items {
-      @expect_news(board, notice)
-      @heard.push(notice)
+  for pair in board.ended[@ended_count..] {
+    if @relied_on.swap_remove(pair) { @mistaken_in.add(pair) }
+  }
+
+  @ended_count = board.ended.size
+  for item in read_all(board.authors[@author], "/notices", limit, after: @last_id()) {
+    expect @last_id() < item.id()
+    match item {
+      :matched(notice) => @hear_match(board, notice)
+      :match_ended(ending) => @hear_ending(board, ending)
     }
 
-    from = page.next else return
+    @heard.push(item)
   }
 }
 
-fn Notice.is_on_same_pair(self, other: Notice) -> Bool {
-  @request.id == other.request.id and @lemma.id == other.lemma.id
-}
+fn Poller.last_id(self) -> Text { @heard.last()?.id() else "" }
 
 // A notice is true when it's read, and only a change of the swaps can bring another on its pair.
-fn Poller.expect_news(self, board: Board, notice: Notice) {
+fn Poller.hear_match(edit self, board: Board, notice: Notice) {
   board.expect_true(notice)
   expect board.concerns(@author, notice.summary())
-  expect @heard.all(earlier => earlier.id < notice.id)
   (request, lemma) = (board.requests[notice.request.id], board.lemmas[notice.lemma.id])
-  expect @heard.count(earlier => earlier.is_on_same_pair(notice))
+  expect @heard.count(item => item is :matched(earlier) and earlier.pair() == notice.pair())
     <= min(request.declarations_since, lemma.declarations_since)
+
+  _ = @mistaken_in.swap_remove(notice.pair())
+  if request.author == @author { @relied_on.add(notice.pair()) }
+}
+
+// Nobody hears of more endings than there have been.
+fn Poller.hear_ending(edit self, board: Board, ending: Ending) {
+  board.expect_true_ending(@author, ending)
+  expect endings_in(@heard).count(earlier => earlier.request.id == ending.request.id)
+    < board.ended.count(pair => pair.0 == ending.request.id)
+
+  @mistaken_in.retain(pair => pair.0 != ending.request.id)
 }
 
 fn Poller.expect_up_to_date(self, board: Board) {
-  for notice in read_all(board.authors[@author], "/notices") {
-    latest = @heard.last_where(earlier => earlier.is_on_same_pair(notice))
+  heard = matches_in(@heard)
+  for notice in matches_in(read_all(board.authors[@author], "/notices")) {
+    latest = heard.last_where(earlier => earlier.pair() == notice.pair())
     expect latest?.id == notice.id and latest?.substitution == notice.substitution
     expect latest?.remaining_assumptions == notice.remaining_assumptions
   }
+
+  expect @mistaken_in.filter(pair => board.requests.has(pair.0)).is_empty()
 }
 
-// Lets the background work finish, and expects that everyone has then heard of every match.
+// Lets the background work finish, and expects that everyone has then heard of every match, and
+// of the end of each that they relied on.
 fn Board.settle(self, edit pollers: List<Poller>) {
   set_disk_fault(:ok)
   wait(10s)
@@ -263,6 +356,39 @@ test "members who poll all along hear of every match, through crashes and change
       }
 
       if board.swaps != swaps_before and board.rng.below(2) == 0 { board.declare(swaps_before) }
+    }
+
+    board.settle(edit pollers)
+  })
+}
+
+test "members who poll hear of each match that ends, however it ends" (seed: u64) with scenarios {
+  set_time_limit(2m)
+  scenarios.run(main.main, settings: maintainer_settings, () => {
+    var board = Board(seed, is_large: false)
+    var pollers = List.filled_by(board.authors.size, author => Poller { author })
+    board.declare(["f", "g"])
+    for topic in copy board.topics {
+      for _ in 0..2 {
+        board.post("proved", topic.lemma())
+        board.post("wanted", topic.any_request(edit board.rng))
+      }
+    }
+
+    board.settle(edit pollers)
+    set_disk_fault(:slow(100ms))
+    for _ in 0..8 {
+      if board.rng.below(2) == 0 {
+        board.declare(model.any_swaps(edit board.rng))
+      } else {
+        board.withdraw_any()
+      }
+
+      if board.rng.below(4) == 0 { crash(edit board.rng) }
+      for edit poller in pollers {
+        limit = 1 + board.rng.below(4)
+        if board.rng.below(2) == 0 { poller.poll(board, limit) }
+      }
     }
 
     board.settle(edit pollers)
@@ -341,7 +467,8 @@ fn Board.crash_while_searching(edit self, edit pollers: List<Poller>) {
   }
 }
 
-test "a search or a recheck that takes several changes goes on after each crash" with scenarios {
+test "a search, a recheck or a cleanup that takes several changes goes on after each crash"
+    with scenarios {
   set_time_limit(2m)
   crowd = each(Crowd.all)
   scenarios.run(main.main, settings: maintainer_settings, () => {
@@ -359,6 +486,11 @@ test "a search or a recheck that takes several changes goes on after each crash"
     board.crash_while_searching(edit pollers)
     board.settle(edit pollers)
     expect board.expected_matches().size == 130
+
+    set_disk_fault(:slow(100ms))
+    board.withdraw(board.lemmas.keys()[0])
+    board.crash_while_searching(edit pollers)
+    board.settle(edit pollers)
   })
 }
 
