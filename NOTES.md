@@ -12,8 +12,6 @@
   withdraws them, one by one. Searches share one queue too, where 1,300 long statements delayed a
   colleague's by 18 s. A cap on matches would break rule 4, and a new account gets round any quota,
   so the alternative is to admit members by invitation, and let a maintainer remove one.
-- **Should a member hear that a match has vanished?** Today they don't, so someone who only polls
-  with `after` goes on believing that their request is answered when it has reopened.
 - **Should both authors get a notice when the search gives up?** Today it only shows in
   `undecided_count`. Honest statements can get there: a sum of ten products with twenty assumptions,
   one of them not supplied, is listed as undecided, though its best match is announced.
@@ -29,6 +27,7 @@
    and even if the server crashes.
 5. Only a maintainer decides which operators may be swapped.
 6. Nobody can post in my name or change my statements, and only I or a maintainer can withdraw one.
+7. If I only poll, I hear whenever a match of my request has ended, even if the server crashes.
 
 ## Other rules
 - Anyone may sign up, and every member can read every statement and match. Accounts can't be deleted.
@@ -49,7 +48,12 @@
   assumptions change gets a new notice, in place of its old one. That's so even if the swaps are
   changed straight back, so that someone who polled in between hears how things ended.
 - When a statement or a swap is withdrawn, the matches that relied on it vanish at once, with their
-  notices, and their requests reopen. Nobody is told of a match that has vanished.
+  notices, and their requests reopen. The `match_ended` notice follows in the background, so a poll
+  at that very moment may not have it yet.
+- If a swap is restored before the search reaches a request, its match gets a new `match` notice, and
+  no `match_ended`.
+- A match that stops fitting has ended, even if the search then gives up on its pair. A pair that was
+  only ever undecided brings no `match_ended`.
 - A statement can't be edited. Withdraw it and post it again. Duplicates are allowed.
 - A member may have 10,000 statements. A title has 1 to 200 characters, a note up to 2,000, and the
   list of swaps up to 1,000 operators.

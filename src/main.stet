@@ -9,6 +9,8 @@
 // 4. Both authors hear, once. `State.rules` has a search saved with each statement, the claims on
 //    `matcher.compare` say what it finds, and one row is both notices. history.tests has the rest.
 // 5 and 6. Who may do what. `State.rules` says that, and every route and job is proved to keep it.
+// 7. An ending is heard. `State.rules` has a notice saved in the change that drops a match, and the
+//    claims on `matcher.compare` and `withdrawal.remove_pair` say that it has a new id.
 
 import cores
 import settings

@@ -358,6 +358,30 @@ test "a member who polls hears that a swap has ended a match, and that it's back
   })
 }
 
+test "a page that's cut short by large matches skips neither them nor the endings after them"
+    with scenarios {
+  with_server(() => {
+    (ann, bob) = (sign_up("ann"), sign_up("bob"))
+    _ = want(ann, "g({List.filled(250, "n".repeat(64)).join(", ")}) = 0")
+    for _ in 0..2 {
+      _ = offer(bob, "?p = 0", ["h({List.filled(250, "?p").join(", ")})"])
+    }
+
+    (request, lemma) = (want(ann, "q"), offer(bob, "q"))
+    wait(5s)
+    _ = bob.delete("/statements/{lemma}")
+
+    first = notices_of(ann)
+    expect column_of(first, "kind") == ["match"]
+    rest = ann.get("/notices?from={first.text_at("next")}")
+    expect column_of(rest, "kind") == ["match", "match_ended"] and rest.json_at("next") == "null"
+    expect rest.text_at("items.1.request.id") == request
+    expect ids_in(ann.get("/notices?from=null")) == ids_in(first)
+    expect ids_in(ann.get("/notices?from={first.text_at("next")}&after={ids_in(rest)[0]}"))
+      == [ids_in(rest)[1]]
+  })
+}
+
 // Reads a member's notices while a list of swaps is in force, and restores the list before it. The
 // slow disk keeps the requests from being searched in between.
 fn notices_during(member: TestClient, interim: List<Text>, restored: List<Text>) -> Reply {

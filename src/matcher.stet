@@ -3,6 +3,7 @@
 import server/http
 import server/jobs
 import server/saved_state { Tx }
+import ./ending
 import ./matches { Match, Substitution, count_unmet, fits }
 import ./pair { Pair, PairKey, SavedMatch }
 import ./search
@@ -127,6 +128,16 @@ fn compare(
         and has_stood(old state, saved, swaps, lemma.sequent, request.sequent))
   }
 
+  // The request's author hears if a saved match has ended, but not if it has only changed.
+  claim if (old state).pairs.row(key)?.saved is not none
+      and state.pairs.row(key)?.saved is none
+      and state.statements.row(key.request_id) is not none {
+    state.endings.row(key.request_id) is some(notice) and Tx.new_id returned notice.id
+  } else {
+    identical(state.endings, old state.endings)
+  }
+
+  claim state.endings.differs_only_at(old state.endings, key.request_id)
   claim state.pairs.differs_only_at(old state.pairs, key)
 
   outcome = search.best_substitution(swaps, lemma.sequent, request.sequent)
@@ -149,6 +160,10 @@ fn compare(
     lemma_author_id: lemma.author_id,
     saved,
     is_undecided: outcome.gave_up and best?.answers_request() != true,
+  }
+
+  if earlier?.saved is not none and pair.saved is none {
+    ending.announce(edit state, edit tx, key.request_id)
   }
 
   if pair.saved is none and not pair.is_undecided {

@@ -1,6 +1,7 @@
 // The stored data, and the rules that every change to it follows.
 import server/saved_state { Tx }
 import server/store
+import ./ending { Ending, EndingIndexes }
 import ./pair { Pair, PairIndexes, PairKey }
 import ./statement { Kind, Statement, StatementIndexes }
 import ./term { Swaps }
@@ -17,6 +18,7 @@ pub type State {
   pub past_swaps: store.Table<Text, Swaps> = store.Table(),
 
   pub pairs: store.Table<PairKey, Pair, store.InMemory, PairIndexes> = store.Table(),
+  pub endings: store.Table<Text, Ending, store.InMemory, EndingIndexes> = store.Table(),
   pub searches: store.Table<Text, Search, store.InMemory, SearchIndexes> = store.Table(),
   pub rechecks: store.Table<Text, Recheck, store.InMemory, RecheckIndexes> = store.Table(),
   pub cleanups: store.Table<Text, Cleanup, store.InMemory, CleanupIndexes> = store.Table(),
@@ -42,7 +44,7 @@ pub State is saved_state.Stored {
 
   fn rules(before: State, after: State, edit tx: Tx) {
     // A new table won't compile until it's listed here.
-    State { statements, swaps, pairs, past_swaps: _, searches, rechecks, cleanups: _ } = after
+    State { statements, swaps, pairs, endings, past_swaps: _, searches, rechecks, cleanups } = after
 
     // Readers see the name and not the id, so both have to be the member's.
     own_name = statements.all_new_values(
@@ -98,5 +100,29 @@ pub State is saved_state.Stored {
     kept_rightly_addressed =
       tx.keeps_rule("a notice goes to the authors of a request and a lemma", rightly_addressed)
     proved require kept_rightly_addressed
+
+    cleanup_follows = statements.all_changes(before.statements, (id, _, now) => {
+      now is not none or (cleanups.has(id) and not endings.has(id))
+    })
+
+    kept_cleanup_follows = tx.keeps_rule("a withdrawn statement is cleaned up", cleanup_follows)
+    proved require kept_cleanup_follows
+
+    ending_follows = pairs.all_changes(before.pairs, (key, was, now) => {
+      has_ended = was?.saved is not none and now?.saved is none
+      not has_ended or not statements.has(key.request_id) or endings.has(key.request_id)
+    })
+
+    kept_ending_follows = tx.keeps_rule("a match that ends leaves a notice", ending_follows)
+    proved require kept_ending_follows
+
+    // This is none for both if the request was withdrawn.
+    ending_addressed = endings.all_changes(before.endings, (id, _, now) => {
+      now?.author_id == statements.get(id)?.author_id
+    })
+
+    kept_ending_addressed =
+      tx.keeps_rule("an ending is kept for the author of its request", ending_addressed)
+    proved require kept_ending_addressed
   }
 }

@@ -24,6 +24,11 @@ fn State.post(edit self, id: Str, statement: Statement) {
   @searches.put(id, Search { due: Moment.epoch(), shapes: [] })
 }
 
+fn State.withdraw(edit self, id: Str) {
+  @statements.remove(id)
+  @cleanups.put(id, Cleanup { due: Moment.epoch() })
+}
+
 fn State.declare(edit self, symbol: Str) {
   @swaps.insert(symbol, Moment.epoch())
   @rechecks.put(symbol, Recheck { due: Moment.epoch() })
@@ -44,8 +49,18 @@ fn Club.new() -> Club {
 
 // Returns whether the rules let the member make this edit, when Ann has the statement "0".
 fn Club.allows(self, member: Member, make_edit: fn(edit State)) -> Bool {
+  @allows_after(_ => {}, member, make_edit)
+}
+
+fn Club.allows_after(
+  self,
+  set_up: fn(edit State),
+  member: Member,
+  make_edit: fn(edit State),
+) -> Bool {
   var before = State {}
   before.statements.insert("0", statement_by(@ann))
+  set_up(edit before)
   var after = copy before, tx = saved_state.fake_tx(member.id, Moment.epoch(), member.role)
   tx.members = copy @accounts
   make_edit(edit after)
@@ -55,9 +70,9 @@ fn Club.allows(self, member: Member, make_edit: fn(edit State)) -> Bool {
 
 test "only its author or a maintainer withdraws a statement" {
   club = Club()
-  expect club.allows(club.ann, state => state.statements.remove("0"))
-  expect not club.allows(club.bo, state => state.statements.remove("0"))
-  expect club.allows(club.emmy, state => state.statements.remove("0"))
+  expect club.allows(club.ann, state => state.withdraw("0"))
+  expect not club.allows(club.bo, state => state.withdraw("0"))
+  expect club.allows(club.emmy, state => state.withdraw("0"))
 }
 
 fn Club.may_post(self, member: Member, signed_as: Member) -> Bool {
@@ -125,4 +140,51 @@ test "a notice goes to the authors of a request and a lemma" {
   expect club.may_save("0", ann, "1", bo)
   expect not club.may_save("0", emmy, "1", bo) and not club.may_save("0", ann, "1", emmy)
   expect not club.may_save("0", ann, "0", ann) and not club.may_save("1", bo, "1", bo)
+}
+
+fn State.tell(edit self, member: Member, request_id: Str = "0") {
+  @endings.put(request_id, Ending { author_id: member.id, id: "e" })
+}
+
+test "a withdrawn statement is cleaned up, and its ending goes at once" {
+  club = Club()
+  expect not club.allows(club.ann, state => state.statements.remove("0"))
+  expect not club.allows_after(it => it.tell(club.ann), club.ann, state => state.withdraw("0"))
+  expect club.allows_after(it => it.tell(club.ann), club.ann, state => {
+    state.withdraw("0")
+    state.endings.remove("0")
+  })
+}
+
+test "a match that ends leaves a notice" {
+  (club, is_told, stays_undecided) = (Club(), each(false, true), each(false, true))
+  key = PairKey { request_id: "0", lemma_id: "1" }
+  undecided = Pair {
+    request_author_id: club.ann.id,
+    lemma_author_id: club.bo.id,
+    saved: none,
+    is_undecided: true,
+  }
+
+  saved = SavedMatch { substitution: [], unmet_count: 0, id: "m", found_at: Moment.epoch() }
+  allowed = club.allows_after(
+    state => {
+      state.post("1", Statement { ..statement_by(club.bo), kind: :proved })
+      state.pairs.put(key, Pair { ..undecided, saved })
+    },
+    club.bo,
+    state => {
+      if stays_undecided { state.pairs.put(key, undecided) } else { state.pairs.remove(key) }
+      if is_told { state.tell(club.ann) }
+    },
+  )
+  expect allowed == is_told
+}
+
+test "an ending is kept for the author of its request" {
+  club = Club()
+  expect club.allows(club.bo, state => state.tell(club.ann))
+  expect not club.allows(club.bo, state => state.tell(club.bo))
+  expect not club.allows(club.bo, state => state.tell(club.ann, request_id: "1"))
+  expect not club.allows_after(it => it.tell(club.ann), club.ann, it => it.endings.remove("0"))
 }

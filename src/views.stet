@@ -2,6 +2,7 @@
 // row isn't sent by accident.
 import json { Json }
 import server/store
+import ./ending { Ending }
 import ./matches { count_unmet, fits }
 import ./pair { Pair, PairKey }
 import ./printer { print }
@@ -52,11 +53,25 @@ pub fn statement(state: State, swaps: Swaps, id: Str, stored: Statement) -> Stat
   }
 }
 
-pub type NoticeView = matched(MatchView)
+pub type NoticeView = matched(MatchView) | match_ended(EndingView)
 
 pub NoticeView is Json {
   tag = :member("kind")
   matched as "match"
+}
+
+pub fn NoticeView.id(self) -> Str {
+  match self {
+    :matched(view) => view.id
+    :match_ended(view) => view.id
+  }
+}
+
+pub data EndingView { id: Text, request: StatementView }
+
+pub fn ended_match(state: State, swaps: Swaps, request_id: Str, ending: Ending) -> EndingView {
+  request = state.statements.get(request_id) else panic("an ending is withdrawn with its request")
+  EndingView { id: ending.id, request: statement(state, swaps, request_id, request) }
 }
 
 pub data MatchView {
