@@ -1,4 +1,4 @@
-// What members do in the scenes of main.tests and history.tests.
+// What members do in the scenes that run the real server.
 import json
 import server/scenarios { Reply, TestClient, anonymous, as_user }
 
@@ -13,6 +13,16 @@ fn enter(path: Str, name: Str) -> TestClient {
 
 pub fn sign_up(name: Str) -> TestClient { enter("/join", name) }
 pub fn log_in(name: Str) -> TestClient { enter("/login", name) }
+
+pub fn invite(member: TestClient, name: Str) -> Reply {
+  member.post("/invitations", json.object().put("name", name).finish())
+}
+
+pub fn join(name: Str, code: Str?, password: Str? = none) -> Reply {
+  var body = json.object().put("name", name).put("password", password else "{name} password")
+  if code is some(sent) { body = body.put("code", sent) }
+  anonymous().post("/join", body.finish())
+}
 
 pub fn draft(kind: Str, formula: Str, assumptions: List<Text> = [], title: Str = "a fact") -> Text {
   json.object()
