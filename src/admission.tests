@@ -1,7 +1,7 @@
 // Tests who gets onto the board, on the real server.
-import json
-import server/scenarios { Reply, anonymous }
-import ./clients { invite, join, log_in, maintainer_settings }
+import random { Rng }
+import server/scenarios { TestClient, as_user, power_loss, start }
+import ./clients { invite, join, log_in, maintainer_settings, try_logging_in }
 import ./main
 
 fn with_server(scenario: fn()) {
@@ -25,5 +25,97 @@ test "a stranger can't join, and a member joins with the latest code for their n
 
     expect invite(emmy, "ann").status() == 409
     expect invite(log_in("ann"), "bob").status() == 403
+  })
+}
+
+// The spellings in a row are one name to the board's accounts. The first row is the maintainer's.
+const spellings: List<List<Text>> = [
+  ["emmy", "Emmy"],
+  ["еmmy"],
+  ["zoé", "ZOÉ", "zoe\u{301}"],
+  ["strauß"],
+  ["strauss"],
+  ["al@example.org", "AL@example.org"],
+]
+
+data Name { row: Size, text: Text }
+data Issued { name: Name, code: Text }
+
+// Who may come in and who is in, as the people at the door know it. The maps go by a name's row.
+type Door {
+  rng: Rng,
+  issued: List<Issued> = [],
+  unused: Map<Size, Issued> = Map(),
+  members: Map<Size, TestClient>,
+}
+
+fn Door.any_name(edit self) -> Name {
+  row = Size(@rng.below(spellings.size))
+  Name { row, text: spellings[row][@rng.below(spellings[row].size)] }
+}
+
+// This is mostly the maintainer.
+fn Door.any_caller(edit self) -> Size {
+  if @rng.below(4) > 0 { return 0 }
+  @rng.choice(@members.keys()) else panic("the maintainer is a member")
+}
+
+fn Door.try_inviting(edit self) {
+  (caller, name) = (@any_caller(), @any_name())
+  reply = invite(@members[caller], name.text)
+  expected = if caller != 0 { 403 } else if @members.has(name.row) { 409 } else { 201 }
+  expect reply.status() == expected
+  if expected != 201 { return }
+
+  issued = Issued { name, code: reply.text_at("code") }
+  expect issued.code.size >= 32 and @issued.all(earlier => earlier.code != issued.code)
+  @issued.push(issued)
+  @unused[name.row] = issued
+}
+
+fn Door.try_joining(edit self) {
+  issued = @rng.choice(@issued) else Issued { name: @any_name(), code: "0".repeat(64) }
+  name = if @rng.below(3) == 0 { @any_name() } else { issued.name }
+  code: Text? = match @rng.below(10) {
+    0 => none
+    1 => some(issued.code.first_bytes(@rng.below(issued.code.size)))
+    else => issued.code
+  }
+
+  is_invited = code is some(sent) and @unused.get(name.row) == Issued { name, code: sent }
+  is_too_short = @rng.below(5) == 0
+  reply = join(name.text, code, if is_too_short { some("x") } else { none })
+  expected = if not is_invited { 403 } else if is_too_short { 400 } else { 200 }
+  expect reply.status() == expected
+  if expected != 200 { return }
+
+  _ = @unused.swap_remove(name.row)
+  @members[name.row] = as_user(name.text).with_login(reply)
+}
+
+fn Door.expect_just_the_members(self) {
+  for _, member in @members { expect member.get("/notices").status() == 200 }
+  for row, names in spellings {
+    expect names.any(name => try_logging_in(name).status() == 200) == @members.has(row)
+  }
+}
+
+test "the members are just those who joined with the latest code for their very name" (seed: u64)
+    with scenarios {
+  set_time_limit(2m)
+  with_server(() => {
+    var door = Door { rng: random.new(seed), members: Map.of_pairs([(0, log_in("emmy"))]) }
+    for _ in 0..40 {
+      match door.rng.below(20) {
+        0..=10 => door.try_joining()
+        11..=18 => door.try_inviting()
+        else => {
+          power_loss()
+          start([])
+        }
+      }
+    }
+
+    door.expect_just_the_members()
   })
 }

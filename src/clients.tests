@@ -14,6 +14,11 @@ fn enter(path: Str, name: Str) -> TestClient {
 pub fn sign_up(name: Str) -> TestClient { enter("/join", name) }
 pub fn log_in(name: Str) -> TestClient { enter("/login", name) }
 
+pub fn try_logging_in(name: Str) -> Reply {
+  body = json.object().put("name", name).put("password", "{name} password")
+  anonymous().post("/login", body.finish())
+}
+
 pub fn invite(member: TestClient, name: Str) -> Reply {
   member.post("/invitations", json.object().put("name", name).finish())
 }
