@@ -6,17 +6,10 @@
 - **Can one lemma supply another's assumption?** Today only the request's own assumptions count, as
   the spec says "that the request doesn't supply".
 - **Is "proved" checked?** Today the board takes the author's word for it.
-- **May one member fill the server, or hold up everyone's notices?** Today they can, and anyone may
-  sign up. Every match is kept in memory, so 1,000 lemmas `?p` and 1,000 requests take 680 MB, and
-  160 posts made for the purpose fill a 2 GB server. Nobody can then post until a maintainer
-  withdraws them, one by one. Searches share one queue too, where 1,300 long statements delayed a
-  colleague's by 18 s. A cap on matches would break rule 4, and a new account gets round any quota,
-  so the alternative is to admit members by invitation, and let a maintainer remove one.
 - **Should both authors get a notice when the search gives up?** Today it only shows in
   `undecided_count`. Honest statements can get there: a sum of ten products with twenty assumptions,
   one of them not supplied, is listed as undecided, though its best match is announced.
-- **Should a maintainer be removable, and a name that imitates another be refused?** Today a
-  maintainer keeps the role and the password for good, and `еmmy` with a Cyrillic е may join.
+- **Should a maintainer be removable?** Today a maintainer keeps the role and the password for good.
 
 ## Rules that must always hold
 1. The substitution in a match really turns the lemma into the statement that I wanted, with no
@@ -28,9 +21,17 @@
 5. Only a maintainer decides which operators may be swapped.
 6. Nobody can post in my name or change my statements, and only I or a maintainer can withdraw one.
 7. If I only poll, I hear whenever a match of my request has ended, even if the server crashes.
+8. Nobody joins without a maintainer's invitation for that name.
 
 ## Other rules
-- Anyone may sign up, and every member can read every statement and match. Accounts can't be deleted.
+- Every member can read every statement and match. Accounts can't be deleted.
+- Names that differ only in case, or in how an accent is typed, are one name. So inviting `Ann`
+  cancels the code for `ann`, though a code only works with the spelling that it was issued for.
+  Look-alikes in other scripts are different names, which a maintainer has to notice.
+- A code doesn't expire. It's shown once and isn't stored, so an invitation that's repeated under its
+  `idempotency-key` gets 409 `already_done`. If the code was lost, invite the name again.
+- A join without the right code gets 403, even if its name is taken or its password is bad. So
+  does a repeat of one that worked, and a member who missed the reply just logs in.
 - A swap exchanges the two arguments of one symbol. It never regroups, so `a + b + c` isn't
   `a + (b + c)`, and it doesn't apply where the symbol has one argument or three.
 - Symbols have no built-in meaning. `=` is swapped only if it's declared, `a > b` isn't `b < a`, `1.0`

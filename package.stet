@@ -7,3 +7,7 @@ limits src/main.stet
   // `including` lets an operator link a subfolder to another disk, which they name in MORE_DATA.
   may edit ($DATA or data) including $MORE_DATA
   nobody may use saved_state.Tx.skip_proof
+  // The one call in src/accounts that makes an account uses up an invitation.
+  only src/accounts may use members.sign_up_and_log_in
+  only src/invitations may use members.add_account
+  nobody may use members.sign_up, members.sign_up_by_name, members.sign_up_with_identity, members.sign_up_as_guest

@@ -1,6 +1,9 @@
 // Tests who gets onto the board, on the real server.
 import random { Rng }
-import server/scenarios { TestClient, as_user, power_loss, start }
+import tasks
+import server/scenarios {
+  TestClient, anonymous, as_user, power_loss, start, count_files_containing,
+}
 import ./clients { invite, join, log_in, maintainer_settings, try_logging_in }
 import ./main
 
@@ -25,6 +28,79 @@ test "a stranger can't join, and a member joins with the latest code for their n
 
     expect invite(emmy, "ann").status() == 409
     expect invite(log_in("ann"), "bob").status() == 403
+  })
+}
+
+test "a name that can't be joined under can't be invited" with scenarios {
+  with_server(() => {
+    emmy = log_in("emmy")
+    for name in [
+      "",
+      " ann",
+      "a/b",
+      "..",
+      "an\u{200b}n",
+      "a\nb",
+      "a".repeat(65),
+      "a".repeat(20_000),
+    ] {
+      expect invite(emmy, name).status() == 400
+      expect join(name, "0".repeat(64)).status() == 403
+    }
+
+    expect invite(emmy, "a".repeat(64)).status() == 201
+    expect invite(anonymous(), "ann").status() == 401
+  })
+}
+
+test "anything but the code gets 403, whatever else is wrong" with scenarios {
+  with_server(() => {
+    _ = invite(log_in("emmy"), "ann")
+    for rest in [
+      "",
+      `,"code":null`,
+      `,"code":""`,
+      `,"code":1`,
+      `,"code":["a"]`,
+      `,"code":"\u0000"`,
+    ] {
+      expect anonymous().post("/join", `{"name":"ann"` + rest + "}").status() == 403
+    }
+  })
+}
+
+test "a code isn't stored, and a retry of its invitation doesn't cancel it" with scenarios {
+  with_server(() => {
+    emmy = log_in("emmy").with_header("idempotency-key", "k")
+    code = invite(emmy, "ann").text_at("code")
+    expect invite(emmy, "ann").text_at("error") == "already_done"
+    expect count_files_containing(code) == 0
+    expect join("ann", code).status() == 200
+  })
+}
+
+test "a code makes one account, even if it's sent several times at once" with scenarios {
+  with_server(() => {
+    code = invite(log_in("emmy"), "ann").text_at("code")
+    statuses = simulate(only: [], () => {
+      tasks.map_index(3, n => join("ann", code, "password number {n}").status())
+    })
+
+    expect statuses.sorted() == [200, 403, 403]
+  })
+}
+
+test "a code that's cancelled while it's being used either makes the account or doesn't"
+    with scenarios {
+  with_server(() => {
+    emmy = log_in("emmy")
+    code = invite(emmy, "ann").text_at("code")
+    statuses = simulate(only: [], () => tasks.map_index(2, n => {
+      if n == 0 { join("ann", code).status() } else { invite(emmy, "ann").status() }
+    }))
+
+    expect statuses == [200, 409] or statuses == [403, 201]
+    expect (try_logging_in("ann").status() == 200) == (statuses[0] == 200)
   })
 }
 

@@ -7,12 +7,13 @@ pub const maintainer_settings: List<Text> = [
   "MAINTAINER_PASSWORD=emmy password",
 ]
 
-fn enter(path: Str, name: Str) -> TestClient {
-  as_user(name).with_login(anonymous().post(path, "name={name}&password={name}+password", :form))
+pub fn sign_up(name: Str) -> TestClient {
+  code = invite(log_in("emmy"), name).text_at("code")
+  form = "name={name}&password={name}+password&code={code}"
+  as_user(name).with_login(anonymous().post("/join", form, :form))
 }
 
-pub fn sign_up(name: Str) -> TestClient { enter("/join", name) }
-pub fn log_in(name: Str) -> TestClient { enter("/login", name) }
+pub fn log_in(name: Str) -> TestClient { as_user(name).with_login(try_logging_in(name)) }
 
 pub fn try_logging_in(name: Str) -> Reply {
   body = json.object().put("name", name).put("password", "{name} password")

@@ -11,6 +11,8 @@
 // 5 and 6. Who may do what. `State.rules` says that, and every route and job is proved to keep it.
 // 7. An ending is heard. `State.rules` has a notice saved in the change that drops a match, and the
 //    claims on `matcher.compare` and `withdrawal.remove_pair` say that it has a new id.
+// 8. Joining takes an invitation. `State.rules` lets only a maintainer issue one, `accounts.join`
+//    uses it up in the change that makes the account, and package.stet rules out other sign-ups.
 
 import cores
 import settings

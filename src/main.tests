@@ -496,7 +496,7 @@ fn set_up_customer(name: Str) -> Customer {
   Customer {
     people: [owner],
     staff: [emmy],
-    staff_only: ["PUT /swaps"],
+    staff_only: ["PUT /swaps", "POST /invitations"],
     leavers: [(spare, spare.new_request("POST", "/logout", ""))],
   }
 }
@@ -506,6 +506,7 @@ test "no route lets one member act as another" with scenarios {
   access_test.run(with_server, set_up_customer, [
     :shared_reply("GET /statements"),
     :shared("GET /statements/:id/*"),
+    :shared_input("POST /join", "code"),  // A code works for whoever holds it.
   ])
 }
 

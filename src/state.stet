@@ -8,6 +8,9 @@ import ./term { Swaps }
 import ./work { Cleanup, CleanupIndexes, Recheck, RecheckIndexes, Search, SearchIndexes }
 
 pub type State {
+  // Each name that's invited and hasn't joined yet, and the SHA-256 of its code.
+  pub invitations: store.Table<Text, [u8; 32]> = store.Table(),
+
   pub statements: store.Table<Text, Statement, store.InMemory, StatementIndexes> = store.Table(),
 
   // Each symbol whose two arguments may be swapped, and when it was declared.
@@ -44,7 +47,17 @@ pub State is saved_state.Stored {
 
   fn rules(before: State, after: State, edit tx: Tx) {
     // A new table won't compile until it's listed here.
-    State { statements, swaps, pairs, endings, past_swaps: _, searches, rechecks, cleanups } = after
+    State {
+      invitations,
+      statements,
+      swaps,
+      pairs,
+      endings,
+      past_swaps: _,
+      searches,
+      rechecks,
+      cleanups,
+    } = after
 
     // Readers see the name and not the id, so both have to be the member's.
     own_name = statements.all_new_values(
@@ -81,6 +94,13 @@ pub State is saved_state.Stored {
     by_maintainer = swaps.all_changes(before.swaps, (_, _, _) => tx.role >= maintainer_role)
     kept_by_maintainer = tx.keeps_rule("only a maintainer changes the swaps", by_maintainer)
     proved require kept_by_maintainer
+
+    invited_by_maintainer = invitations.all_changes(before.invitations, (_, _, now) => {
+      now is none or tx.role >= maintainer_role
+    })
+
+    kept_invited_by_maintainer = tx.keeps_rule("only a maintainer invites", invited_by_maintainer)
+    proved require kept_invited_by_maintainer
 
     search_follows =
       statements.all_changes(before.statements, (id, _, now) => now is none or searches.has(id))

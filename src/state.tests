@@ -111,6 +111,17 @@ test "only a maintainer changes the swaps" {
   expect not club.allows(club.ann, state => state.declare("+"))
 }
 
+test "only a maintainer invites" {
+  club = Club()
+  expect club.allows(club.emmy, state => state.invitations.put("cy", [0; 32]))
+  expect not club.allows(club.ann, state => state.invitations.put("cy", [0; 32]))
+  expect not club.allows_after(
+    state => state.invitations.put("cy", [0; 32]),
+    club.ann,
+    state => state.invitations.put("cy", [1; 32]),
+  )
+}
+
 test "a new statement or a changed swap is saved with its search" {
   club = Club()
   expect not club.allows(club.bo, state => state.statements.insert("1", statement_by(club.bo)))
