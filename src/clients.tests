@@ -30,6 +30,10 @@ pub fn join(name: Str, code: Str?, password: Str? = none) -> Reply {
   anonymous().post("/join", body.finish())
 }
 
+pub fn remove(member: TestClient, name: Str) -> Reply {
+  member.delete("/members/{name.percent_encode()}")
+}
+
 pub fn draft(kind: Str, formula: Str, assumptions: List<Text> = [], title: Str = "a fact") -> Text {
   json.object()
     .put("kind", kind)

@@ -3,9 +3,12 @@ import tasks
 import server/access_test { Customer }
 import server/request_search
 import server/scenarios {
-  Reply, TestClient, anonymous, kill, set_disk_fault, start, stored_rows, wait,
+  Reply, TestClient, anonymous, as_user, kill, set_disk_fault, start, stored_rows, wait,
 }
-import ./clients { declare, draft, log_in, maintainer_settings, offer, sign_up, want }
+import ./clients {
+  declare, draft, log_in, maintainer_settings, invite, join, offer, remove, sign_up, try_logging_in,
+  want,
+}
 
 fn with_server(scenario: fn()) { scenarios.run(main, settings: maintainer_settings, scenario) }
 
@@ -379,6 +382,30 @@ test "a page that's cut short by large matches skips neither them nor the ending
     expect ids_in(ann.get("/notices?from=null")) == ids_in(first)
     expect ids_in(ann.get("/notices?from={first.text_at("next")}&after={ids_in(rest)[0]}"))
       == [ids_in(rest)[1]]
+  })
+}
+
+test "a removed member's account and statements go at once, and the name may be invited again"
+    with scenarios {
+  with_server(() => {
+    (emmy, ann) = (log_in("emmy"), sign_up("ann"))
+    code = invite(emmy, "eve").text_at("code")
+    eve = as_user("eve").with_login(join("eve", code))
+    request = want(ann, "r(5)")
+    posted = [offer(eve, "r(?a)"), offer(eve, "r(5)"), want(eve, "r(6)")]
+    [_, last_match] = ids_in(notices_of(ann)) else panic("not two")
+
+    expect remove(emmy, "eve").status() == 204
+    for id in posted { expect ann.get("/statements/{id}").status() == 404 }
+    expect eve.get("/notices").status() == 401 and try_logging_in("eve").status() == 401
+    expect join("eve", code).status() == 403
+    _ = ending_in(notices_of(ann, after: last_match), request)
+
+    expect remove(emmy, "eve").status() == 404 and remove(emmy, "emmy").status() == 403
+    expect remove(ann, "emmy").status() == 403
+    new_eve = sign_up("eve")
+    expect ids_in(new_eve.get("/statements?mine=true")).is_empty()
+    expect ids_in(notices_of(new_eve)).is_empty() and eve.get("/notices").status() == 401
   })
 }
 
