@@ -2,9 +2,11 @@
 import random { Rng }
 import tasks
 import server/scenarios {
-  TestClient, anonymous, as_user, power_loss, start, count_files_containing,
+  TestClient, anonymous, as_user, power_loss, start, wait, count_files_containing,
 }
-import ./clients { invite, join, log_in, maintainer_settings, try_logging_in }
+import ./clients {
+  invite, join, log_in, maintainer_settings, offer, remove, sign_up, draft, try_logging_in,
+}
 import ./main
 
 fn with_server(scenario: fn()) {
@@ -104,6 +106,42 @@ test "a code that's cancelled while it's being used either makes the account or 
   })
 }
 
+test "no code from before a removal lets the member back in, under any spelling" with scenarios {
+  names: List<Text> = each(
+    ["zoé", "ZOÉ"],
+    ["zoe\u{301}", "zoé"],
+    ["al@example.org", "AL@example.org"],
+    ["a/b@example.org", "A/B@example.org"],
+  )
+  with_server(() => {
+    emmy = log_in("emmy")
+    codes = names.map(name => invite(emmy, name).text_at("code"))
+    expect join(names[1], codes[1]).text_at("name") == names[1]
+    expect remove(emmy, names[0]).status() == 204
+    for name in names {
+      for code in codes { expect join(name, code).status() == 403 }
+    }
+  })
+}
+
+test "whatever fails, a member who posts while being removed is left with all or nothing"
+    with scenarios {
+  set_time_limit(2m)
+  with_server(() => {
+    (emmy, eve) = (log_in("emmy"), sign_up("eve"))
+    earlier = offer(eve, "p")
+    replies = simulate(() => tasks.map_index(3, n => {
+      if n == 1 { remove(emmy, "eve") } else { eve.post("/statements", draft("proved", "p")) }
+    }))
+
+    wait(2m)
+    is_member = eve.get("/notices").status() == 200
+    expect not (is_member and replies[1].end is :status(204))
+    expect (emmy.get("/statements/{earlier}").status() == 200) == is_member
+    expect is_member or emmy.get("/statements").json_at("items") == "[]"
+  })
+}
+
 // The spellings in a row are one name to the board's accounts. The first row is the maintainer's.
 const spellings: List<List<Text>> = [
   ["emmy", "Emmy"],
@@ -123,6 +161,7 @@ type Door {
   issued: List<Issued> = [],
   unused: Map<Size, Issued> = Map(),
   members: Map<Size, TestClient>,
+  removed: List<TestClient> = [],
 }
 
 fn Door.any_name(edit self) -> Name {
@@ -169,22 +208,41 @@ fn Door.try_joining(edit self) {
   @members[name.row] = as_user(name.text).with_login(reply)
 }
 
+fn Door.try_removing(edit self) {
+  (caller, name) = (@any_caller(), @any_name())
+  expected = if caller != 0 or name.row == 0 {
+    403
+  } else if @members.has(name.row) {
+    204
+  } else {
+    404
+  }
+
+  expect remove(@members[caller], name.text).status() == expected
+  if expected == 204 {
+    @removed.push(@members.swap_remove(name.row) else panic("not a member"))
+  }
+}
+
 fn Door.expect_just_the_members(self) {
+  for member in @removed { expect member.get("/notices").status() == 401 }
   for _, member in @members { expect member.get("/notices").status() == 200 }
   for row, names in spellings {
     expect names.any(name => try_logging_in(name).status() == 200) == @members.has(row)
   }
 }
 
-test "the members are just those who joined with the latest code for their very name" (seed: u64)
-    with scenarios {
+test "the members are just those who joined with their own latest code, and weren't removed" (
+  seed: u64,
+) with scenarios {
   set_time_limit(2m)
   with_server(() => {
     var door = Door { rng: random.new(seed), members: Map.of_pairs([(0, log_in("emmy"))]) }
-    for _ in 0..40 {
-      match door.rng.below(20) {
-        0..=10 => door.try_joining()
-        11..=18 => door.try_inviting()
+    for _ in 0..60 {
+      match door.rng.below(30) {
+        0..=13 => door.try_joining()
+        14..=22 => door.try_inviting()
+        23..=28 => door.try_removing()
         else => {
           power_loss()
           start([])

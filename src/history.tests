@@ -3,7 +3,7 @@
 import json { Json }
 import random { Rng }
 import server/scenarios { TestClient, kill, power_loss, set_disk_fault, start, wait }
-import ./clients { declare, draft, log_in, maintainer_settings, sign_up }
+import ./clients { declare, draft, log_in, maintainer_settings, remove, sign_up }
 import ./large_samples { Theme }
 import ./main
 import ./model { Formula, Sample }
@@ -103,6 +103,8 @@ type Board {
   ended: List<PairIds> = [],  // A pair is added each time that it stops matching.
 }
 
+const author_names: List<Text> = ["ann", "bo", "cy"]
+
 fn Board.new(seed: u64, is_large: Bool) -> Board {
   var rng = random.new(seed), topics = List<Topic>()
   for _ in 0..3 {
@@ -115,7 +117,7 @@ fn Board.new(seed: u64, is_large: Bool) -> Board {
     )
   }
 
-  authors: List<TestClient> = [sign_up("ann"), sign_up("bo"), sign_up("cy")]
+  authors = author_names.map(name => sign_up(name))
   Board { rng, topics, maintainer: log_in("emmy"), authors }
 }
 
@@ -137,7 +139,16 @@ fn Board.declare(edit self, swaps: List<Text>) {
   for _, edit posted in @lemmas { posted.declarations_since += 1 }
 }
 
+// Withdraws a statement, or now and then all of an author's, who is removed and invited again.
 fn Board.withdraw_any(edit self) {
+  if @rng.below(5) == 0 {
+    author = Size(@rng.below(@authors.size))
+    expect remove(@maintainer, author_names[author]).status() == 204
+    @forget((_, posted) => posted.author == author)
+    @authors[author] = sign_up(author_names[author])
+    return
+  }
+
   ids = if @rng.below(2) == 0 { @lemmas.keys() } else { @requests.keys() }
   id = @rng.choice(ids) else return
   @withdraw(id)
@@ -217,6 +228,9 @@ fn Board.expect_true_ending(self, author: Size, ending: Ending) {
 
 // Call this once the background work is done.
 fn Board.expect_the_model(self) {
+  listing = @maintainer.get("/statements?limit=200")
+  expect listing.int_at("items.size") == @requests.size + @lemmas.size
+
   expected = @expected_matches()
   for id, _ in @requests {
     is_answered = expected.any(it => it.0 == id and it.2 == 0)
