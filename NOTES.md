@@ -21,10 +21,11 @@
 5. Only a maintainer decides which operators may be swapped.
 6. Nobody can post in my name or change my statements, and only I or a maintainer can withdraw one.
 7. If I only poll, I hear whenever a match of my request has ended, even if the server crashes.
-8. Nobody joins without a maintainer's invitation for that name.
+8. Nobody joins without a maintainer's invitation for that name, and a removed member can't get back
+   in without a new one.
 
 ## Other rules
-- Every member can read every statement and match. Accounts can't be deleted.
+- Every member can read every statement and match. Nobody can delete their own account.
 - Names that differ only in case, or in how an accent is typed, are one name. So inviting `Ann`
   cancels the code for `ann`, though a code only works with the spelling that it was issued for.
   Look-alikes in other scripts are different names, which a maintainer has to notice.
@@ -32,6 +33,8 @@
   `idempotency-key` gets 409 `already_done`. If the code was lost, invite the name again.
 - A join without the right code gets 403, even if its name is taken or its password is bad. So
   does a repeat of one that worked, and a member who missed the reply just logs in.
+- A member is removed under any spelling of their name. Someone who's only invited isn't a member, and
+  gets 404. To take an invitation back, invite the name again and throw the new code away.
 - A swap exchanges the two arguments of one symbol. It never regroups, so `a + b + c` isn't
   `a + (b + c)`, and it doesn't apply where the symbol has one argument or three.
 - Symbols have no built-in meaning. `=` is swapped only if it's declared, `a > b` isn't `b < a`, `1.0`

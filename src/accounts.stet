@@ -1,4 +1,4 @@
-// Inviting, joining, logging in and logging out.
+// Inviting and removing members, joining, logging in and logging out.
 import codec
 import error
 import json { Json }
@@ -9,9 +9,11 @@ import server/saved_state { Draft }
 import server/verbs { Verbs }
 import ./invitations
 import ./state { database }
+import ./withdrawal
 
 pub fn add_routes(edit router: http.Router<Text>) {
   router.write("POST /invitations", invite)
+  router.write("DELETE /members/:name", remove)
   router.write("POST /logout", log_out)
 
   // These hash a password, so they get a longer time limit.
@@ -30,6 +32,16 @@ fn invite(maintainer: Staff<Text>, request: Request, invitee: Invitee) -> Respon
     invitations.issue(edit state, tx, invitee.name, code)
     tx.mark_response_secret()
     Created(InvitationView { name: invitee.name, code }).respond()
+  })
+}
+
+// `as_staff` refuses to remove a maintainer. `by_name` would miss a name that's an email address.
+fn remove(maintainer: Staff<Text>, request: Request, name: Str) -> Response {
+  database.write(request, maintainer, (state, tx) => {
+    member = error.found(tx.members.any_by_name(name))
+    members.remove_account(edit tx, member.id, members.as_staff(maintainer), database)
+    withdrawal.withdraw_all_by(edit state, member.id, tx.now)
+    http.empty(204)
   })
 }
 

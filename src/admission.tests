@@ -40,6 +40,7 @@ test "a name that can't be joined under can't be invited" with scenarios {
       "",
       " ann",
       "a/b",
+      "a/b@example.org",
       "..",
       "an\u{200b}n",
       "a\nb",
@@ -111,7 +112,7 @@ test "no code from before a removal lets the member back in, under any spelling"
     ["zoé", "ZOÉ"],
     ["zoe\u{301}", "zoé"],
     ["al@example.org", "AL@example.org"],
-    ["a/b@example.org", "A/B@example.org"],
+    ["50% a?#", "50% A?#"],
   )
   with_server(() => {
     emmy = log_in("emmy")

@@ -13,6 +13,7 @@
 //    claims on `matcher.compare` and `withdrawal.remove_pair` say that it has a new id.
 // 8. Joining takes an invitation. `State.rules` lets only a maintainer issue one, `accounts.join`
 //    uses it up in the change that makes the account, and package.stet rules out other sign-ups.
+//    A member's name is never left with a code, under any spelling. admission.tests checks that.
 
 import cores
 import settings

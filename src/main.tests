@@ -3,7 +3,7 @@ import tasks
 import server/access_test { Customer }
 import server/request_search
 import server/scenarios {
-  Reply, TestClient, anonymous, as_user, kill, set_disk_fault, start, stored_rows, wait,
+  Reply, TestClient, anonymous, as_user, kill, power_loss, set_disk_fault, start, stored_rows, wait,
 }
 import ./clients {
   declare, draft, log_in, maintainer_settings, invite, join, offer, remove, sign_up, try_logging_in,
@@ -409,6 +409,49 @@ test "a removed member's account and statements go at once, and the name may be 
   })
 }
 
+test "a removed member's statements are gone before their rows are, and a crash brings none back"
+    with scenarios {
+  set_time_limit(2m)
+  with_server(() => {
+    (emmy, ann, eve) = (log_in("emmy"), sign_up("ann"), sign_up("eve"))
+    _ = declare(emmy, ["+"])
+    for n in 0..150 { _ = want(eve, "filler({n})") }
+    gone = [
+      offer(eve, "p(?n)"),
+      want(eve, "q(1)"),
+      offer(eve, hard_formula(i => "?a{i} + ?b{i}", "?x + ?y, ?y + ?z, ?z + ?x")),
+    ]
+    (request, lemma) = (want(ann, "p(1)"), offer(ann, "q(?n)"))
+    hard = want(ann, hard_formula(_ => "0 + 1", "0 + 1, 0 + 1, 0 + 1"))
+    expect ids_in(notices_of(ann)).size == 2
+    expect ids_in(ann.get("/statements/{hard}/undecided")) == [gone[2]]
+
+    set_disk_fault(:slow(100ms))
+    expect remove(emmy, "eve").status() == 204
+    power_loss()
+    start([])
+    later = want(ann, "p(2)")
+    expect ids_in(ann.get("/statements")) == [later, hard, lemma, request]
+    expect ids_in(ann.get("/statements?status=answered")).is_empty()
+    expect ids_in(ann.get("/statements/{hard}/undecided")).is_empty()
+    expect ids_in(ann.get("/statements/{lemma}/matches")).is_empty()
+    expect ids_in(ann.get("/notices")).is_empty()
+    for id in gone {
+      for list in ["", "/matches", "/undecided"] {
+        expect ann.get("/statements/{id}{list}").status() == 404
+      }
+    }
+
+    expect emmy.delete("/statements/{gone[0]}").status() == 404
+
+    // Neither a request that came too late to be matched nor an undecided one has lost a match.
+    set_disk_fault(:ok)
+    _ = ending_in(notices_of(ann), request)
+    expect stored_rows("statements").size == 4
+    for table in ["pairs", "removals", "cleanups"] { expect stored_rows(table).is_empty() }
+  })
+}
+
 // Reads a member's notices while a list of swaps is in force, and restores the list before it. The
 // slow disk keeps the requests from being searched in between.
 fn notices_during(member: TestClient, interim: List<Text>, restored: List<Text>) -> Reply {
@@ -523,7 +566,7 @@ fn set_up_customer(name: Str) -> Customer {
   Customer {
     people: [owner],
     staff: [emmy],
-    staff_only: ["PUT /swaps", "POST /invitations"],
+    staff_only: ["PUT /swaps", "POST /invitations", "DELETE /members/*"],
     leavers: [(spare, spare.new_request("POST", "/logout", ""))],
   }
 }

@@ -16,7 +16,7 @@ data Paging is http.Query { from: Text = "", limit: PageSize = 50 }
 
 fn list_matches(_: SignedIn<Text>, request: Request, id: Str, paging: Paging) -> Page<NoticeView> {
   database.read(request, state => {
-    if not state.statements.has(id) { fail error.not_found() }
+    if state.on_board(id) is none { fail error.not_found() }
     swaps = state.swappable()
     rows = state.pairs.all_with_key(it => it.statement, id)
     views.page(rows.page(paging.from, paging.limit, (key, pair) => {
@@ -33,12 +33,12 @@ fn list_undecided(
   paging: Paging,
 ) -> Page<StatementView> {
   database.read(request, state => {
-    if not state.statements.has(id) { fail error.not_found() }
+    if state.on_board(id) is none { fail error.not_found() }
     swaps = state.swappable()
     rows = state.pairs.all_with_key(it => it.undecided, id)
     views.page(rows.page(paging.from, paging.limit, (key, _) => {
       other_id = key.other_than(id)
-      views.statement(state, swaps, other_id, try state.statements.get(other_id))
+      views.statement(state, swaps, other_id, try state.on_board(other_id))
     }))
   })
 }

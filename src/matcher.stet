@@ -49,7 +49,11 @@ fn continue_search(edit state: State, edit tx: Tx, id: Str) {
       :proved => (PairKey { request_id: other_id, lemma_id: id }, other, statement)
     }
 
-    steps += compare(edit state, edit tx, swaps, key, request, lemma)
+    // A removed member's statements are off the board, and a match with one would only end again.
+    if not state.removals.has(request.author_id) and not state.removals.has(lemma.author_id) {
+      steps += compare(edit state, edit tx, swaps, key, request, lemma)
+    }
+
     comparisons += 1
     progress.after = other_id
   }

@@ -5,12 +5,15 @@ import ./ending { Ending, EndingIndexes }
 import ./pair { Pair, PairIndexes, PairKey }
 import ./statement { Kind, Statement, StatementIndexes }
 import ./term { Swaps }
-import ./work { Cleanup, CleanupIndexes, Recheck, RecheckIndexes, Search, SearchIndexes }
+import ./work {
+  Cleanup, CleanupIndexes, Recheck, RecheckIndexes, Removal, RemovalIndexes, Search, SearchIndexes,
+}
 
 pub type State {
   // Each name that's invited and hasn't joined yet, and the SHA-256 of its code.
   pub invitations: store.Table<Text, [u8; 32]> = store.Table(),
 
+  // A removed member's rows stay here for a moment, so show a statement by way of `on_board`.
   pub statements: store.Table<Text, Statement, store.InMemory, StatementIndexes> = store.Table(),
 
   // Each symbol whose two arguments may be swapped, and when it was declared.
@@ -25,6 +28,7 @@ pub type State {
   pub searches: store.Table<Text, Search, store.InMemory, SearchIndexes> = store.Table(),
   pub rechecks: store.Table<Text, Recheck, store.InMemory, RecheckIndexes> = store.Table(),
   pub cleanups: store.Table<Text, Cleanup, store.InMemory, CleanupIndexes> = store.Table(),
+  pub removals: store.Table<Text, Removal, store.InMemory, RemovalIndexes> = store.Table(),
 }
 
 pub State is store.Tables { past_swaps as "interim_swaps" }
@@ -32,6 +36,22 @@ pub State is store.Tables { past_swaps as "interim_swaps" }
 pub const database = saved_state.Database<State>.new()
 
 pub fn State.swappable(self) -> Swaps { Set.of(@swaps.all().keys()) }
+
+// Returns the statement unless it has been withdrawn, by itself or with the rest of its author's.
+pub fn State.on_board(self, id: Str) -> Statement? {
+  claim result == @row_on_board(id)
+
+  statement = try @statements.get(id)
+  if @removals.has(statement.author_id) { none } else { statement }
+}
+
+pub spec fn State.row_on_board(self, id: Str) -> Statement? {
+  if @statements.row(id) is some(statement) and @removals.row(statement.author_id) is none {
+    statement
+  } else {
+    none
+  }
+}
 
 fn State.is_by(self, id: Str, kind: Kind, author_id: Str) -> Bool {
   @statements.get(id) is some(statement)
@@ -57,6 +77,7 @@ pub State is saved_state.Stored {
       searches,
       rechecks,
       cleanups,
+      removals,
     } = after
 
     // Readers see the name and not the id, so both have to be the member's.
@@ -68,11 +89,29 @@ pub State is saved_state.Stored {
     kept_own_name = tx.keeps_rule("a member posts only in their own name", own_name)
     proved require kept_own_name
 
-    may_withdraw = tx.role >= maintainer_role
-      or statements.all_old_rows(before.statements, row => row.author_id == tx.user_id)
+    may_withdraw = tx.role >= maintainer_role or statements.all_old_rows(before.statements, row => {
+      row.author_id == tx.user_id or before.removals.has(row.author_id)
+    })
+
     kept_may_withdraw =
       tx.keeps_rule("only its author or a maintainer withdraws a statement", may_withdraw)
     proved require kept_may_withdraw
+
+    removed_by_maintainer = removals.all_changes(before.removals, (_, was, _) => {
+      was is not none or tx.role >= maintainer_role
+    })
+
+    kept_removed_by_maintainer =
+      tx.keeps_rule("only a maintainer removes a member", removed_by_maintainer)
+    proved require kept_removed_by_maintainer
+
+    stays_withdrawn = removals.all_changes(before.removals, (id, _, now) => {
+      now is not none or statements.count_by(it => it.author, id) == 0
+    })
+
+    kept_stays_withdrawn =
+      tx.keeps_rule("a removed member's statements never come back", stays_withdrawn)
+    proved require kept_stays_withdrawn
 
     // A match is about the statements as they were posted.
     never_edited =

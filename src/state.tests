@@ -75,6 +75,30 @@ test "only its author or a maintainer withdraws a statement" {
   expect club.allows(club.emmy, state => state.withdraw("0"))
 }
 
+fn State.remove_member(edit self, member: Member) {
+  @removals.put(member.id, Removal { due: Moment.epoch() })
+}
+
+test "only a maintainer removes a member, and then any job may withdraw just their statements" {
+  club = Club()
+  expect club.allows(club.emmy, state => state.remove_member(club.ann))
+  expect not club.allows(club.bo, state => state.remove_member(club.ann))
+
+  nobody = Member { id: "", name: "", role: 0 }
+  expect club.allows_after(it => it.remove_member(club.ann), nobody, it => it.withdraw("0"))
+  expect not club.allows_after(it => it.remove_member(club.bo), nobody, it => it.withdraw("0"))
+}
+
+test "a removed member's statements never come back" {
+  (club, is_withdrawn) = (Club(), each(false, true))
+  allowed = club.allows_after(it => it.remove_member(club.ann), club.emmy, state => {
+    if is_withdrawn { state.withdraw("0") }
+    state.removals.remove(club.ann.id)
+  })
+
+  expect allowed == is_withdrawn
+}
+
 fn Club.may_post(self, member: Member, signed_as: Member) -> Bool {
   @allows(member, state => state.post("1", statement_by(signed_as)))
 }

@@ -75,6 +75,7 @@ fn list(caller: SignedIn<Text>, request: Request, filter: Filter) -> Page<Statem
     swaps = state.swappable()
     rows = state.statements.all_with_key(it => it.listing, filter.listing(caller.id))
     views.page(rows.reversed().page(filter.from, filter.limit, (id, statement) => {
+      if state.removals.has(statement.author_id) { return none }
       view = views.statement(state, swaps, id, statement)
       if filter.status is none or filter.status == view.status { some(view) } else { none }
     }))
@@ -83,14 +84,14 @@ fn list(caller: SignedIn<Text>, request: Request, filter: Filter) -> Page<Statem
 
 fn show(_: SignedIn<Text>, request: Request, id: Str) -> StatementView {
   database.read(request, state => {
-    views.statement(state, state.swappable(), id, error.found(state.statements.get(id)))
+    views.statement(state, state.swappable(), id, error.found(state.on_board(id)))
   })
 }
 
 // A false lemma could answer every request on the board, so a maintainer may withdraw anyone's.
 fn withdraw(caller: SignedIn<Text>, request: Request, id: Str) -> Response {
   database.write(request, caller, (state, tx) => {
-    statement = error.found(state.statements.get(id))
+    statement = error.found(state.on_board(id))
     if statement.author_id != tx.user_id and tx.role < maintainer_role {
       fail error.forbidden("only its author or a maintainer can withdraw a statement")
     }

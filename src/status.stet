@@ -25,7 +25,7 @@ spec fn is_saved_answer(state: State, swaps: Swaps, key: PairKey, request: Seque
   state.pairs.row(key) is some(pair)
     and pair.saved is some(saved)
     and saved.unmet_count == 0
-    and state.statements.row(key.lemma_id) is some(lemma)
+    and state.row_on_board(key.lemma_id) is some(lemma)
     and lemma.kind is :proved
     and answers(swaps, lemma.sequent, request, saved.substitution)
 }
@@ -34,7 +34,7 @@ pub fn of_request(state: State, swaps: Swaps, id: Str, request: Sequent) -> Stat
   // A request stays open unless it supplies every assumption of a lemma that's on the board.
   claim if result is :answered {
     any lemma_id: Text, substitution: Substitution {
-      state.statements.row(lemma_id) is some(lemma)
+      state.row_on_board(lemma_id) is some(lemma)
         and lemma.kind is :proved
         and answers(swaps, lemma.sequent, request, substitution)
     }
@@ -54,7 +54,7 @@ pub fn of_request(state: State, swaps: Swaps, id: Str, request: Sequent) -> Stat
 
     saved = row.value().saved else panic("only a pair with a match is in this index")
     (lemma_id, substitution) = (row.key().lemma_id, saved.substitution)
-    lemma = state.statements.get(lemma_id) else continue
+    lemma = state.on_board(lemma_id) else continue
     if lemma.kind is :proved and is_answer(swaps, lemma.sequent, request, substitution) {
       return :answered
     }

@@ -86,8 +86,8 @@ pub data MatchView {
 // Returns none if the match no longer holds, as when one of its statements has been withdrawn.
 pub fn standing_match(state: State, swaps: Swaps, key: PairKey, pair: Pair) -> MatchView? {
   claim if pair.saved is some(saved)
-      and state.statements.row(key.request_id) is some(request)
-      and state.statements.row(key.lemma_id) is some(lemma)
+      and state.row_on_board(key.request_id) is some(request)
+      and state.row_on_board(key.lemma_id) is some(lemma)
       and fits(swaps, lemma.sequent, request.sequent, saved.substitution) {
     result is some(shown)
       and shown.id == saved.id
@@ -100,8 +100,8 @@ pub fn standing_match(state: State, swaps: Swaps, key: PairKey, pair: Pair) -> M
   }
 
   saved = try pair.saved
-  request = try state.statements.get(key.request_id)
-  lemma = try state.statements.get(key.lemma_id)
+  request = try state.on_board(key.request_id)
+  lemma = try state.on_board(key.lemma_id)
   found = try matches.verify(swaps, lemma.sequent, request.sequent, saved.substitution)
 
   // A variable of the lemma that's left open gets an underscore, which nobody's own can start with.

@@ -30,5 +30,14 @@ pub CleanupIndexes is store.Indexes<Text, Cleanup> {
   fn add_keys(edit self, _id: Text, cleanup: Cleanup) { @due.add(cleanup.due) }
 }
 
+// A removed member whose statements are off the board, and whose rows are being removed.
+pub data Removal { due: Moment }
+
+pub data RemovalIndexes { due: store.Due }
+
+pub RemovalIndexes is store.Indexes<Text, Removal> {
+  fn add_keys(edit self, _author_id: Text, removal: Removal) { @due.add(removal.due) }
+}
+
 // Unfinished work goes to the back of the line, so that a long job doesn't hold up the others.
 pub fn next_turn(due: Moment, now: Moment) -> Moment { max(due + 1ms, now) }

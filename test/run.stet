@@ -8,12 +8,17 @@ import unix
 import web
 
 data Login is Json { name: Text, password: Text }
+data Invitee is Json { name: Text }
+data Invitation is Json { code: Text }
+data Joining is Json { name: Text, password: Text, code: Text }
 data Session is Json { token: Text }
 data Swaps is Json { operators: List<Text> }
 data Draft is Json { kind: Text, title: Text, note: Text, formula: Text, assumptions: List<Text> }
 data Statement is Json { id: Text, is_searching: Bool, undecided_count: Int }
 data Notice is Json { substitution: Map<Text, Text>, remaining_assumptions: List<Text> }
 data Notices is Json { items: List<Notice> }
+data Heading is Json { kind: Text }
+data Headings is Json { items: List<Heading> }
 
 const maintainer = Login { name: "emmy", password: "a long password" }
 
@@ -63,11 +68,55 @@ fn check_hard_pairs(api: web.Client) {
   if when_searched(api, lemma).undecided_count != 100 { panic("a hard pair was dropped") }
 }
 
+fn kinds_in(api: web.Client, path: Url) -> List<Text> {
+  api.get_json<Headings>(path).items.map(item => item.kind)
+}
+
+// A request has an index key for each path of four symbols, so this has the most and the longest.
+fn widest_formula(tag: Str) -> Text {
+  var formula = call_of("c".repeat(64), List.filled_by(253, i => "{tag}_{i}".pad_end(64, 'n')))
+  for _ in 0..2 { formula = call_of("d".repeat(64), [formula]) }
+  formula
+}
+
+// A member's 10,000 statements may have more index keys than one change to the store can remove.
+// This needs an empty board, and leaves one.
+fn check_largest_removal(api: web.Client) {
+  url = settings.url("URL") else panic("URL isn't set")
+  code = api.post_json<Invitation>("/invitations", json.encode(Invitee { name: "eve" })).code
+  var eve = web.Client { site: web.site(url) }
+  joining = json.encode(Joining { name: "eve", password: "another password", code })
+  eve.auth = web.bearer_from_secret(eve.post_json<Session>("/join", joining).token, url)
+
+  _ = tasks.map_index(9, task => {
+    for n in 0..1_111 { _ = post(eve, "wanted", widest_formula("n{task}_{n}")) }
+  })
+
+  request = post(api, "wanted", "q")
+  _ = when_searched(api, post(eve, "proved", "q"))
+  _ = api.request("/members/eve", web.Request { method: "DELETE" })
+  if kinds_in(api, "/statements") != ["wanted"] { panic("a removed member's statement is listed") }
+
+  // Her lemma is the last of her statements to be cleaned up.
+  for _ in 0..1_200 {
+    if kinds_in(api, "/notices") == ["match_ended"] {
+      _ = api.request("/statements/{request}", web.Request { method: "DELETE" })
+      return
+    }
+
+    _ = tasks.sleep(100ms)
+  }
+
+  panic("the ending wasn't announced")
+}
+
 fn main() {
   url = settings.url("URL") else panic("URL isn't set")
   var api = web.Client { site: web.site(url) }, server = start()
   token = api.post_json<Session>("/login", json.encode(maintainer)).token
   api.auth = web.bearer_from_secret(copy token, url)
+
+  check_largest_removal(api)
 
   swaps = Swaps { operators: List.filled_by(999, i => "f{i.zero_pad(63)}") + ["+"] }
   _ = api.request("/swaps", web.Request { method: "PUT", body: :json(json.encode(swaps)) })
