@@ -1,15 +1,7 @@
 # Notes
 
 ## Open questions
-- **Should two members who *want* the same statement hear of each other?** The spec's first line
-  could be read that way, but its details speak only of proved statements. Today they don't.
-- **Can one lemma supply another's assumption?** Today only the request's own assumptions count, as
-  the spec says "that the request doesn't supply".
-- **Is "proved" checked?** Today the board takes the author's word for it.
-- **Should both authors get a notice when the search gives up?** Today it only shows in
-  `undecided_count`. Honest statements can get there: a sum of ten products with twenty assumptions,
-  one of them not supplied, is listed as undecided, though its best match is announced.
-- **Should a maintainer be removable?** Today a maintainer keeps the role and the password for good.
+There are none.
 
 ## Rules that must always hold
 1. The substitution in a match really turns the lemma into the statement that I wanted, with no
