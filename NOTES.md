@@ -44,8 +44,9 @@ There are none.
   assumptions change gets a new notice, in place of its old one. That's so even if the swaps are
   changed straight back, so that someone who polled in between hears how things ended.
 - When a statement or a swap is withdrawn, the matches that relied on it vanish at once, with their
-  notices, and their requests reopen. The `match_ended` notice follows in the background, so a poll
-  at that very moment may not have it yet.
+  notices, and their requests reopen. A withdrawal announces its first 100 endings at once, and a
+  removal does so for the member's first 10 statements. The rest follow in the background, as do
+  those of a swap.
 - If a swap is restored before the search reaches a request, its match gets a new `match` notice, and
   no `match_ended`.
 - A match that stops fitting has ended, even if the search then gives up on its pair. A pair that was

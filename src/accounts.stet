@@ -40,7 +40,7 @@ fn remove(maintainer: Staff<Text>, request: Request, name: Str) -> Response {
   database.write(request, maintainer, (state, tx) => {
     member = error.found(tx.members.any_by_name(name))
     members.remove_account(edit tx, member.id, members.as_staff(maintainer), database)
-    withdrawal.withdraw_all_by(edit state, member.id, tx.now)
+    withdrawal.withdraw_all_by(edit state, edit tx, member.id)
     http.empty(204)
   })
 }

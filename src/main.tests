@@ -340,6 +340,25 @@ test "a member who polls hears each time that a lemma is withdrawn, even after a
   })
 }
 
+test "the first endings come with the withdrawal, and the rest follow through a crash"
+    with scenarios {
+  is_removed = each(false, true)
+  with_server(() => {
+    (emmy, ann) = (log_in("emmy"), sign_up("ann"))
+    requests = List.filled_by(200, n => want(ann, "p({n})"))
+    lemma = offer(sign_up("eve"), "p(?n)")
+    last_match = ids_in(notices_of(ann))[199]
+
+    set_disk_fault(:slow(100ms))
+    reply = if is_removed { remove(emmy, "eve") } else { emmy.delete("/statements/{lemma}") }
+    expect reply.status() == 204
+    expect ids_in(ann.get("/notices?limit=200&after={last_match}")).size == 100
+    power_loss()
+    start([])
+    expect column_of(notices_of(ann, after: last_match), "request.id") == requests
+  })
+}
+
 test "a member who polls hears that a swap has ended a match, and that it's back" with scenarios {
   with_server(() => {
     (emmy, ann, bob) = (log_in("emmy"), sign_up("ann"), sign_up("bob"))

@@ -79,7 +79,9 @@ pub StatementIndexes is store.Indexes<Text, Statement> {
     }
 
     // Removing a member withdraws their statements, and nobody else's.
-    claim every id: Text { @author.has(id) == ((old @author).has(id) or id == statement.author_id) }
+    claim every id: Text {
+      @author.has(id) == ((old @author).has(id) or id == statement.author_id)
+    }
 
     for shape in statement.shapes() {
       invariant every key: (Text, Text) {

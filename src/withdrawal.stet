@@ -1,5 +1,6 @@
-// Takes statements off the board. A statement's matches stop being shown at once, and since there
-// may be any number of them, their rows are removed and their endings announced in the background.
+// Takes statements off the board. Their matches stop being shown at once. There may be any number
+// of them, so the change removes the first few rows and announces those endings, and jobs do the
+// rest.
 import server/http
 import server/jobs
 import server/saved_state { Tx }
@@ -23,33 +24,31 @@ pub fn add_jobs(edit router: http.Router<Text>) {
   })
 }
 
-pub fn withdraw(edit state: State, id: Str, now: Moment) {
+pub fn withdraw(edit state: State, edit tx: Tx, id: Str) {
   state.statements.remove(id)
   state.searches.remove(id)
   state.endings.remove(id)
-  state.cleanups.insert(id, Cleanup { due: now })
+  state.cleanups.insert(id, Cleanup { due: tx.now })
+  remove_some_pairs(edit state, edit tx, id)
 }
 
-// A member may have more than one change can remove, so this only hides them, and a job does the
-// rest.
-pub fn withdraw_all_by(edit state: State, author_id: Str, now: Moment) {
+// A member may have more rows than one change can remove, so it's the removal that hides them.
+pub fn withdraw_all_by(edit state: State, edit tx: Tx, author_id: Str) {
   claim every id: Text {
-    state.row_on_board(id)
-      == if (old state).statements.row(id)?.author_id == author_id {
-        none
-      } else {
-        (old state).row_on_board(id)
-      }
+    if (old state).statements.row(id)?.author_id == author_id {
+      state.row_on_board(id) is none
+    } else {
+      state.row_on_board(id) == (old state).row_on_board(id)
+    }
   }
 
-  state.removals.insert(author_id, Removal { due: now })
+  state.removals.insert(author_id, Removal { due: tx.now })
+  withdraw_some_by(edit state, edit tx, author_id)
 }
 
 fn continue_removal(edit state: State, edit tx: Tx, author_id: Str) {
   removal = state.removals.get(author_id) else panic("a removal that's due is there")
-  batch =
-    state.statements.all_with_key(it => it.author, author_id).limit(statements_per_change).keys()
-  for id in batch { withdraw(edit state, id, tx.now) }
+  withdraw_some_by(edit state, edit tx, author_id)
   if state.statements.count_by(it => it.author, author_id) == 0 {
     return state.removals.remove(author_id)
   }
@@ -57,12 +56,32 @@ fn continue_removal(edit state: State, edit tx: Tx, author_id: Str) {
   state.removals.put(author_id, Removal { due: work.next_turn(removal.due, tx.now) })
 }
 
+fn withdraw_some_by(edit state: State, edit tx: Tx, author_id: Str) {
+  claim has_only_ended_matches(old state, state)
+  claim every id: Text {
+    identical(state.statements.row(id), (old state).statements.row(id))
+      or ((old state).statements.row(id)?.author_id == author_id
+        and state.statements.row(id) is none
+        and state.endings.row(id) is none
+        and state.cleanups.row(id) is not none)
+  }
+
+  rows = state.statements.all_with_key(it => it.author, author_id)
+  for id in rows.limit(statements_per_change).keys() { withdraw(edit state, edit tx, id) }
+}
+
 fn continue_cleanup(edit state: State, edit tx: Tx, id: Str) {
   cleanup = state.cleanups.get(id) else panic("a cleanup that's due is there")
-  batch = state.pairs.all_with_key(it => it.statement, id).limit(pairs_per_change).keys()
-  for key in batch { remove_pair(edit state, edit tx, key) }
-  if batch.size < pairs_per_change { return state.cleanups.remove(id) }
+  remove_some_pairs(edit state, edit tx, id)
+  if state.pairs.count_by(it => it.statement, id) == 0 { return state.cleanups.remove(id) }
   state.cleanups.put(id, Cleanup { due: work.next_turn(cleanup.due, tx.now) })
+}
+
+fn remove_some_pairs(edit state: State, edit tx: Tx, id: Str) {
+  claim has_only_ended_matches(old state, state)
+
+  rows = state.pairs.all_with_key(it => it.statement, id)
+  for key in rows.limit(pairs_per_change).keys() { remove_pair(edit state, edit tx, key) }
 }
 
 fn remove_pair(edit state: State, edit tx: Tx, key: PairKey) {
@@ -79,4 +98,19 @@ fn remove_pair(edit state: State, edit tx: Tx, key: PairKey) {
   }
 
   state.pairs.remove(key)
+}
+
+// No pair was added or edited, and each match that went has left a notice for its request's author.
+spec fn has_only_ended_matches(before: State, after: State) -> Bool {
+  (every key: PairKey {
+    identical(after.pairs.row(key), before.pairs.row(key))
+      or (after.pairs.row(key) is none
+        and (before.pairs.row(key)?.saved is none
+          or after.statements.row(key.request_id) is none
+          or after.endings.row(key.request_id) is not none))
+  })
+    and every id: Text {
+      identical(after.endings.row(id), before.endings.row(id))
+        or after.endings.row(id)?.author_id == after.statements.row(id)?.author_id
+    }
 }
