@@ -21,12 +21,12 @@ There are none.
 - Names that differ only in case, or in how an accent is typed, are one name. So inviting `Ann`
   cancels the code for `ann`, though a code only works with the spelling that it was issued for.
   Look-alikes in other scripts are different names, which a maintainer has to notice.
-- A code doesn't expire. It's shown once and isn't stored, so an invitation that's repeated under its
-  `idempotency-key` gets 409 `already_done`. If the code was lost, invite the name again.
+- A code doesn't expire. It's shown once and isn't stored, so an invitation that's repeated under
+  its `idempotency-key` gets 409 `already_done`. If the code was lost, invite the name again.
 - A join without the right code gets 403, even if its name is taken or its password is bad. So
   does a repeat of one that worked, and a member who missed the reply just logs in.
-- A member is removed under any spelling of their name. Someone who's only invited isn't a member, and
-  gets 404. To take an invitation back, invite the name again and throw the new code away.
+- A member is removed under any spelling of their name. Someone who's only invited isn't a member,
+  and gets 404. To take an invitation back, invite the name again and throw the new code away.
 - A swap exchanges the two arguments of one symbol. It never regroups, so `a + b + c` isn't
   `a + (b + c)`, and it doesn't apply where the symbol has one argument or three.
 - Symbols have no built-in meaning. `=` is swapped only if it's declared, `a > b` isn't `b < a`, `1.0`
@@ -47,10 +47,10 @@ There are none.
   notices, and their requests reopen. A withdrawal announces its first 100 endings at once, and a
   removal does so for the member's first 10 statements. The rest follow in the background, as do
   those of a swap.
-- If a swap is restored before the search reaches a request, its match gets a new `match` notice, and
-  no `match_ended`.
-- A match that stops fitting has ended, even if the search then gives up on its pair. A pair that was
-  only ever undecided brings no `match_ended`.
+- If a swap is restored before the search reaches a request, its match gets a new `match` notice,
+  and no `match_ended`.
+- A match that stops fitting has ended, even if the search then gives up on its pair. A pair that
+  was only ever undecided brings no `match_ended`.
 - A statement can't be edited. Withdraw it and post it again. Duplicates are allowed.
 - A member may have 10,000 statements. A title has 1 to 200 characters, a note up to 2,000, and the
   list of swaps up to 1,000 operators.
