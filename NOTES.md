@@ -15,9 +15,13 @@ There are none.
 7. If I only poll, I hear whenever a match of my request has ended, even if the server crashes.
 8. Nobody joins without a maintainer's invitation for that name, and a removed member can't get back
    in without a new one.
+9. Every derivation that I'm shown is real: it rests only on lemmas that are on the board, the
+   declared swaps and my own assumptions.
+10. If I only poll, I hear whenever my open request gains or loses a derivation, even if the server
+    crashes.
 
 ## Other rules
-- Every member can read every statement and match. Nobody can delete their own account.
+- Every member can read every statement, match and derivation. Nobody can delete their own account.
 - Names that differ only in case, or in how an accent is typed, are one name. So inviting `Ann`
   cancels the code for `ann`, though a code only works with the spelling that it was issued for.
   Look-alikes in other scripts are different names, which a maintainer has to notice.
@@ -51,6 +55,21 @@ There are none.
   and no `match_ended`.
 - A match that stops fitting has ended, even if the search then gives up on its pair. A pair that
   was only ever undecided brings no `match_ended`.
+- A request has `is_searching` whenever it's waiting to be searched for a derivation, and not only
+  when it's new. Until then its `derivation` is what the last search left, or `none` if that has
+  vanished or there was no search. A lemma's `is_searching` covers only its own matches.
+- A derivation that has vanished never comes back under its old id, even if the swap is restored at
+  once. Its author gets a new notice.
+- A derivation holds only with the very lemmas and substitutions that it was announced with. It's
+  shown unchanged if a new swap makes the request supply one of its goals.
+- The 256 symbols and 64 levels that a goal may have are for that goal alone.
+- If the search gives up after it has found a derivation, that one is announced, though there may
+  be a shorter one. A request that's `undecided` is searched again when the swaps change, or when a
+  lemma that its search might use is posted or withdrawn.
+- A derivation has just one step only if the search for matches gave up on that lemma, since
+  otherwise the request is answered.
+- A request that's answered forgets its derivation. If it reopens without one, its author gets
+  `match_ended` or a new `match`, and no `derivation_ended`.
 - A statement can't be edited. Withdraw it and post it again. Duplicates are allowed.
 - A member may have 10,000 statements. A title has 1 to 200 characters, a note up to 2,000, and the
   list of swaps up to 1,000 operators.
