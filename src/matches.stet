@@ -98,7 +98,7 @@ pub fn fill(term: Term, substitution: [Term]) -> Term {
 }
 
 // This never fills the pattern in, since one that repeats a variable would grow a hundredfold.
-fn becomes(swaps: Swaps, pattern: Term, substitution: [Term], target: Term) -> Bool {
+pub fn becomes(swaps: Swaps, pattern: Term, substitution: [Term], target: Term) -> Bool {
   claim result == same(swaps, filled(pattern, substitution), target)
 
   match pattern {

@@ -4,11 +4,11 @@ import unicode
 import ./operators { Infix, Prefix }
 import ./term { Sequent, Term }
 
-const max_symbols = 256
+pub const max_symbols = 256
 const max_name_bytes = 64
 
 // The store can't read back a tree that's much deeper.
-const max_term_depth = 64
+pub const max_term_depth = 64
 
 pub table Problem  | message: Literal {
   missing_operand  | "expected a variable, a name, a number or an opening parenthesis"

@@ -18,6 +18,20 @@ pub fn Term.depth(self) -> Int {
   }
 }
 
+pub fn Term.symbol_count(self) -> Int {
+  match self {
+    :variable(_) => 1
+    :apply(_, arguments) => 1 + arguments.sum(argument => argument.symbol_count())
+  }
+}
+
+pub fn Term.has_variable(self, number: Int) -> Bool {
+  match self {
+    :variable(other) => other == number
+    :apply(_, arguments) => arguments.any(argument => argument.has_variable(number))
+  }
+}
+
 // Returns the symbols that are applied to two arguments, which are those that a swap could affect.
 pub fn Sequent.operators(self) -> Set<Text> {
   claim every symbol: Text { result.has(symbol) == @has_operator(symbol) }

@@ -1,0 +1,74 @@
+// Decides whether a tree of steps derives a request from the lemmas on the board. However a
+// derivation was found, it's shown only after `is_derivation` has passed it.
+import ./matches { Substitution, becomes }
+import ./parser { max_symbols, max_term_depth }
+import ./state { State }
+import ./term { Sequent, Swaps, Term }
+
+pub const max_levels = 4
+pub const max_steps = 20
+
+// `premises` has an entry for each of the lemma's assumptions, which is none if the request
+// supplies it. A step's goal is the request's formula, or else that assumption of the step above.
+pub data Step { lemma_id: Text, substitution: Substitution, premises: List<Step?> }
+
+pub fn Step.count(self) -> Int {
+  1 + @premises.sum(premise => if premise is some(below) { below.count() } else { 0 })
+}
+
+pub fn is_derivation(state: State, swaps: Swaps, request: Sequent, top: Step) -> Bool {
+  top.count() <= max_steps and reaches(state, swaps, request, request.conclusion, top, max_levels)
+}
+
+fn reaches(
+  state: State,
+  swaps: Swaps,
+  request: Sequent,
+  goal: Term,
+  step: Step,
+  levels: Int,
+) -> Bool {
+  if levels <= 0 or goal.symbol_count() > max_symbols or goal.depth() > max_term_depth {
+    return false
+  }
+
+  statement = state.on_board(step.lemma_id) else return false
+  lemma = statement.sequent
+  if statement.kind is not :proved
+      or step.premises.size != lemma.assumptions.size
+      or guesses_a_value(lemma, step)
+      or not becomes(swaps, lemma.conclusion, step.substitution, goal) {
+    return false
+  }
+
+  for index, assumption in lemma.assumptions {
+    is_met = if step.premises[index] is some(below) {
+      reaches(state, swaps, request, matches.fill(assumption, step.substitution), below, levels - 1)
+    } else {
+      request.assumptions.any(given => becomes(swaps, assumption, step.substitution, given))
+    }
+
+    if not is_met { return false }
+  }
+
+  true
+}
+
+// Each variable has to occur in the lemma's formula, or in an assumption that the request supplies.
+fn guesses_a_value(lemma: Sequent, step: Step) -> Bool {
+  for number in 0..lemma.variable_count {
+    if not lemma.conclusion.has_variable(number) and not is_supplied(lemma, step, number) {
+      return true
+    }
+  }
+
+  false
+}
+
+fn is_supplied(lemma: Sequent, step: Step, number: Int) -> Bool {
+  for index, assumption in lemma.assumptions {
+    if step.premises[index] is none and assumption.has_variable(number) { return true }
+  }
+
+  false
+}
