@@ -141,17 +141,12 @@ pub fn any_swaps(edit rng: Rng) -> List<Text> {
   swaps
 }
 
-fn depth(formula: Formula) -> Int {
-  :call(_, arguments) = formula else return 1
-  1 + (arguments.map(argument => depth(argument)).max() else 0)
-}
-
 test "the samples have answers, partial matches and misses, even among the deep and the long" {
   var rng = random.new(1), counts = List<Int?>()
   for _ in 0..1_000 {
     (swaps, theme) = (any_swaps(edit rng), any_theme(edit rng))
     request = theme.any_request(edit rng)
-    if depth(theme.lemma.conclusion) >= 10 and request.conclusion.parts().size >= 60 {
+    if theme.lemma.conclusion.depth() >= 10 and request.conclusion.parts().size >= 60 {
       counts.push(model.fewest_unmet_by_lining_up(swaps, theme.lemma, request))
     }
   }

@@ -58,6 +58,11 @@ pub fn Formula.parts(self) -> List<Formula> {
   parts
 }
 
+pub fn Formula.depth(self) -> Int {
+  :call(_, arguments) = self else return 1
+  1 + (arguments.map(argument => argument.depth()).max() else 0)
+}
+
 // Fills a small lemma's variables with the request's parts in every way. Returns the fewest
 // assumptions that are left unmet, or none if no way gives the request's conclusion.
 pub fn fewest_unmet(swaps: [Text], lemma: Sample, request: Sample) -> Int? {
@@ -91,10 +96,10 @@ pub fn fewest_unmet_by_lining_up(swaps: [Text], lemma: Sample, request: Sample) 
 }
 
 // What each variable stands for so far, written with its swappable arguments sorted.
-type Values = List<Text?>
+pub type Values = List<Text?>
 
 // Returns every way to add to `values` so that the pattern becomes the target.
-fn line_up(swaps: [Text], pattern: Formula, target: Formula, values: Values) -> List<Values> {
+pub fn line_up(swaps: [Text], pattern: Formula, target: Formula, values: Values) -> List<Values> {
   match pattern {
     :unknown(number) => {
       var extended = copy values
@@ -140,7 +145,7 @@ test "the two models agree on small samples" (seed: u64) {
   expect fewest_unmet_by_lining_up(swaps, lemma, request) == fewest_unmet(swaps, lemma, request)
 }
 
-fn any_formula(edit rng: Rng, depth: Int) -> Formula {
+pub fn any_formula(edit rng: Rng, depth: Int) -> Formula {
   pick = rng.below(if depth == 0 { 4 } else { 12 })
   if pick < 3 { return :unknown(pick) }
   if pick == 3 { return :call("c", []) }

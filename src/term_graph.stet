@@ -82,7 +82,7 @@ type Builder {
 }
 
 // Puts the arguments in order of their ids, if they may be swapped.
-fn key_of(swaps: Swaps, node: Node) -> Node {
+pub fn key_of(swaps: Swaps, node: Node) -> Node {
   if node is :apply(symbol, [left, right]) and right < left and swaps.has(symbol) {
     return :apply(symbol, [right, left])
   }
