@@ -43,6 +43,13 @@ pub fn draft(kind: Str, formula: Str, assumptions: List<Text> = [], title: Str =
     .finish()
 }
 
+// Returns one field of each item on a page of a list.
+pub fn column_of(page: Reply, field: Str) -> List<Text> {
+  List.filled_by(Size(page.int_at("items.size")), i => page.text_at("items.{i}.{field}"))
+}
+
+pub fn ids_in(page: Reply) -> List<Text> { column_of(page, "id") }
+
 // These post a wanted and a proved statement, and return its id.
 pub fn want(member: TestClient, formula: Str, assumptions: List<Text> = []) -> Text {
   member.post("/statements", draft("wanted", formula, assumptions)).text_at("id")

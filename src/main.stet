@@ -24,6 +24,7 @@ import server/http
 import server/members
 import server/saved_state
 import ./accounts
+import ./deriver
 import ./match_routes
 import ./matcher
 import ./recheck
@@ -38,6 +39,7 @@ fn add_routes(edit router: http.Router<Text>) {
   swap_routes.add_routes(edit router)
   match_routes.add_routes(edit router)
   matcher.add_jobs(edit router)
+  deriver.add_jobs(edit router)
   recheck.add_jobs(edit router)
   withdrawal.add_jobs(edit router)
   router.health("/healthz", () => true)

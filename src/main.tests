@@ -6,18 +6,11 @@ import server/scenarios {
   Reply, TestClient, anonymous, as_user, kill, power_loss, set_disk_fault, start, stored_rows, wait,
 }
 import ./clients {
-  declare, draft, log_in, maintainer_settings, invite, join, offer, remove, sign_up, try_logging_in,
-  want,
+  column_of, declare, draft, ids_in, log_in, maintainer_settings, invite, join, offer, remove,
+  sign_up, try_logging_in, want,
 }
 
 fn with_server(scenario: fn()) { scenarios.run(main, settings: maintainer_settings, scenario) }
-
-// Returns one field of each item on a page of a list.
-fn column_of(page: Reply, field: Str) -> List<Text> {
-  List.filled_by(Size(page.int_at("items.size")), i => page.text_at("items.{i}.{field}"))
-}
-
-fn ids_in(page: Reply) -> List<Text> { column_of(page, "id") }
 
 test "a statement is saved once for each idempotency key, and colleagues can read it"
     with scenarios {

@@ -4,7 +4,9 @@ import server/http
 import server/jobs
 import server/saved_state { Tx }
 import ./ending
+import ./inquiry
 import ./matches { Match, Substitution, count_unmet, fits }
+import ./news
 import ./pair { Pair, PairKey, SavedMatch }
 import ./search
 import ./state { database, State }
@@ -35,7 +37,7 @@ fn continue_search(edit state: State, edit tx: Tx, id: Str) {
   swaps = state.swappable()
   var comparisons = 0, steps = 0
   while comparisons < comparisons_per_change and steps < search.max_steps {
-    shape = progress.shapes.first() else return state.searches.remove(id)
+    shape = progress.shapes.first() else return finish_search(edit state, id, statement, tx.now)
     candidates =
       state.statements.all_with_key(it => it.shape, (statement.kind.opposite().name, shape))
     [(other_id, other)] = candidates.after(progress.after).limit(1).to_list() else {
@@ -60,6 +62,15 @@ fn continue_search(edit state: State, edit tx: Tx, id: Str) {
 
   progress.due = work.next_turn(progress.due, tx.now)
   state.searches.put(id, progress)
+}
+
+// Derivations are looked for next, so that they never hold up a match.
+fn finish_search(edit state: State, id: Str, statement: Statement, now: Moment) {
+  state.searches.remove(id)
+  match statement.kind {
+    :wanted => inquiry.open(edit state, id, now)
+    :proved => state.news.put(id, :posted(news.topic_of_lemma(statement)))
+  }
 }
 
 spec fn is_true(saved: SavedMatch, swaps: Swaps, lemma: Sequent, request: Sequent) -> Bool {
@@ -169,6 +180,9 @@ fn compare(
   if earlier?.saved is not none and pair.saved is none {
     ending.announce(edit state, edit tx, key.request_id)
   }
+
+  // Only an open request has a derivation.
+  if pair.saved?.unmet_count == 0 { state.findings.remove(key.request_id) }
 
   if pair.saved is none and not pair.is_undecided {
     state.pairs.remove(key)

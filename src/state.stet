@@ -2,6 +2,9 @@
 import server/saved_state { Tx }
 import server/store
 import ./ending { Ending, EndingIndexes }
+import ./finding { Finding }
+import ./inquiry { Inquiry, InquiryIndexes }
+import ./news { News }
 import ./pair { Pair, PairIndexes, PairKey }
 import ./statement { Kind, Statement, StatementIndexes }
 import ./term { Swaps }
@@ -25,10 +28,15 @@ pub type State {
 
   pub pairs: store.Table<PairKey, Pair, store.InMemory, PairIndexes> = store.Table(),
   pub endings: store.Table<Text, Ending, store.InMemory, EndingIndexes> = store.Table(),
+  pub findings: store.Table<Text, Finding> = store.Table(),
   pub searches: store.Table<Text, Search, store.InMemory, SearchIndexes> = store.Table(),
   pub rechecks: store.Table<Text, Recheck, store.InMemory, RecheckIndexes> = store.Table(),
   pub cleanups: store.Table<Text, Cleanup, store.InMemory, CleanupIndexes> = store.Table(),
   pub removals: store.Table<Text, Removal, store.InMemory, RemovalIndexes> = store.Table(),
+  pub inquiries: store.Table<Text, Inquiry, store.InMemory, InquiryIndexes> = store.Table(),
+
+  // Each is under the id of its lemma.
+  pub news: store.Table<Text, News> = store.Table(),
 }
 
 pub State is store.Tables { past_swaps as "interim_swaps" }
@@ -73,11 +81,14 @@ pub State is saved_state.Stored {
       swaps,
       pairs,
       endings,
+      findings: _,
       past_swaps: _,
       searches,
       rechecks,
       cleanups,
       removals,
+      inquiries: _,
+      news: _,
     } = after
 
     // Readers see the name and not the id, so both have to be the member's.

@@ -4,6 +4,7 @@ import error
 import json { Json }
 import server/http { Created, Reply, Request, Response, SignedIn }
 import server/verbs { Verbs }
+import ./finding { Verdict }
 import ./matcher
 import ./parser { SyntaxError }
 import ./state { database, maintainer_role }
@@ -60,14 +61,21 @@ fn bad_formula(e: SyntaxError) -> error.Error {
 data Filter is http.Query {
   kind: Kind?,
   status: Status?,
+  derivation: Verdict?,
   mine: Bool = false,
   from: Text = "",
   limit: PageSize = 50,
 }
 
 fn Filter.listing(self, caller_id: Str) -> (Text, Text) {
-  kind: Kind? = if @kind is none and @status is not none { :wanted } else { @kind }
+  is_for_requests = @status is not none or @derivation is not none
+  kind: Kind? = if @kind is none and is_for_requests { :wanted } else { @kind }
   listing(if @mine { some(caller_id) } else { none }, kind)
+}
+
+fn Filter.passes(self, view: StatementView) -> Bool {
+  (@status is none or @status == view.status)
+    and (@derivation is none or @derivation == view.derivation)
 }
 
 fn list(caller: SignedIn<Text>, request: Request, filter: Filter) -> Page<StatementView> {
@@ -77,7 +85,7 @@ fn list(caller: SignedIn<Text>, request: Request, filter: Filter) -> Page<Statem
     views.page(rows.reversed().page(filter.from, filter.limit, (id, statement) => {
       if state.removals.has(statement.author_id) { return none }
       view = views.statement(state, swaps, id, statement)
-      if filter.status is none or filter.status == view.status { some(view) } else { none }
+      if filter.passes(view) { some(view) } else { none }
     }))
   })
 }

@@ -3,6 +3,7 @@
 import json { Json }
 import server/store
 import ./ending { Ending }
+import ./finding { Verdict }
 import ./matches { count_unmet, fits }
 import ./pair { Pair, PairKey }
 import ./printer { print }
@@ -30,11 +31,23 @@ pub data StatementView is Json {
   assumptions: List<Text>,
   posted_at: Moment,
   status: Status?,       // Only a request has one.
-  is_searching: Bool,    // It's still being compared with the rest of the board.
+  derivation: Verdict?,  // Only an open request has one.
+  is_searching: Bool,    // It's waiting for its search for matches, or for a derivation.
   undecided_count: Int,  // The statements that the search gave up comparing it with.
 }
 
 pub fn statement(state: State, swaps: Swaps, id: Str, stored: Statement) -> StatementView {
+  standing: Status? = match stored.kind {
+    :wanted => status.of_request(state, swaps, id, stored.sequent)
+    :proved => none
+  }
+
+  progress = if standing == :open {
+    some(finding.of_open_request(state, swaps, id, stored.sequent))
+  } else {
+    none
+  }
+
   StatementView {
     id,
     author: stored.author_name,
@@ -44,11 +57,9 @@ pub fn statement(state: State, swaps: Swaps, id: Str, stored: Statement) -> Stat
     formula: print(stored.sequent.conclusion, stored.variable_names),
     assumptions: stored.sequent.assumptions.map(term => print(term, stored.variable_names)),
     posted_at: stored.posted_at,
-    status: match stored.kind {
-      :wanted => status.of_request(state, swaps, id, stored.sequent)
-      :proved => none
-    },
-    is_searching: state.searches.has(id),
+    status: standing,
+    derivation: progress?.verdict,
+    is_searching: state.searches.has(id) or progress?.is_final == false,
     undecided_count: state.pairs.count_by(it => it.undecided, id),
   }
 }

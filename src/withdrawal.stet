@@ -5,6 +5,7 @@ import server/http
 import server/jobs
 import server/saved_state { Tx }
 import ./ending
+import ./inquiry
 import ./pair { PairKey }
 import ./state { database, State }
 import ./work { Cleanup, Removal }
@@ -28,6 +29,7 @@ pub fn withdraw(edit state: State, edit tx: Tx, id: Str) {
   state.statements.remove(id)
   state.searches.remove(id)
   state.endings.remove(id)
+  state.findings.remove(id)
   state.cleanups.insert(id, Cleanup { due: tx.now })
   remove_some_pairs(edit state, edit tx, id)
 }
@@ -93,8 +95,9 @@ fn remove_pair(edit state: State, edit tx: Tx, key: PairKey) {
     identical(state.endings, old state.endings)
   }
 
-  if state.pairs.get(key)?.saved is not none {
+  if state.pairs.get(key)?.saved is some(saved) {
     ending.announce(edit state, edit tx, key.request_id)
+    if saved.unmet_count == 0 { inquiry.open(edit state, key.request_id, tx.now) }
   }
 
   state.pairs.remove(key)

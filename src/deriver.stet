@@ -1,0 +1,161 @@
+// Keeps each open request's derivation up to date. A search can take a fifth of a second, so it
+// reads a copy of the board while members go on posting, and a short change saves what it found.
+//
+// Whatever happens to the board during a search leaves news. Only this task clears the news, and
+// never while it's searching, so a finding that's outdated by the time it's saved is noticed next.
+import cores
+import tasks
+import server/http
+import server/rules
+import server/saved_state { Tx }
+import ./derivation { Step }
+import ./derivation_search { max_work }
+import ./finding { Finding, Notice }
+import ./inquiry
+import ./matcher
+import ./news { News, Topic }
+import ./pair { PairKey }
+import ./state { database, State }
+import ./statement { Statement }
+import ./term { Swaps }
+
+const inquiries_per_change = 500
+const findings_per_change = 100
+const work_per_change = max_work / 10
+
+// On a busy board, this lets one change deal with many posts.
+const pause = 10ms
+
+pub fn add_jobs(edit router: http.Router<Text>) {
+  router.background(() => {
+    while wait_for_work() {
+      spread_news()
+      search_some()
+      _ = tasks.sleep(pause)
+    }
+  })
+}
+
+// Returns false if the server is stopping.
+fn wait_for_work() -> Bool {
+  while not tasks.is_canceled() {
+    if has_work(database.state()) { return true }
+    watch = database.watch(state => has_work(state))
+    _ = watch.key.wait_until(forever, () => watch.is_due())
+  }
+
+  false
+}
+
+fn has_work(state: State) -> Bool { state.news.size() > 0 or state.inquiries.size() > 0 }
+
+// Returns the request if it's for this task to search. One that's being matched, or that has an
+// answer saved, gets an inquiry when that ends.
+fn to_search(state: State, swaps: Swaps, id: Str) -> Statement? {
+  if state.searches.has(id) or state.pairs.count_by(it => it.answered_request, id) > 0 {
+    return none
+  }
+
+  request = try state.on_board(id)
+  is_derived = state.findings.read(id, finding => finding.holds(state, swaps, request.sequent))
+  if request.kind is :proved or is_derived == true { none } else { request }
+}
+
+fn spread_news() {
+  board = database.state()
+  items = board.news.all().to_list()
+  if items.is_empty() { return }
+  ids = cores.compute(() => concerned_by(board, items.map(item => item.1))) else return
+  batches = ids.chunks(inquiries_per_change).list()
+
+  // The news is cleared with the last batch, so after a crash it's spread again.
+  for index in 0..max(batches.size, 1) {
+    database.change(rules.no_caller(), (state, tx) => {
+      if batches.get(index) is some(batch) {
+        for id in batch { inquiry.open(edit state, id, tx.now) }
+      }
+
+      if index >= batches.size - 1 {
+        for (key, _) in items { state.news.remove(key) }
+      }
+    })
+  }
+}
+
+fn concerned_by(state: State, items: [News]) -> List<Text> {
+  swaps = state.swappable()
+  var ids = List<Text>()
+  for row in state.findings.all() {
+    if items.any(item => item.concerns(row.value()))
+        and not state.inquiries.has(row.key())
+        and to_search(state, swaps, row.key()) is not none {
+      ids.push(row.key())
+    }
+  }
+
+  ids
+}
+
+// What a search found, on the board as it was when the search began.
+data Report { top: Step?, gave_up: Bool, topics: List<Topic> }
+
+fn search_some() {
+  board = database.state()
+  if board.inquiries.size() == 0 { return }
+  reports = cores.compute(() => next_reports(board)) else return
+  database.change(rules.no_caller(), (state, tx) => {
+    swaps = state.swappable()
+    for (id, report) in reports { settle(edit state, edit tx, swaps, id, report) }
+  })
+}
+
+// A request has no report if it needed no search.
+fn next_reports(state: State) -> List<(Text, Report?)> {
+  swaps = state.swappable()
+  var reports = List<(Text, Report?)>(), work = 0
+  for id in state.inquiries.all_by(it => it.turn).limit(findings_per_change).keys() {
+    if work >= work_per_change { break }
+    request = to_search(state, swaps, id) else {
+      reports.push((id, none))
+      continue
+    }
+
+    outcome = derivation_search.shortest(state, swaps, request.sequent)
+    if outcome.top is some(top)
+        and not derivation.is_derivation(state, swaps, request.sequent, top) {
+      panic("the search only proposes true derivations")
+    }
+
+    work += outcome.work
+    topics = Set.of(outcome.shapes.map(shape => news.topic_of(shape))).keys().sorted()
+    reports.push((id, Report { top: outcome.top, gave_up: outcome.gave_up, topics }))
+  }
+
+  reports
+}
+
+// Saves the report, unless the board has changed so much that the inquiry has to stay.
+fn settle(edit state: State, edit tx: Tx, swaps: Swaps, id: Str, reported: Report?) {
+  request = to_search(state, swaps, id) else return state.inquiries.remove(id)
+  report = reported else return
+  if report.top is some(top) {
+    if not derivation.is_derivation(state, swaps, request.sequent, top) { return }
+
+    // A single step is an answer that the search for matches hasn't reached, unless that gave up.
+    key = PairKey { request_id: id, lemma_id: top.lemma_id }
+    if top.count() == 1 and state.pairs.get(key)?.is_undecided != true {
+      return matcher.start_search(edit state, id, request, tx.now)
+    }
+  }
+
+  notice = report.top.map(top => Notice { id: tx.new_id(), top })
+  finding = Finding {
+    author_id: request.author_id,
+    notice,
+    gave_up: report.gave_up,
+    topics: report.topics,
+  }
+
+  if state.findings.get(id) != finding { state.findings.put(id, finding) }
+  state.inquiries.remove(id)
+}

@@ -1,0 +1,49 @@
+// What the latest search for a derivation found. It's stored under the id of its request, for as
+// long as that's open.
+import json { Json }
+import server/http
+import ./derivation { Step }
+import ./news { Topic }
+import ./state { State }
+import ./term { Sequent, Swaps }
+
+// `top` was checked on the board of its day, so it's checked again before it's shown.
+pub data Notice { id: Text, top: Step }
+
+pub data Finding {
+  author_id: Text,
+  notice: Notice?,
+  gave_up: Bool,
+  topics: List<Topic>,  // Only a lemma with one of these could change it. They're sorted.
+}
+
+pub fn Finding.depends_on(self, topic: Topic) -> Bool {
+  @topics.get(@topics.partition_point(other => other < topic)) == topic
+}
+
+// Whether its derivation is one of this request, if it has any.
+pub fn Finding.holds(self, state: State, swaps: Swaps, request: Sequent) -> Bool {
+  notice = @notice else return false
+  derivation.is_derivation(state, swaps, request, notice.top)
+}
+
+pub type Verdict = found | underived | undecided
+pub Verdict is Json { underived as "none" }
+pub Verdict is http.Query { underived as "none" }
+
+// A verdict `is_final` unless the request is waiting to be searched.
+pub data Progress { verdict: Verdict, is_final: Bool }
+
+pub fn of_open_request(state: State, swaps: Swaps, id: Str, request: Sequent) -> Progress {
+  progress = state.findings.read(id, finding => {
+    if finding.holds(state, swaps, request) { return Progress { verdict: :found, is_final: true } }
+    is_outdated =
+      state.inquiries.has(id) or state.news.all().any(row => row.value().concerns(finding))
+    Progress {
+      verdict: if finding.gave_up and finding.notice is none { :undecided } else { :underived },
+      is_final: not is_outdated,
+    }
+  })
+
+  progress else Progress { verdict: :underived, is_final: false }
+}

@@ -1,0 +1,20 @@
+// A change to the board that may give a request a derivation. It's saved in the change that makes
+// it, and stays until the requests that it concerns have been sent for a new search.
+import crc
+import ./finding { Finding }
+import ./statement { Statement }
+
+// A short hash of a shape. If two shapes share one, that only costs a search that wasn't needed.
+pub type Topic = u16
+
+pub fn topic_of(shape: Str) -> Topic { u16.wrap(crc.crc32(0, shape)) }
+
+pub fn topic_of_lemma(lemma: Statement) -> Topic { topic_of(lemma.shapes()[0]) }
+
+pub type News = posted(Topic)
+
+pub fn News.concerns(self, finding: Finding) -> Bool {
+  match self {
+    :posted(topic) => finding.depends_on(topic)
+  }
+}
