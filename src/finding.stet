@@ -2,6 +2,7 @@
 // long as that's open.
 import json { Json }
 import server/http
+import server/store
 import ./derivation { Step }
 import ./news { Topic }
 import ./state { State }
@@ -15,6 +16,14 @@ pub data Finding {
   notice: Notice?,
   gave_up: Bool,
   topics: List<Topic>,  // Only a lemma with one of these could change it. They're sorted.
+}
+
+pub data FindingIndexes { inbox: store.Index<(Text, Text)> }
+
+pub FindingIndexes is store.Indexes<Text, Finding> {
+  fn add_keys(edit self, _request_id: Text, finding: Finding) {
+    if finding.notice is some(notice) { @inbox.add((finding.author_id, notice.id)) }
+  }
 }
 
 pub fn Finding.depends_on(self, topic: Topic) -> Bool {

@@ -28,7 +28,10 @@ data Notice {
 
 data Ending { id: Text, request: Shown }
 
-type Item = matched(Notice) | match_ended(Ending)
+data Derived { id: Text, request: Shown, step: Step }
+data Step { goal: Text, lemma: Shown, substitution: Map<Text, Text>, premises: List<Step?> }
+
+type Item = matched(Notice) | match_ended(Ending) | derivation(Derived)
 
 Item is Json {
   tag = :member("kind")
@@ -39,6 +42,7 @@ fn Item.id(self) -> Text {
   match self {
     :matched(notice) => notice.id
     :match_ended(ending) => ending.id
+    :derivation(derived) => derived.id
   }
 }
 
@@ -226,6 +230,20 @@ fn Board.expect_true_ending(self, author: Size, ending: Ending) {
   request.statement.expect_shown_as(ending.request.formula, ending.request.assumptions)
 }
 
+// A derivation is only for the author of an open request. Returns its number of steps.
+fn Board.expect_true_derivation(self, author: Size, derived: Derived) -> Int {
+  request = @requests[derived.request.id]
+  expect request.author == author and derived.request.status == "open"
+  reading.expect_true_derivation(@swaps, request.statement, @with_lemmas(derived.step))
+}
+
+fn Board.with_lemmas(self, step: Step) -> reading.Step {
+  lemma = @lemmas[step.lemma.id].statement
+  lemma.expect_shown_as(step.lemma.formula, step.lemma.assumptions)
+  premises = step.premises.map(premise => premise.map(below => @with_lemmas(below)))
+  reading.Step { goal: step.goal, lemma, substitution: step.substitution, premises }
+}
+
 // Call this once the background work is done.
 fn Board.expect_the_model(self) {
   listing = @maintainer.get("/statements?limit=200")
@@ -291,6 +309,7 @@ fn Poller.poll(edit self, board: Board, limit: Int) {
     match item {
       :matched(notice) => @hear_match(board, notice)
       :match_ended(ending) => @hear_ending(board, ending)
+      :derivation(derived) => _ = board.expect_true_derivation(@author, derived)
     }
 
     @heard.push(item)

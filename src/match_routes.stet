@@ -1,4 +1,4 @@
-// The routes that show matches, by statement and as each member's notices.
+// The routes that show matches and derivations, by statement and as each member's notices.
 import error
 import server/http { Request, SignedIn }
 import server/store
@@ -9,6 +9,7 @@ import ./views { NoticeView, Page, PageSize, StatementView }
 pub fn add_routes(edit router: http.Router<Text>) {
   router.read("GET /statements/:id/matches", list_matches)
   router.read("GET /statements/:id/undecided", list_undecided)
+  router.read("GET /statements/:id/derivation", show_derivation)
   router.read("GET /notices", list_notices)
 }
 
@@ -43,6 +44,13 @@ fn list_undecided(
   })
 }
 
+fn show_derivation(_: SignedIn<Text>, request: Request, id: Str) -> NoticeView {
+  database.read(request, state => {
+    found = error.found(state.findings.get(id))
+    :derivation(error.found(views.standing_derivation(state, state.swappable(), id, found)))
+  })
+}
+
 const id_digits = ascii_set("0123456789abcdef")
 
 // Notices are in the order of their ids, and other text, such as "null", may sort after them all.
@@ -74,7 +82,12 @@ fn list_notices(caller: SignedIn<Text>, request: Request, polling: Polling) -> P
       some(NoticeView.match_ended(views.ended_match(state, swaps, request_id, ending)))
     })
 
-    merged([matches, ended], polling.limit)
+    findings = state.findings.all_by(it => it.inbox).under(caller.id).after((caller.id, start))
+    derived = findings.page("", polling.limit, (request_id, found) => {
+      some(NoticeView.derivation(try views.standing_derivation(state, swaps, request_id, found)))
+    })
+
+    merged([matches, ended, derived], polling.limit)
   })
 }
 

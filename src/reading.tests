@@ -1,5 +1,6 @@
 // Reads a notice as a member would, from its text and README.md's table of operators, and checks it
 // against the statements as they were posted. It shares no code with the parser or the printer.
+import ./derivation_model { could_be_posted }
 import ./model { Form, Formula, Sample, levels }
 
 // Variable n is written `names[n]`. This splits the text at its loosest operator.
@@ -79,6 +80,45 @@ pub fn expect_true_match(
   needed = lemma.sample.assumptions.map(it => it.with_values(values))
   expect remaining.map(it => formula_in(it, names))
     == needed.filter(it => not given.has(it.written(names, swaps)))
+}
+
+// A step of a derivation, with its lemma as that was posted.
+pub data Step { goal: Text, lemma: Named, substitution: Map<Text, Text>, premises: List<Step?> }
+
+// Returns the number of steps.
+pub fn expect_true_derivation(swaps: [Text], request: Named, top: Step) -> Int {
+  count = expect_true_step(swaps, request, request.sample.conclusion, top, level: 1)
+  expect count <= 20
+  count
+}
+
+fn expect_true_step(swaps: [Text], request: Named, goal: Formula, step: Step, level: Int) -> Int {
+  expect level <= 4 and could_be_posted(goal) and formula_in(step.goal, request.names) == goal
+  lemma = step.lemma.sample
+  expect step.premises.size == lemma.assumptions.size
+
+  values = step.lemma.names.map(name => {
+    formula_in(step.substitution.get("?{name}") else "unused", request.names)
+  })
+
+  expect lemma.conclusion.with_values(values).written(request.names, swaps)
+    == goal.written(request.names, swaps)
+
+  given = request.sample.assumptions.map(it => it.written(request.names, swaps))
+  var count = 1, fixed = lemma.conclusion.parts()
+  for index, assumption in lemma.assumptions {
+    needed = assumption.with_values(values)
+    if step.premises[index] is some(below) {
+      count += expect_true_step(swaps, request, needed, below, level + 1)
+    } else {
+      expect given.has(needed.written(request.names, swaps))
+      fixed.append(assumption.parts())
+    }
+  }
+
+  variables = fixed.filter(it => it is :unknown(_)).map(it => it.written(step.lemma.names))
+  expect Set.of(step.substitution.keys()) == Set.of(variables)
+  count
 }
 
 test "a formula is read as README.md says" {

@@ -2,7 +2,7 @@
 import server/saved_state { Tx }
 import server/store
 import ./ending { Ending, EndingIndexes }
-import ./finding { Finding }
+import ./finding { Finding, FindingIndexes }
 import ./inquiry { Inquiry, InquiryIndexes }
 import ./news { News }
 import ./pair { Pair, PairIndexes, PairKey }
@@ -28,7 +28,7 @@ pub type State {
 
   pub pairs: store.Table<PairKey, Pair, store.InMemory, PairIndexes> = store.Table(),
   pub endings: store.Table<Text, Ending, store.InMemory, EndingIndexes> = store.Table(),
-  pub findings: store.Table<Text, Finding> = store.Table(),
+  pub findings: store.Table<Text, Finding, store.InMemory, FindingIndexes> = store.Table(),
   pub searches: store.Table<Text, Search, store.InMemory, SearchIndexes> = store.Table(),
   pub rechecks: store.Table<Text, Recheck, store.InMemory, RecheckIndexes> = store.Table(),
   pub cleanups: store.Table<Text, Cleanup, store.InMemory, CleanupIndexes> = store.Table(),

@@ -2,15 +2,16 @@
 // row isn't sent by accident.
 import json { Json }
 import server/store
+import ./derivation { Step }
 import ./ending { Ending }
-import ./finding { Verdict }
-import ./matches { count_unmet, fits }
+import ./finding { Finding, Verdict }
+import ./matches { Substitution, count_unmet, fits }
 import ./pair { Pair, PairKey }
 import ./printer { print }
 import ./state { State }
 import ./statement { Kind, Statement }
 import ./status { Status }
-import ./term { Swaps }
+import ./term { Swaps, Term }
 
 pub data Page<Item: Owned> { items: List<Item>, next: Text? }
 pub Page<Item: Json> is Json { writes_null = true }
@@ -64,7 +65,7 @@ pub fn statement(state: State, swaps: Swaps, id: Str, stored: Statement) -> Stat
   }
 }
 
-pub type NoticeView = matched(MatchView) | match_ended(EndingView)
+pub type NoticeView = matched(MatchView) | match_ended(EndingView) | derivation(DerivationView)
 
 pub NoticeView is Json {
   tag = :member("kind")
@@ -75,6 +76,7 @@ pub fn NoticeView.id(self) -> Str {
   match self {
     :matched(view) => view.id
     :match_ended(view) => view.id
+    :derivation(view) => view.id
   }
 }
 
@@ -117,19 +119,67 @@ pub fn standing_match(state: State, swaps: Swaps, key: PairKey, pair: Pair) -> M
 
   // A variable of the lemma that's left open gets an underscore, which nobody's own can start with.
   names = request.variable_names + lemma.variable_names.map(name => "_{name}")
-  var substitution = Map<Text, Text>()
-  for number, name in lemma.variable_names {
-    substitution["?{name}"] = print(found.substitution[number], names)
-  }
-
   MatchView {
     id: saved.id,
     found_at: saved.found_at,
     request: statement(state, swaps, key.request_id, request),
     lemma: statement(state, swaps, key.lemma_id, lemma),
-    substitution,
+    substitution: written(lemma, found.substitution, names),
     remaining_assumptions: found.unmet.map(index => {
       print(matches.fill(lemma.sequent.assumptions[index], found.substitution), names)
+    }),
+  }
+}
+
+// `names` are those of the variables in the substitution's values.
+fn written(lemma: Statement, substitution: Substitution, names: [Text]) -> Map<Text, Text> {
+  var values = Map<Text, Text>()
+  for number, name in lemma.variable_names {
+    values["?{name}"] = print(substitution[number], names)
+  }
+
+  values
+}
+
+pub data DerivationView { id: Text, request: StatementView, step: StepView }
+
+// Each premise is a `StepView?`, but a route can't reply with a type that contains itself.
+pub data StepView is Json {
+  goal: Text,
+  lemma: StatementView,
+  substitution: Map<Text, Text>,
+  premises: List<json.RawJson>,
+}
+
+// Returns none if there's no derivation, or if it no longer holds.
+pub fn standing_derivation(
+  state: State,
+  swaps: Swaps,
+  request_id: Str,
+  found: Finding,
+) -> DerivationView? {
+  notice = try found.notice
+  request = try state.on_board(request_id)
+  if not found.holds(state, swaps, request.sequent) { return none }
+  DerivationView {
+    id: notice.id,
+    request: statement(state, swaps, request_id, request),
+    step: step_view(state, swaps, request.sequent.conclusion, notice.top, request.variable_names),
+  }
+}
+
+// allow(may-not-terminate): each call goes down a level of the derivation
+fn step_view(state: State, swaps: Swaps, goal: Term, step: Step, names: [Text]) -> StepView {
+  lemma = state.on_board(step.lemma_id) else panic("a derivation that holds has all its lemmas")
+  StepView {
+    goal: print(goal, names),
+    lemma: statement(state, swaps, step.lemma_id, lemma),
+    substitution: written(lemma, step.substitution, names),
+    premises: List.filled_by(step.premises.size, index => {
+      json.encode_raw(step.premises[index].map(below => {
+        needed = matches.fill(lemma.sequent.assumptions[index], step.substitution)
+        step_view(state, swaps, needed, below, names)
+      }))
     }),
   }
 }
