@@ -1,6 +1,8 @@
 // The cases that derivations were asked for with. They run in order, on one server.
 import server/scenarios { Reply, TestClient, kill, start, wait }
-import ./clients { column_of, ids_in, log_in, maintainer_settings, offer, sign_up, want }
+import ./clients {
+  column_of, declare, ids_in, log_in, maintainer_settings, offer, remove, sign_up, want,
+}
 import ./main
 
 type Scene { emmy: TestClient, ann: TestClient, bob: TestClient, eve: TestClient, after: Text = "" }
@@ -81,6 +83,107 @@ fn Scene.a_circle_proves_nothing(edit self) {
   expect @ann.get("/statements?derivation=maybe").status() == 400
 }
 
+// Returns the ids of the request's notices of the two kinds in ann's whole list.
+fn Scene.listed(self, request: Str) -> List<Text> {
+  page = @ann.get("/notices")
+  (kinds, requests) = (column_of(page, "kind"), column_of(page, "request.id"))
+  var ids = List<Text>()
+  for index, id in ids_in(page) {
+    if kinds[index].starts_with("derivation") and requests[index] == request { ids.push(id) }
+  }
+
+  ids
+}
+
+fn Scene.withdraw(self, id: Str) { expect @bob.delete("/statements/{id}").status() == 204 }
+
+fn Scene.a_lemma_goes(edit self, request: Str) {
+  bobs = offer(@bob, "0 < pi")
+  _ = @poll([])
+
+  expect remove(@emmy, "eve").status() == 204
+  news = @poll(["derivation"])
+  expect news.text_at("items.0.request.id") == request and @listed(request) == ids_in(news)
+  expect news.text_at("items.0.step.premises.0.premises.0.lemma.id") == bobs
+
+  @withdraw(bobs)
+  ending = @poll(["derivation_ended"])
+  expect @verdict(request) == "none" and @listed(request) == ids_in(ending)
+  (id, shown) = (ending.text_at("items.0.id"), @ann.get("/statements/{request}").body)
+  expect ending.json_at("items.0")
+    == "\{\"kind\":\"derivation_ended\",\"id\":\"{id}\",\"request\":{shown}}"
+}
+
+// Returns the id of the first request.
+fn Scene.a_shorter_one_turns_up(edit self) -> Text {
+  _ = (offer(@bob, "nat(0)"), offer(@bob, "nat(s(?n))", ["nat(?n)"]))
+  three = want(@ann, "nat(s(s(s(0))))")
+  notice = @poll(["match", "derivation"]).text_at("items.1.id")
+  four = want(@ann, "nat(s(s(s(s(0)))))")
+  _ = @poll(["match"])
+  expect @goals(three).size == 4 and @verdict(four) == "none"
+
+  _ = offer(@bob, "nat(s(0))")
+  expect @poll(["derivation"]).text_at("items.0.request.id") == four and @goals(four).size == 4
+  expect @listed(three) == [notice] and @goals(three).size == 4
+  three
+}
+
+fn Scene.a_request_is_answered_and_reopens(edit self, request: Str) {
+  answer = offer(@bob, "nat(s(s(s(0))))")
+  _ = @poll(["match"])
+  shown = @ann.get("/statements/{request}")
+  expect shown.text_at("status") == "answered" and not shown.contains("derivation")
+  expect @derivation(request).status() == 404 and @listed(request).is_empty()
+
+  @withdraw(answer)
+  _ = @poll(["match_ended", "derivation"])
+  expect @goals(request).size == 3
+}
+
+fn Scene.a_swap_comes_and_goes(edit self) {
+  _ = (offer(@bob, "pos(?a + ?b)", ["big(?a)"]), offer(@bob, "big(9)"))
+  request = want(@ann, "pos(1 + 9)")
+  _ = @poll(["match"])
+  expect @verdict(request) == "none"
+
+  _ = declare(@emmy, ["+"])
+  expect @poll(["derivation"]).json_at("items.0.step.substitution") == `{"?a":"9","?b":"1"}`
+  matches = @ann.get("/statements/{request}/matches")
+  expect column_of(matches, "remaining_assumptions.0") == ["big(1)"]
+
+  _ = declare(@emmy, [])
+  expect @poll(["derivation_ended"]).text_at("items.0.request.id") == request
+}
+
+fn Scene.no_value_is_guessed(edit self) {
+  _ = (offer(@bob, "1 < 2"), offer(@bob, "2 < 3"), offer(@bob, "?a < ?c", ["?a < ?b", "?b < ?c"]))
+  supplying = want(@ann, "?x < 2", ["?x < 1"])
+  expect @poll(["match", "derivation"]).text_at("items.1.step.substitution.?b") == "1"
+  expect @goals(supplying) == ["?x < 2", "null", "1 < 2"]
+
+  guessing = want(@ann, "1 < 3")
+  _ = @poll(["match"])
+  expect @verdict(guessing) == "none"
+}
+
+fn Scene.twenty_steps_are_the_most(edit self) {
+  _ = offer(@bob, "v(?a)")
+  for count in [19, 20] {
+    _ = offer(@bob, "w{count}", List.filled_by(count, i => "v({i + 1})"))
+  }
+
+  longest = want(@ann, "w19")
+  _ = @poll(["match", "derivation"])
+  too_long = want(@ann, "w20")
+  _ = @poll(["match"])
+  expect @goals(longest).size == 20 and @verdict(too_long) == "none"
+
+  expect @ann.delete("/statements/{longest}").status() == 204
+  expect @listed(longest).is_empty()
+  _ = @poll([])
+}
+
 test "derivations come and go as the cases say" with scenarios {
   set_time_limit(2m)
   scenarios.run(main.main, settings: maintainer_settings, () => {
@@ -91,7 +194,13 @@ test "derivations come and go as the cases say" with scenarios {
       eve: sign_up("eve"),
     }
 
-    _ = scene.the_missing_lemma_is_posted()
+    division = scene.the_missing_lemma_is_posted()
     scene.a_circle_proves_nothing()
+    scene.a_lemma_goes(division)
+    three = scene.a_shorter_one_turns_up()
+    scene.a_request_is_answered_and_reopens(three)
+    scene.a_swap_comes_and_goes()
+    scene.no_value_is_guessed()
+    scene.twenty_steps_are_the_most()
   })
 }

@@ -47,7 +47,7 @@ fn wait_for_work() -> Bool {
   false
 }
 
-fn has_work(state: State) -> Bool { state.news.size() > 0 or state.inquiries.size() > 0 }
+pub fn has_work(state: State) -> Bool { state.news.size() > 0 or state.inquiries.size() > 0 }
 
 // Returns the request if it's for this task to search. One that's being matched, or that has an
 // answer saved, gets an inquiry when that ends.
@@ -76,7 +76,10 @@ fn spread_news() {
       }
 
       if index >= batches.size - 1 {
-        for (key, _) in items { state.news.remove(key) }
+        for (key, item) in items {
+          // A lemma that was posted may have been withdrawn since.
+          if state.news.get(key) == item { state.news.remove(key) }
+        }
       }
     })
   }
@@ -148,7 +151,14 @@ fn settle(edit state: State, edit tx: Tx, swaps: Swaps, id: Str, reported: Repor
     }
   }
 
-  notice = report.top.map(top => Notice { id: tx.new_id(), top })
+  // Any derivation that was saved has ended, or there would have been no search.
+  earlier = state.findings.get(id)
+  notice = if report.top is not none or earlier?.has_derivation() == true {
+    some(Notice { id: tx.new_id(), top: report.top })
+  } else {
+    earlier?.notice
+  }
+
   finding = Finding {
     author_id: request.author_id,
     notice,
@@ -156,6 +166,6 @@ fn settle(edit state: State, edit tx: Tx, swaps: Swaps, id: Str, reported: Repor
     topics: report.topics,
   }
 
-  if state.findings.get(id) != finding { state.findings.put(id, finding) }
+  if earlier != finding { state.findings.put(id, finding) }
   state.inquiries.remove(id)
 }

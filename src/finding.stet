@@ -8,8 +8,9 @@ import ./news { Topic }
 import ./state { State }
 import ./term { Sequent, Swaps }
 
-// `top` was checked on the board of its day, so it's checked again before it's shown.
-pub data Notice { id: Text, top: Step }
+// `top` was checked on the board of its day, so it's checked again before it's shown. If it's none,
+// this is the notice that a derivation has ended.
+pub data Notice { id: Text, top: Step? }
 
 pub data Finding {
   author_id: Text,
@@ -26,14 +27,23 @@ pub FindingIndexes is store.Indexes<Text, Finding> {
   }
 }
 
+// It may no longer hold.
+pub fn Finding.has_derivation(self) -> Bool { @notice is some(notice) and notice.top is not none }
+
 pub fn Finding.depends_on(self, topic: Topic) -> Bool {
   @topics.get(@topics.partition_point(other => other < topic)) == topic
 }
 
-// Whether its derivation is one of this request, if it has any.
+// Whether it has a derivation that holds now, and has done ever since it was announced. If a list
+// of swaps hid it even briefly, a member who polled back then may have moved past its id.
 pub fn Finding.holds(self, state: State, swaps: Swaps, request: Sequent) -> Bool {
   notice = @notice else return false
-  derivation.is_derivation(state, swaps, request, notice.top)
+  top = notice.top else return false
+  for row in state.past_swaps.all().after(notice.id) {
+    if not derivation.is_derivation(state, row.value(), request, top) { return false }
+  }
+
+  derivation.is_derivation(state, swaps, request, top)
 }
 
 pub type Verdict = found | underived | undecided
@@ -46,10 +56,11 @@ pub data Progress { verdict: Verdict, is_final: Bool }
 pub fn of_open_request(state: State, swaps: Swaps, id: Str, request: Sequent) -> Progress {
   progress = state.findings.read(id, finding => {
     if finding.holds(state, swaps, request) { return Progress { verdict: :found, is_final: true } }
+    if finding.has_derivation() { return Progress { verdict: :underived, is_final: false } }
     is_outdated =
       state.inquiries.has(id) or state.news.all().any(row => row.value().concerns(finding))
     Progress {
-      verdict: if finding.gave_up and finding.notice is none { :undecided } else { :underived },
+      verdict: if finding.gave_up { :undecided } else { :underived },
       is_final: not is_outdated,
     }
   })

@@ -31,7 +31,7 @@ data Ending { id: Text, request: Shown }
 data Derived { id: Text, request: Shown, step: Step }
 data Step { goal: Text, lemma: Shown, substitution: Map<Text, Text>, premises: List<Step?> }
 
-type Item = matched(Notice) | match_ended(Ending) | derivation(Derived)
+type Item = matched(Notice) | match_ended(Ending) | derivation(Derived) | derivation_ended(Ending)
 
 Item is Json {
   tag = :member("kind")
@@ -41,7 +41,7 @@ Item is Json {
 fn Item.id(self) -> Text {
   match self {
     :matched(notice) => notice.id
-    :match_ended(ending) => ending.id
+    :match_ended(ending) | :derivation_ended(ending) => ending.id
     :derivation(derived) => derived.id
   }
 }
@@ -310,6 +310,7 @@ fn Poller.poll(edit self, board: Board, limit: Int) {
       :matched(notice) => @hear_match(board, notice)
       :match_ended(ending) => @hear_ending(board, ending)
       :derivation(derived) => _ = board.expect_true_derivation(@author, derived)
+      :derivation_ended(ending) => expect board.requests[ending.request.id].author == @author
     }
 
     @heard.push(item)

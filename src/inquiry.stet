@@ -18,7 +18,7 @@ pub InquiryIndexes is store.Indexes<Text, Inquiry> {
 pub fn open(edit state: State, request_id: Str, now: Moment) {
   if state.inquiries.has(request_id) or not state.statements.has(request_id) { return }
   rank = state.findings.read(request_id, finding => {
-    if finding.notice is not none { 0 } else if finding.gave_up { 2 } else { 1 }
+    if finding.has_derivation() { 0 } else if finding.gave_up { 2 } else { 1 }
   })
 
   state.inquiries.insert(request_id, Inquiry { rank: rank else 0, since: now })

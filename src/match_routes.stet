@@ -84,7 +84,7 @@ fn list_notices(caller: SignedIn<Text>, request: Request, polling: Polling) -> P
 
     findings = state.findings.all_by(it => it.inbox).under(caller.id).after((caller.id, start))
     derived = findings.page("", polling.limit, (request_id, found) => {
-      some(NoticeView.derivation(try views.standing_derivation(state, swaps, request_id, found)))
+      views.derivation_notice(state, swaps, request_id, found)
     })
 
     merged([matches, ended, derived], polling.limit)

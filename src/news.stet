@@ -1,5 +1,5 @@
-// A change to the board that may give a request a derivation. It's saved in the change that makes
-// it, and stays until the requests that it concerns have been sent for a new search.
+// A change to the board that may give a request a derivation, or end one. It stays until the
+// requests that it concerns have been sent for a new search.
 import crc
 import ./finding { Finding }
 import ./statement { Statement }
@@ -11,10 +11,12 @@ pub fn topic_of(shape: Str) -> Topic { u16.wrap(crc.crc32(0, shape)) }
 
 pub fn topic_of_lemma(lemma: Statement) -> Topic { topic_of(lemma.shapes()[0]) }
 
-pub type News = posted(Topic)
+pub type News = posted(Topic) | withdrawn(Topic) | swaps_changed
 
 pub fn News.concerns(self, finding: Finding) -> Bool {
   match self {
     :posted(topic) => finding.depends_on(topic)
+    :withdrawn(topic) => (finding.has_derivation() or finding.gave_up) and finding.depends_on(topic)
+    :swaps_changed => true
   }
 }

@@ -3,6 +3,7 @@
 import server/http
 import server/jobs
 import server/saved_state { Tx }
+import ./deriver
 import ./matcher
 import ./matches { same, supplies }
 import ./state { database, State }
@@ -35,8 +36,13 @@ pub fn replace_swaps(edit state: State, edit tx: Tx, symbols: Swaps) {
   if changed.is_empty() { return }
 
   // With no work left, every notice is up to date, so the lists before this one no longer matter.
-  if state.rechecks.size() == 0 and state.searches.size() == 0 { state.past_swaps.clear() }
-  state.past_swaps.insert(tx.new_id(), declared)
+  if state.rechecks.size() == 0 and state.searches.size() == 0 and not deriver.has_work(state) {
+    state.past_swaps.clear()
+  }
+
+  replaced_id = tx.new_id()
+  state.past_swaps.insert(replaced_id, declared)
+  state.news.insert(replaced_id, :swaps_changed)
 
   for done, symbol in changed {
     invariant every other: Text {

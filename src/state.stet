@@ -35,7 +35,7 @@ pub type State {
   pub removals: store.Table<Text, Removal, store.InMemory, RemovalIndexes> = store.Table(),
   pub inquiries: store.Table<Text, Inquiry, store.InMemory, InquiryIndexes> = store.Table(),
 
-  // Each is under the id of its lemma.
+  // Each is under the id of its lemma, or of the list of swaps that was replaced.
   pub news: store.Table<Text, News> = store.Table(),
 }
 

@@ -65,7 +65,11 @@ pub fn statement(state: State, swaps: Swaps, id: Str, stored: Statement) -> Stat
   }
 }
 
-pub type NoticeView = matched(MatchView) | match_ended(EndingView) | derivation(DerivationView)
+pub type NoticeView =
+  | matched(MatchView)
+  | match_ended(EndingView)
+  | derivation(DerivationView)
+  | derivation_ended(EndingView)
 
 pub NoticeView is Json {
   tag = :member("kind")
@@ -75,7 +79,7 @@ pub NoticeView is Json {
 pub fn NoticeView.id(self) -> Str {
   match self {
     :matched(view) => view.id
-    :match_ended(view) => view.id
+    :match_ended(view) | :derivation_ended(view) => view.id
     :derivation(view) => view.id
   }
 }
@@ -151,6 +155,22 @@ pub data StepView is Json {
   premises: List<json.RawJson>,
 }
 
+// Returns none while a derivation that has vanished is waiting for the next search.
+pub fn derivation_notice(
+  state: State,
+  swaps: Swaps,
+  request_id: Str,
+  found: Finding,
+) -> NoticeView? {
+  notice = try found.notice
+  if notice.top is not none {
+    return :derivation(try standing_derivation(state, swaps, request_id, found))
+  }
+
+  request = statement(state, swaps, request_id, try state.on_board(request_id))
+  :derivation_ended(EndingView { id: notice.id, request })
+}
+
 // Returns none if there's no derivation, or if it no longer holds.
 pub fn standing_derivation(
   state: State,
@@ -159,12 +179,13 @@ pub fn standing_derivation(
   found: Finding,
 ) -> DerivationView? {
   notice = try found.notice
+  top = try notice.top
   request = try state.on_board(request_id)
   if not found.holds(state, swaps, request.sequent) { return none }
   DerivationView {
     id: notice.id,
     request: statement(state, swaps, request_id, request),
-    step: step_view(state, swaps, request.sequent.conclusion, notice.top, request.variable_names),
+    step: step_view(state, swaps, request.sequent.conclusion, top, request.variable_names),
   }
 }
 

@@ -6,6 +6,7 @@ import server/jobs
 import server/saved_state { Tx }
 import ./ending
 import ./inquiry
+import ./news
 import ./pair { PairKey }
 import ./state { database, State }
 import ./work { Cleanup, Removal }
@@ -26,6 +27,10 @@ pub fn add_jobs(edit router: http.Router<Text>) {
 }
 
 pub fn withdraw(edit state: State, edit tx: Tx, id: Str) {
+  if state.statements.get(id) is some(lemma) and lemma.kind is :proved {
+    state.news.put(id, :withdrawn(news.topic_of_lemma(lemma)))
+  }
+
   state.statements.remove(id)
   state.searches.remove(id)
   state.endings.remove(id)
