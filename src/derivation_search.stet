@@ -16,6 +16,8 @@ import ./term_pool { Pool }
 pub const max_work = 10_000_000
 const work_per_item = 20
 
+const no_swaps = Set<Text>()
+
 // If the search `gave_up`, there may be a derivation that it didn't find, or a shorter one. It saw
 // only the lemmas that are filed under `shapes`, so no other could have changed its outcome.
 pub data Outcome { top: Step?, gave_up: Bool, shapes: Set<Text>, work: Int }
@@ -26,9 +28,9 @@ pub fn shortest(
   request: Sequent,
   work_limit: Int = max_work,
 ) -> Outcome {
-  var search = Search { state, swaps, pool: Pool(swaps), work_limit }
-  goal = search.add(request.conclusion)
-  search.given = request.assumptions.map(assumption => search.add(assumption))
+  var search = Search { state, swaps, pool: Pool(swaps), patterns: Pool(no_swaps), work_limit }
+  goal = search.pool.add(request.conclusion)
+  search.given = request.assumptions.map(assumption => search.pool.add(assumption))
   plan = search.best_plan(goal, max_levels)
   gave_up = search.has_given_up()
   top = plan.map(id => search.step(id))
@@ -47,12 +49,13 @@ data Plan { lemma: LemmaId, values: List<NodeId>, premises: List<PlanId?>, step_
 type LemmaId = Size
 type PlanId = Size
 
-// The pool has the lemmas' terms as well as the goals. A variable in a pattern is the lemma's, and
-// one in a target is the request's, which is never filled in.
+// `pool` has the goals and the request's assumptions, whose variables are never filled in.
+// `patterns` has the lemmas' terms just as they were written, so they're tried unswapped first.
 type Search {
   state: read State,
   swaps: read Swaps,
   pool: Pool,
+  patterns: Pool,
   work_limit: Int,
   work: Int = 0,
   given: List<NodeId> = [],
@@ -66,9 +69,9 @@ type Search {
 
 fn Search.has_given_up(self) -> Bool { @work > @work_limit }
 
-fn Search.add(edit self, term: Term) -> NodeId {
+fn Search.add_pattern(edit self, term: Term) -> NodeId {
   @work += work_per_item * term.symbol_count()
-  @pool.add(term)
+  @patterns.add(term)
 }
 
 // allow(may-not-terminate): a plan's premises are added before it, so their ids are lower
@@ -124,7 +127,7 @@ fn Search.plan_with(
 ) -> PlanId? {
   var premises = List<PlanId?>(), step_count = 1
   for index in 0..@lemmas[lemma].assumptions.size {
-    @work += work_per_item * @pool.symbol_count(@lemmas[lemma].assumptions[index].pattern)
+    @work += work_per_item * @patterns.symbol_count(@lemmas[lemma].assumptions[index].pattern)
     goal = @pool.add_filled(@lemmas[lemma].sequent.assumptions[index], values)
     if @given.has(goal) {
       premises.push(none)
@@ -168,10 +171,10 @@ fn Search.candidates_for(edit self, goal: NodeId) -> List<LemmaId> {
 fn Search.add_lemma(edit self, id: Str, sequent: Sequent) -> LemmaId {
   @work += work_per_item
   if @lemma_ids.get(id) is some(known) { return known }
-  conclusion = @add(sequent.conclusion)
+  conclusion = @add_pattern(sequent.conclusion)
   assumptions = sequent.assumptions.map(term => {
     suppliers = @given.filter(given => may_fit(@pool, @swaps, term, given, edit @work))
-    Assumption { pattern: @add(term), suppliers }
+    Assumption { pattern: @add_pattern(term), suppliers }
   })
 
   @lemma_ids[id] = @lemmas.size
@@ -220,7 +223,7 @@ fn Search.next_filling(edit self, edit fillings: Fillings) -> List<NodeId>? {
     // Only an assumption that the request supplies can give this variable its value.
     lemma = @lemmas[fillings.lemma]
     for index, assumption in lemma.assumptions {
-      @work += @pool.symbol_count(assumption.pattern)
+      @work += @patterns.symbol_count(assumption.pattern)
       if not lemma.sequent.assumptions[index].has_variable(open) { continue }
       for given in reverse assumption.suppliers {
         @work += work_per_item + bindings.size
@@ -237,7 +240,7 @@ fn Search.next_filling(edit self, edit fillings: Fillings) -> List<NodeId>? {
 fn Search.settle(edit self, take branch: Branch, edit pending: List<Branch>) -> List<NodeId?>? {
   while branch.pairs.pop() is some((pattern, target)) {
     @work += 1
-    match @pool.nodes[pattern] {
+    match @patterns.nodes[pattern] {
       :variable(number) => {
         if branch.bindings[number] is some(bound) and bound != target { return none }
         branch.bindings[number] = target

@@ -137,3 +137,10 @@ test "the search doesn't give up on an everyday library, even with twenty assump
   count = steps_to(request, everyday, ["+", "*", "=", "!=", "&&"])
   expect (count is not none) == request.starts_with("pi")
 }
+
+test "a lemma is tried as it was written before any swap is made" {
+  state = board_with(["p(?c, ?d) if q(?d)", "q(?a + ?b) if r(?a)", "r(?a)"])
+  request = sequent("p(?x, ?y + ?x)")
+  top = shortest(state, Set.of<Text>(["+"]), request).top else panic("there's none")
+  expect derivation.is_derivation(state, Set(), request, top)
+}
