@@ -16,7 +16,7 @@ import ./matcher
 import ./news { News, Topic }
 import ./pair { PairKey }
 import ./state { database, State }
-import ./statement { Statement }
+import ./statement { Statement, listing }
 import ./term { Swaps }
 
 const inquiries_per_change = 500
@@ -28,6 +28,7 @@ const pause = 10ms
 
 pub fn add_jobs(edit router: http.Router<Text>) {
   router.background(() => {
+    inquire_about_old_requests()
     while wait_for_work() {
       spread_news()
       search_some()
@@ -61,42 +62,61 @@ fn to_search(state: State, swaps: Swaps, id: Str) -> Statement? {
   if request.kind is :proved or is_derived == true { none } else { request }
 }
 
+// Requests from before there were derivations have no finding, and no inquiry either.
+fn inquire_about_old_requests() {
+  board = database.state()
+  ids = cores.compute(() => never_searched(board)) else return
+  inquire_about(ids, clearing: [])
+}
+
+fn never_searched(state: State) -> List<Text> {
+  swaps = state.swappable()
+  var ids = state.statements.all_with_key(it => it.listing, listing(none, :wanted)).keys()
+  ids.retain(id => not state.findings.has(id) and needs_inquiry(state, swaps, id))
+  ids
+}
+
+fn needs_inquiry(state: State, swaps: Swaps, id: Str) -> Bool {
+  not state.inquiries.has(id) and to_search(state, swaps, id) is not none
+}
+
 fn spread_news() {
   board = database.state()
   items = board.news.all().to_list()
   if items.is_empty() { return }
   ids = cores.compute(() => concerned_by(board, items.map(item => item.1))) else return
-  batches = ids.chunks(inquiries_per_change).list()
-
-  // The news is cleared with the last batch, so after a crash it's spread again.
-  for index in 0..max(batches.size, 1) {
-    database.change(rules.no_caller(), (state, tx) => {
-      if batches.get(index) is some(batch) {
-        for id in batch { inquiry.open(edit state, id, tx.now) }
-      }
-
-      if index >= batches.size - 1 {
-        for (key, item) in items {
-          // A lemma that was posted may have been withdrawn since.
-          if state.news.get(key) == item { state.news.remove(key) }
-        }
-      }
-    })
-  }
+  inquire_about(ids, clearing: items)
 }
 
 fn concerned_by(state: State, items: [News]) -> List<Text> {
   swaps = state.swappable()
   var ids = List<Text>()
   for row in state.findings.all() {
-    if items.any(item => item.concerns(row.value()))
-        and not state.inquiries.has(row.key())
-        and to_search(state, swaps, row.key()) is not none {
+    if items.any(item => item.concerns(row.value())) and needs_inquiry(state, swaps, row.key()) {
       ids.push(row.key())
     }
   }
 
   ids
+}
+
+// The news is cleared along with the last of the requests, so after a crash it's spread again.
+fn inquire_about(ids: [Text], clearing: [(Text, News)]) {
+  if ids.is_empty() and clearing.is_empty() { return }
+  for start in 0..max(ids.size, 1) by inquiries_per_change {
+    end = min(start + inquiries_per_change, ids.size)
+    database.change(rules.no_caller(), (state, tx) => {
+      for id in ids[start..end] { inquiry.open(edit state, id, tx.now) }
+      if end == ids.size { clear_news(edit state, clearing) }
+    })
+  }
+}
+
+// A lemma that was posted may have been withdrawn since, and that's news again.
+fn clear_news(edit state: State, items: [(Text, News)]) {
+  for (key, item) in items {
+    if state.news.get(key) == item { state.news.remove(key) }
+  }
 }
 
 // What a search found, on the board as it was when the search began.
