@@ -4,6 +4,7 @@ import json { Json }
 import random { Rng }
 import server/scenarios { TestClient, kill, power_loss, set_disk_fault, start, wait }
 import ./clients { declare, draft, log_in, maintainer_settings, remove, sign_up }
+import ./derivation_model { Library }
 import ./large_samples { Theme }
 import ./main
 import ./model { Formula, Sample }
@@ -15,6 +16,7 @@ data Shown is Json {
   formula: Text,
   assumptions: List<Text>,
   status: Text?,
+  derivation: Text?,
   is_searching: Bool,
 }
 
@@ -52,6 +54,24 @@ fn matches_in(items: [Item]) -> List<Notice> {
 
 fn endings_in(items: [Item]) -> List<Ending> {
   items.filter_map(item => if item is :match_ended(ending) { some(ending) } else { none })
+}
+
+// Returns the id of its request, if it's a `derivation` or a `derivation_ended`.
+fn Item.derived_request(self) -> Text? {
+  match self {
+    :derivation(derived) => derived.request.id
+    :derivation_ended(ending) => ending.request.id
+    :matched(_) | :match_ended(_) => none
+  }
+}
+
+// Returns the id of its request, if it's a `match` or a `match_ended`.
+fn Item.match_request(self) -> Text? {
+  match self {
+    :matched(notice) => notice.request.id
+    :match_ended(ending) => ending.request.id
+    :derivation(_) | :derivation_ended(_) => none
+  }
 }
 
 data Page is Json { items: List<Item>, next: Text? }
@@ -105,6 +125,7 @@ type Board {
   lemmas: Map<Text, Posted> = Map(),
   requests: Map<Text, Posted> = Map(),
   ended: List<PairIds> = [],  // A pair is added each time that it stops matching.
+  once_answered: Set<Text> = Set(),
 }
 
 const author_names: List<Text> = ["ann", "bo", "cy"]
@@ -136,6 +157,7 @@ fn Board.post(edit self, kind: Str, sample: Sample) {
 
 fn Board.declare(edit self, swaps: List<Text>) {
   expect declare(@maintainer, swaps).status() == 200
+  @note_answers()
   before = @matching_pairs()
   @swaps = swaps
   @note_what_ended(before)
@@ -165,6 +187,7 @@ fn Board.withdraw(edit self, id: Str) {
 
 // Call this once the statements have been withdrawn from the server.
 fn Board.forget(edit self, is_gone: fn(Text, Posted) -> Bool) {
+  @note_answers()
   before = @matching_pairs()
   @lemmas.retain((id, posted) => not is_gone(id, posted))
   @requests.retain((id, posted) => not is_gone(id, posted))
@@ -177,6 +200,11 @@ fn Board.matching_pairs(self) -> Set<PairIds> {
 
 fn Board.note_what_ended(edit self, before: Set<PairIds>) {
   @ended.extend(before.difference(@matching_pairs()).keys())
+}
+
+// Call this before any match can end.
+fn Board.note_answers(edit self) {
+  @once_answered.extend(@expected_matches().filter(it => it.2 == 0).map(it => it.0))
 }
 
 fn Board.take_any_step(edit self) {
@@ -244,6 +272,34 @@ fn Board.with_lemmas(self, step: Step) -> reading.Step {
   reading.Step { goal: step.goal, lemma, substitution: step.substitution, premises }
 }
 
+fn Board.fewest_steps(self, request_id: Str) -> Int? {
+  lemmas = @lemmas.map((_, posted) => posted.statement.sample)
+  derivation_model.fewest_steps(@swaps, lemmas, @requests[request_id].statement.sample)
+}
+
+fn Board.derivation_of(self, request_id: Str) -> Derived? {
+  reply = @maintainer.get("/statements/{request_id}/derivation")
+  if reply.status() == 404 { return none }
+  :derivation(derived) = json.decode<Item>(reply.body) else panic("it's of another kind")
+  derived
+}
+
+// The request's verdict, its derivation and its author's list all agree with the model.
+fn Board.expect_derivation(self, request: Shown) {
+  (author, derived) = (@requests[request.id].author, @derivation_of(request.id))
+  listed = read_all(@authors[author], "/notices").filter(it => it.derived_request() == request.id)
+  if request.status == "answered" {
+    expect request.derivation is none and derived is none and listed.is_empty()
+  } else if @fewest_steps(request.id) is some(fewest) {
+    found = derived else panic("a derivation was missed")
+    expect request.derivation == "found" and listed == [Item.derivation(found)]
+    expect @expect_true_derivation(author, found) >= fewest
+  } else {
+    expect request.derivation == "none" and derived is none
+    expect listed is [] | [:derivation_ended(_)]
+  }
+}
+
 // Call this once the background work is done.
 fn Board.expect_the_model(self) {
   listing = @maintainer.get("/statements?limit=200")
@@ -254,6 +310,7 @@ fn Board.expect_the_model(self) {
     is_answered = expected.any(it => it.0 == id and it.2 == 0)
     shown = json.decode<Shown>(@maintainer.get("/statements/{id}").body)
     expect not shown.is_searching and shown.status == if is_answered { "answered" } else { "open" }
+    @expect_derivation(shown)
   }
 
   for id in @requests.keys() + @lemmas.keys() {
@@ -310,7 +367,10 @@ fn Poller.poll(edit self, board: Board, limit: Int) {
       :matched(notice) => @hear_match(board, notice)
       :match_ended(ending) => @hear_ending(board, ending)
       :derivation(derived) => _ = board.expect_true_derivation(@author, derived)
-      :derivation_ended(ending) => expect board.requests[ending.request.id].author == @author
+      :derivation_ended(ending) => {
+        expect board.requests[ending.request.id].author == @author
+        expect ending.request.status == "open" and ending.request.derivation != "found"
+      }
     }
 
     @heard.push(item)
@@ -349,6 +409,23 @@ fn Poller.expect_up_to_date(self, board: Board) {
   }
 
   expect @mistaken_in.filter(pair => board.requests.has(pair.0)).is_empty()
+  for id, request in board.requests {
+    if request.author == @author { @expect_to_know_derivation(board, id) }
+  }
+}
+
+// Being answered ends a derivation in silence, but the answer or its end is then the last word.
+fn Poller.expect_to_know_derivation(self, board: Board, request_id: Str) {
+  last_word = @heard.last_where(item => match item {
+    :matched(notice) => notice.request.id == request_id and notice.remaining_assumptions.is_empty()
+    else => item.derived_request() == request_id
+  })
+
+  believed = if last_word is some(:derivation(derived)) { some(derived.id) } else { none }
+  actual = board.derivation_of(request_id)?.id
+  if believed == actual { return }
+  expect actual is none and board.once_answered.has(request_id)
+  expect @heard.any(item => item.match_request() == request_id and item.id() > (believed else ""))
 }
 
 // Lets the background work finish, and expects that everyone has then heard of every match, and
@@ -426,6 +503,104 @@ test "members who poll hear of each match that ends, however it ends" (seed: u64
     }
 
     board.settle(edit pollers)
+  })
+}
+
+// Posts the library with one lemma missing, and with a second copy of its request.
+fn Board.post_library(edit self) -> Library {
+  library = derivation_model.any_library(edit @rng)
+  @declare(model.any_swaps(edit @rng))
+  @post("wanted", library.request)
+  for lemma in library.lemmas[1..] { @post("proved", lemma) }
+  @post("wanted", library.request)
+  library
+}
+
+// Gives a request a derivation or takes it away, or else answers or reopens it, more often than
+// not.
+fn Board.change_library(edit self, library: Library) {
+  posted = @lemmas.map((_, it) => it.statement.sample)
+  missing = library.lemmas.filter(lemma => not posted.has(lemma))
+  answer = Sample { conclusion: library.request.conclusion, assumptions: [] }
+  match @rng.below(12) {
+    0..=3 => for lemma in missing { @post("proved", lemma) }
+    4 => @post("proved", library.lemmas[@rng.below(library.lemmas.size)])
+    5 => @post("wanted", library.request)
+    6 => @post("proved", answer)
+    7 | 8 => @declare(model.any_swaps(edit @rng))
+    9 => @withdraw_any()
+    else => if @rng.choice(@lemmas.keys()) is some(id) { @withdraw(id) }
+  }
+
+  for id, lemma in copy @lemmas {
+    if lemma.statement.sample == answer and @rng.below(2) == 0 { @withdraw(id) }
+  }
+}
+
+test "members who poll hear of each derivation that comes or goes, through crashes" (seed: u64)
+    with scenarios {
+  set_time_limit(2m)
+  scenarios.run(main.main, settings: maintainer_settings, () => {
+    var board = Board(seed, is_large: false)
+    var pollers = List.filled_by(board.authors.size, author => Poller { author })
+    library = board.post_library()
+    for _ in 0..3 {
+      set_disk_fault(:slow(100ms))
+      for _ in 0..=board.rng.below(4) {
+        swaps_before = board.swaps
+        board.change_library(library)
+        wait(100ms * board.rng.below(5))
+        if board.rng.below(5) == 0 { crash(edit board.rng) }
+        for edit poller in pollers {
+          limit = 1 + board.rng.below(4)
+          if board.rng.below(2) == 0 { poller.poll(board, limit) }
+        }
+
+        if board.swaps != swaps_before and board.rng.below(2) == 0 { board.declare(swaps_before) }
+      }
+
+      board.settle(edit pollers)
+    }
+  })
+}
+
+fn Step.lemma_ids(self) -> List<Text> {
+  [@lemma.id] + @premises.filter_map(it => it).flat_map(below => below.lemma_ids())
+}
+
+test "a new derivation has the fewest steps, and one that holds is kept" (seed: u64)
+    with scenarios {
+  set_time_limit(2m)
+  scenarios.run(main.main, settings: maintainer_settings, () => {
+    var board = Board(seed, is_large: false), known = Map<Text, Derived?>()
+    library = derivation_model.any_library(edit board.rng)
+    board.post("wanted", library.request)
+    var lemmas = copy library.lemmas
+    for _ in 0..lemmas.size + 6 {
+      swaps_before = board.swaps
+      match board.rng.below(6) {
+        0 => board.declare(model.any_swaps(edit board.rng))
+        1 => board.withdraw_any()
+        else => board.post("proved", lemmas.pop() else library.lemmas[0])
+      }
+
+      wait(5s)
+      for id, request in board.requests {
+        (earlier, now) = (known.get(id) else none, board.derivation_of(id))
+        if now is some(derived) and derived.id != earlier?.id {
+          expect board.expect_true_derivation(request.author, derived) == board.fewest_steps(id)
+        }
+
+        if earlier is some(kept)
+            and kept.step.lemma_ids().all(it => board.lemmas.has(it))
+            and swaps_before.all(it => board.swaps.has(it))
+            and not board.expected_matches().any(it => it.0 == id and it.2 == 0) {
+          expect now == kept
+        }
+
+        known[id] = now
+      }
+    }
   })
 }
 
