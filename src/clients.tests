@@ -62,3 +62,9 @@ pub fn offer(member: TestClient, formula: Str, assumptions: List<Text> = []) -> 
 pub fn declare(member: TestClient, operators: List<Text>) -> Reply {
   member.put("/swaps", json.object().put("operators", operators).finish())
 }
+
+// Three variables can't all differ if there are only two values, but the search finds that out
+// again under each way of swapping the thirty sums before them.
+pub fn hard_formula(sum: fn(Int) -> Text, ending: Str) -> Text {
+  "f({List.filled_by(30, i => sum(i)).join(", ")}, {ending})"
+}

@@ -6,8 +6,8 @@ import server/scenarios {
   Reply, TestClient, anonymous, as_user, kill, power_loss, set_disk_fault, start, stored_rows, wait,
 }
 import ./clients {
-  column_of, declare, draft, ids_in, log_in, maintainer_settings, invite, join, offer, remove,
-  sign_up, try_logging_in, want,
+  column_of, declare, draft, hard_formula, ids_in, log_in, maintainer_settings, invite, join, offer,
+  remove, sign_up, try_logging_in, want,
 }
 
 fn with_server(scenario: fn()) { scenarios.run(main, settings: maintainer_settings, scenario) }
@@ -513,12 +513,6 @@ test "a member who polls while a swap is briefly declared hears that assumptions
   })
 }
 
-// Three variables can't all differ if there are only two values, but the search finds that out
-// again under each way of swapping the thirty sums before them.
-fn hard_formula(sum: fn(Int) -> Text, ending: Str) -> Text {
-  "f({List.filled_by(30, i => sum(i)).join(", ")}, {ending})"
-}
-
 test "a pair that's too hard is listed as undecided, and holds up no other" with scenarios {
   with_server(() => {
     (emmy, ann) = (log_in("emmy"), sign_up("ann"))
@@ -573,6 +567,11 @@ fn set_up_customer(name: Str) -> Customer {
   (owner, spare) = (sign_up(name), log_in(name))
   _ = owner.post("/statements", draft("wanted", "{name}(1)", title: "{name} wants"))
   _ = owner.post("/statements", draft("proved", "{name}(?n)", title: "{name} proves"))
+  _ = owner.post("/statements", draft("wanted", "{name}(0, 0)", title: "{name} derives"))
+  _ = owner.post(
+    "/statements",
+    draft("proved", "{name}(?n, 0)", ["{name}(2)"], title: "{name} links"),
+  )
   emmy = log_in("emmy")
   _ = declare(emmy, ["+"])
   Customer {
