@@ -3,7 +3,7 @@
 import json { Json }
 import server/http
 import server/store
-import ./derivation { Step }
+import ./derivation { Step, derives }
 import ./news { Topic }
 import ./state { State }
 import ./term { Sequent, Swaps }
@@ -34,9 +34,22 @@ pub fn Finding.depends_on(self, topic: Topic) -> Bool {
   @topics.get(@topics.partition_point(other => other < topic)) == topic
 }
 
-// Whether it has a derivation that holds now, and has done ever since it was announced. If a list
+// Its derivation holds now, and has done ever since it was announced. If a list
 // of swaps hid it even briefly, a member who polled back then may have moved past its id.
+pub spec fn Finding.stands(self, state: State, swaps: Swaps, request: Sequent) -> Bool {
+  @notice is some(notice)
+    and notice.top is some(top)
+    and derives(state, swaps, request, top)
+    and every id: Text {
+      if id > notice.id and state.past_swaps.row(id) is some(past) {
+        derives(state, past, request, top)
+      }
+    }
+}
+
 pub fn Finding.holds(self, state: State, swaps: Swaps, request: Sequent) -> Bool {
+  claim result == @stands(state, swaps, request)
+
   notice = @notice else return false
   top = notice.top else return false
   for row in state.past_swaps.all().after(notice.id) {
@@ -54,6 +67,9 @@ pub Verdict is http.Query { underived as "none" }
 pub data Progress { verdict: Verdict, is_final: Bool }
 
 pub fn of_open_request(state: State, swaps: Swaps, id: Str, request: Sequent) -> Progress {
+  claim (result.verdict is :found)
+    == (state.findings.row(id) is some(finding) and finding.stands(state, swaps, request))
+
   progress = state.findings.read(id, finding => {
     if finding.holds(state, swaps, request) { return Progress { verdict: :found, is_final: true } }
     if finding.has_derivation() { return Progress { verdict: :underived, is_final: false } }

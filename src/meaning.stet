@@ -1,6 +1,9 @@
-// The harm that a match must never do: tell a member that their request is answered when it doesn't
-// follow from the lemma. This says so in terms of what formulas mean, and not of how they look.
+// The harm that a match or a derivation must never do: tell a member that their request follows
+// from the board when it doesn't. This says so in terms of what formulas mean, and not of how they
+// look.
+import ./derivation { Step, proves }
 import ./matches { Match, Substitution, filled, same }
+import ./state { State }
 import ./term { Sequent, Swaps, Term }
 
 pub type Value = u64
@@ -73,6 +76,77 @@ pub proof fn an_answered_request_follows(
   } by {
     filling_keeps_the_value(meaning, variables, pattern, substitution)
     swaps_keep_the_value(meaning, variables, swaps, filled(pattern, substitution), target)
+  }
+}
+
+spec fn has_true_lemmas(meaning: Meaning, state: State) -> Bool {
+  every id: Text, variables: [Value] {
+    if state.row_on_board(id) is some(lemma) and lemma.kind is :proved {
+      holds(meaning, variables, lemma.sequent)
+    }
+  }
+}
+
+// Whatever the symbols mean, if the declared swaps are valid and the lemmas on the board are true,
+// then so is a request that has a derivation.
+pub proof fn a_derived_request_follows(
+  meaning: Meaning,
+  variables: [Value],
+  state: State,
+  swaps: Swaps,
+  request: Sequent,
+  top: Step,
+) {
+  require respects(meaning, swaps) and has_true_lemmas(meaning, state)
+  claim if derivation.is_derivation(state, swaps, request, top) {
+    holds(meaning, variables, request)
+  }
+
+  a_goal_follows(meaning, variables, state, swaps, request, request.conclusion, top, 4)
+}
+
+proof fn a_goal_follows(
+  meaning: Meaning,
+  variables: [Value],
+  state: State,
+  swaps: Swaps,
+  request: Sequent,
+  goal: Term,
+  step: Step,
+  levels: Int,
+) {
+  require respects(meaning, swaps) and has_true_lemmas(meaning, state)
+  claim if proves(state, swaps, request, goal, step, levels)
+      and every given in request.assumptions { value(meaning, variables, given) != 0 } {
+    value(meaning, variables, goal) != 0
+  }
+
+  decreases levels
+
+  if proves(state, swaps, request, goal, step, levels)
+      and (every given in request.assumptions { value(meaning, variables, given) != 0 })
+      and state.row_on_board(step.lemma_id) is some(lemma) {
+    spec inner = lemma_values(meaning, variables, step.substitution)
+    spec assumptions = lemma.sequent.assumptions
+    prove every i in 0..assumptions.size { value(meaning, inner, assumptions[i]) != 0 } by {
+      spec needed = filled(assumptions[i], step.substitution)
+      filling_keeps_the_value(meaning, variables, assumptions[i], step.substitution)
+      if step.premises[i] is some(below) {
+        a_goal_follows(meaning, variables, state, swaps, request, needed, below, levels - 1)
+      } else {
+        prove every given in request.assumptions {
+          if same(swaps, needed, given) { value(meaning, variables, needed) != 0 }
+        } by {
+          swaps_keep_the_value(meaning, variables, swaps, needed, given)
+        }
+      }
+    }
+
+    // So the lemma gives its formula, which is the goal.
+    prove holds(meaning, inner, lemma.sequent)
+    spec concluded = filled(lemma.sequent.conclusion, step.substitution)
+    filling_keeps_the_value(meaning, variables, lemma.sequent.conclusion, step.substitution)
+    swaps_keep_the_value(meaning, variables, swaps, concluded, goal)
   }
 }
 

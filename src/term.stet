@@ -12,13 +12,46 @@ pub data Sequent { conclusion: Term, assumptions: List<Term>, variable_count: Si
 pub type Swaps = Set<Text>
 
 pub fn Term.depth(self) -> Int {
+  claim every levels: Int { (result <= levels) == @fits_in(levels) }
+
+  :apply(_, arguments) = self else return 1
+  var deepest = 0
+  for done, argument in arguments {
+    invariant deepest >= 0
+    invariant every levels: Int {
+      if levels >= 0 {
+        (deepest <= levels) == every i in 0..done { arguments[i].fits_in(levels) }
+      }
+    }
+
+    deepest = max(deepest, argument.depth())
+  }
+
+  1 + deepest
+}
+
+pub spec fn Term.fits_in(self, levels: Int) -> Bool {
+  levels >= 1
+    and if self is :apply(_, arguments) {
+      every argument in arguments { argument.fits_in(levels - 1) }
+    }
+}
+
+pub spec fn Term.size(self) -> Int {
+  :apply(_, arguments) = self else return 1
+  1 + arguments.sum(argument => argument.size())
+}
+
+pub spec fn Term.mentions(self, number: Int) -> Bool {
   match self {
-    :variable(_) => 1
-    :apply(_, arguments) => 1 + (arguments.map(argument => argument.depth()).max() else 0)
+    :variable(other) => other == number
+    :apply(_, arguments) => any argument in arguments { argument.mentions(number) }
   }
 }
 
 pub fn Term.symbol_count(self) -> Int {
+  claim result == @size()
+
   match self {
     :variable(_) => 1
     :apply(_, arguments) => 1 + arguments.sum(argument => argument.symbol_count())
@@ -26,6 +59,8 @@ pub fn Term.symbol_count(self) -> Int {
 }
 
 pub fn Term.has_variable(self, number: Int) -> Bool {
+  claim result == @mentions(number)
+
   match self {
     :variable(other) => other == number
     :apply(_, arguments) => arguments.any(argument => argument.has_variable(number))

@@ -178,6 +178,13 @@ pub fn standing_derivation(
   request_id: Str,
   found: Finding,
 ) -> DerivationView? {
+  claim if state.row_on_board(request_id) is some(request)
+      and found.stands(state, swaps, request.sequent) {
+    result is some(shown) and shown.id == found.notice?.id and shown.request.id == request_id
+  } else {
+    result is none
+  }
+
   notice = try found.notice
   top = try notice.top
   request = try state.on_board(request_id)
