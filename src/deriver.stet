@@ -53,9 +53,7 @@ pub fn has_work(state: State) -> Bool { state.news.size() > 0 or state.inquiries
 // Returns the request if it's for this task to search. One that's being matched, or that has an
 // answer saved, gets an inquiry when that ends.
 fn to_search(state: State, swaps: Swaps, id: Str) -> Statement? {
-  if state.searches.has(id) or state.pairs.count_by(it => it.answered_request, id) > 0 {
-    return none
-  }
+  if state.searches.has(id) or state.has_answer(id) { return none }
 
   request = try state.on_board(id)
   is_derived = state.findings.read(id, finding => finding.holds(state, swaps, request.sequent))
@@ -159,6 +157,22 @@ fn next_reports(state: State) -> List<(Text, Report?)> {
 
 // Saves the report, unless the board has changed so much that the inquiry has to stay.
 fn settle(edit state: State, edit tx: Tx, swaps: Swaps, id: Str, reported: Report?) {
+  // A derivation is kept, with its notice, for as long as it holds.
+  claim if (old state).row_on_board(id) is some(request)
+      and (old state).findings.row(id) is some(earlier)
+      and earlier.stands(old state, swaps, request.sequent) {
+    identical(state.findings, old state.findings)
+  }
+
+  // A member who polls hears of each derivation that's gained or lost, and of nothing else.
+  spec was = (old state).findings.row(id)?.notice
+  claim state.findings.row(id)?.notice == was
+    or (state.findings.row(id)?.notice is some(notice)
+      and Tx.new_id returned notice.id
+      and (notice.top is not none or was?.top is not none))
+
+  claim state.findings.differs_only_at(old state.findings, id)
+
   request = to_search(state, swaps, id) else return state.inquiries.remove(id)
   report = reported else return
   if report.top is some(top) {

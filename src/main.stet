@@ -14,6 +14,11 @@
 // 8. Joining takes an invitation. `State.rules` lets only a maintainer issue one, `accounts.join`
 //    uses it up in the change that makes the account, and package.stet rules out other sign-ups.
 //    A member's name is never left with a code, under any spelling. admission.tests checks that.
+// 9. A derivation is real. `views.standing_derivation` shows one only if `derivation.is_derivation`
+//    passes it on the board of the moment, and meaning.stet has the reason.
+// 10. A derivation that comes or goes is heard. `State.rules` has news or an inquiry saved with
+//    whatever may change one, and the claims on `deriver.settle` say that its notice has a new id.
+//    history.tests checks that the news reaches every request that it concerns.
 
 import cores
 import settings

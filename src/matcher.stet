@@ -152,6 +152,24 @@ fn compare(
     identical(state.endings, old state.endings)
   }
 
+  // A derivation's notice goes just when its request is answered.
+  claim if state.pairs.row(key)?.is_answer() == true {
+    state.findings.row(key.request_id) is none
+  } else {
+    identical(state.findings, old state.findings)
+  }
+
+  claim if (old state).pairs.row(key)?.is_answer() == true
+      and state.pairs.row(key)?.is_answer() != true
+      and state.statements.row(key.request_id) is not none {
+    state.inquiries.row(key.request_id) is not none
+  }
+
+  claim every id: Text {
+    if (old state).inquiries.row(id) is not none { state.inquiries.row(id) is not none }
+  }
+
+  claim state.findings.differs_only_at(old state.findings, key.request_id)
   claim state.endings.differs_only_at(old state.endings, key.request_id)
   claim state.pairs.differs_only_at(old state.pairs, key)
 
@@ -182,7 +200,11 @@ fn compare(
   }
 
   // Only an open request has a derivation.
-  if pair.saved?.unmet_count == 0 { state.findings.remove(key.request_id) }
+  if pair.is_answer() {
+    state.findings.remove(key.request_id)
+  } else if earlier?.is_answer() == true {
+    inquiry.open(edit state, key.request_id, tx.now)
+  }
 
   if pair.saved is none and not pair.is_undecided {
     state.pairs.remove(key)

@@ -19,6 +19,8 @@ pub data Pair {
   is_undecided: Bool,
 }
 
+pub fn Pair.is_answer(self) -> Bool { @saved?.unmet_count == 0 }
+
 // A member's notices are the matches in their `inbox`, so none can reach just one of the authors.
 pub data PairIndexes {
   statement: store.Index<Text>,
@@ -29,8 +31,10 @@ pub data PairIndexes {
 
 pub PairIndexes is store.Indexes<PairKey, Pair> {
   fn add_keys(edit self, key: PairKey, pair: Pair) {
-    claim if pair.saved is some(saved) and saved.unmet_count == 0 {
-      @answered_request.has(key.request_id)
+    claim every id: Text {
+      @answered_request.has(id)
+        == ((old @answered_request).has(id)
+          or (id == key.request_id and pair.saved is some(saved) and saved.unmet_count == 0))
     }
 
     // A match is in the inboxes of its two authors, and in nobody else's.

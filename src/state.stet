@@ -61,6 +61,11 @@ pub spec fn State.row_on_board(self, id: Str) -> Statement? {
   }
 }
 
+// Whether a match that leaves no assumption is saved for the request. It may no longer hold.
+pub fn State.has_answer(self, request_id: Str) -> Bool {
+  @pairs.count_by(it => it.answered_request, request_id) > 0
+}
+
 fn State.is_by(self, id: Str, kind: Kind, author_id: Str) -> Bool {
   @statements.get(id) is some(statement)
     and statement.kind == kind
@@ -81,14 +86,14 @@ pub State is saved_state.Stored {
       swaps,
       pairs,
       endings,
-      findings: _,
+      findings,
       past_swaps: _,
       searches,
       rechecks,
       cleanups,
       removals,
-      inquiries: _,
-      news: _,
+      inquiries,
+      news,
     } = after
 
     // Readers see the name and not the id, so both have to be the member's.
@@ -194,5 +199,56 @@ pub State is saved_state.Stored {
     kept_ending_addressed =
       tx.keeps_rule("an ending is kept for the author of its request", ending_addressed)
     proved require kept_ending_addressed
+
+    finding_addressed = findings.all_changes(before.findings, (id, _, now) => {
+      now is none or now?.author_id == statements.get(id)?.author_id
+    })
+      and statements.all_changes(before.statements, (id, _, now) => {
+        now is not none or not findings.has(id)
+      })
+
+    kept_finding_addressed =
+      tx.keeps_rule("a derivation is kept for the author of its request", finding_addressed)
+    proved require kept_finding_addressed
+
+    only_while_open = pairs.all_changes(before.pairs, (key, _, now) => {
+      now?.is_answer() != true or not findings.has(key.request_id)
+    })
+      and findings.all_changes(before.findings, (id, _, now) => {
+        now is none or not after.has_answer(id)
+      })
+
+    kept_only_while_open = tx.keeps_rule("an answered request has no derivation", only_while_open)
+    proved require kept_only_while_open
+
+    notice_stays = findings.all_changes(before.findings, (id, was, now) => {
+      has_gone = was?.notice is not none and now?.notice is none
+      not has_gone or not statements.has(id) or after.has_answer(id)
+    })
+
+    tx.guard_rule("a derivation that ends leaves a notice", notice_stays)
+
+    deriving_follows = searches.all_changes(before.searches, (id, _, now) => {
+      now is not none or not statements.has(id) or inquiries.has(id) or news.has(id)
+    })
+
+    kept_deriving_follows =
+      tx.keeps_rule("derivations are looked for after matches", deriving_follows)
+    proved require kept_deriving_follows
+
+    inquiry_follows = pairs.all_changes(before.pairs, (key, was, now) => {
+      has_reopened = was?.is_answer() == true and now?.is_answer() != true
+      not has_reopened or not statements.has(key.request_id) or inquiries.has(key.request_id)
+    })
+
+    kept_inquiry_follows = tx.keeps_rule("a request that reopens is searched", inquiry_follows)
+    proved require kept_inquiry_follows
+
+    news_follows = statements.all_changes(before.statements, (id, was, _) => {
+      was?.kind != :proved or news.has(id)
+    }) and swaps.all_changes(before.swaps, (_, _, _) => news.size() > 0)
+
+    kept_news_follows = tx.keeps_rule("a withdrawn lemma or a changed swap is news", news_follows)
+    proved require kept_news_follows
   }
 }

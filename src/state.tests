@@ -1,6 +1,7 @@
 // These tests break each rule in `State.rules` on purpose. The routes never do, so nothing else
 // would notice if a rule were weakened or removed.
 import server/members { Member }
+import ./finding { Notice }
 import ./pair { SavedMatch }
 import ./parser
 
@@ -32,6 +33,11 @@ fn State.withdraw(edit self, id: Str) {
 fn State.declare(edit self, symbol: Str) {
   @swaps.insert(symbol, Moment.epoch())
   @rechecks.put(symbol, Recheck { due: Moment.epoch() })
+  @news.put("n", :swaps_changed)
+}
+
+fn State.inquire(edit self) {
+  @inquiries.put("0", Inquiry { rank: 0, since: Moment.epoch() })
 }
 
 // Emmy is the maintainer.
@@ -149,7 +155,10 @@ test "only a maintainer invites" {
 test "a new statement or a changed swap is saved with its search" {
   club = Club()
   expect not club.allows(club.bo, state => state.statements.insert("1", statement_by(club.bo)))
-  expect not club.allows(club.emmy, state => state.swaps.insert("+", Moment.epoch()))
+  expect not club.allows(club.emmy, state => {
+    state.declare("+")
+    state.rechecks.remove("+")
+  })
 }
 
 // Bo posts the lemma "1", and a match is saved.
@@ -210,6 +219,7 @@ test "a match that ends leaves a notice" {
     club.bo,
     state => {
       if stays_undecided { state.pairs.put(key, undecided) } else { state.pairs.remove(key) }
+      state.inquire()
       if is_told { state.tell(club.ann) }
     },
   )
@@ -222,4 +232,70 @@ test "an ending is kept for the author of its request" {
   expect not club.allows(club.bo, state => state.tell(club.bo))
   expect not club.allows(club.bo, state => state.tell(club.ann, request_id: "1"))
   expect not club.allows_after(it => it.tell(club.ann), club.ann, it => it.endings.remove("0"))
+}
+
+fn State.find(edit self, member: Member, notice: Notice? = Notice { id: "d", top: none }) {
+  @findings.put("0", Finding { author_id: member.id, notice, gave_up: false, topics: [] })
+}
+
+test "a derivation is kept for the author of its request" {
+  club = Club()
+  expect club.allows(club.bo, state => state.find(club.ann))
+  expect not club.allows(club.bo, state => state.find(club.bo))
+  expect not club.allows_after(it => it.find(club.ann), club.ann, state => state.withdraw("0"))
+  expect club.allows_after(it => it.find(club.ann), club.ann, state => {
+    state.withdraw("0")
+    state.findings.remove("0")
+  })
+}
+
+const answer_key = PairKey { request_id: "0", lemma_id: "1" }
+
+// Bo posts the lemma "1", which answers Ann's request.
+fn State.answer(edit self, club: Club) {
+  @post("1", Statement { ..statement_by(club.bo), kind: :proved })
+  saved = SavedMatch { substitution: [], unmet_count: 0, id: "m", found_at: Moment.epoch() }
+  (request_author_id, lemma_author_id) = (club.ann.id, club.bo.id)
+  @pairs.put(answer_key, Pair { request_author_id, lemma_author_id, saved, is_undecided: false })
+}
+
+test "an answered request has no derivation" {
+  club = Club()
+  expect not club.allows_after(it => it.answer(club), club.bo, state => state.find(club.ann))
+  expect not club.allows_after(it => it.find(club.ann), club.bo, state => state.answer(club))
+  expect club.allows_after(it => it.find(club.ann), club.bo, state => {
+    state.answer(club)
+    state.findings.remove("0")
+  })
+}
+
+test "a derivation that ends leaves a notice" {
+  club = Club()
+  expect not club.allows_after(it => it.find(club.ann), club.bo, it => it.findings.remove("0"))
+  expect not club.allows_after(it => it.find(club.ann), club.bo, it => it.find(club.ann, none))
+}
+
+test "whatever may change a derivation is saved with the work that follows" {
+  (club, follows) = (Club(), each(false, true))
+  start_search = Search { due: Moment.epoch(), shapes: [] }
+  expect follows == club.allows_after(it => it.searches.put("0", start_search), club.bo, state => {
+    state.searches.remove("0")
+    if follows { state.inquire() }
+  })
+
+  expect follows == club.allows_after(it => it.answer(club), club.bo, state => {
+    state.pairs.remove(answer_key)
+    state.tell(club.ann)
+    if follows { state.inquire() }
+  })
+
+  expect follows == club.allows_after(it => it.answer(club), club.bo, state => {
+    state.withdraw("1")
+    if follows { state.news.put("1", :withdrawn(0)) }
+  })
+
+  expect follows == club.allows(club.emmy, state => {
+    state.declare("+")
+    if not follows { state.news.clear() }
+  })
 }

@@ -73,6 +73,11 @@ fn withdraw_some_by(edit state: State, edit tx: Tx, author_id: Str) {
         and state.cleanups.row(id) is not none)
   }
 
+  claim every id: Text {
+    identical(state.findings.row(id), (old state).findings.row(id))
+      or (state.findings.row(id) is none and state.statements.row(id) is none)
+  }
+
   rows = state.statements.all_with_key(it => it.author, author_id)
   for id in rows.limit(statements_per_change).keys() { withdraw(edit state, edit tx, id) }
 }
