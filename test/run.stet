@@ -1,61 +1,18 @@
-// Runs the largest inputs through the built server, with real sockets and files. It's given the
-// program's path in PROGRAM, a free port in PORT, and that port's address in URL.
+// Runs the largest inputs through the built server, with real sockets and files.
 import exec
 import json { Json }
 import settings
 import tasks
 import unix
 import web
+import ./board { Session, call_of, kinds_in, post, start, when_searched }
 
-data Login is Json { name: Text, password: Text }
 data Invitee is Json { name: Text }
 data Invitation is Json { code: Text }
 data Joining is Json { name: Text, password: Text, code: Text }
-data Session is Json { token: Text }
 data Swaps is Json { operators: List<Text> }
-data Draft is Json { kind: Text, title: Text, note: Text, formula: Text, assumptions: List<Text> }
-data Statement is Json { id: Text, is_searching: Bool, undecided_count: Int }
 data Notice is Json { substitution: Map<Text, Text>, remaining_assumptions: List<Text> }
 data Notices is Json { items: List<Notice> }
-data Heading is Json { kind: Text }
-data Headings is Json { items: List<Heading> }
-
-const maintainer = Login { name: "emmy", password: "a long password" }
-
-// Starts the server, and waits until it says that it's ready.
-fn start() -> exec.Child {
-  program = settings.program("PROGRAM") else panic("PROGRAM isn't set")
-  options = exec.Start {
-    output: :pipe,
-    error: :inherit,
-    overrides: exec.any_environment(),
-    env: [
-      exec.Variable { name: "MAINTAINER_NAME", value: maintainer.name },
-      exec.Variable { name: "MAINTAINER_PASSWORD", value: maintainer.password },
-    ],
-  }
-
-  :started(server) = exec.start(program, options) else panic("the server didn't start")
-  if Exec.stream(server, :output)?.next() is none { panic("the server didn't start") }
-  server
-}
-
-fn post(api: web.Client, kind: Str, formula: Str, assumptions: List<Text> = []) -> Text {
-  draft = Draft { kind, title: "é".repeat(200), note: "é".repeat(2_000), formula, assumptions }
-  api.post_json<Statement>("/statements", json.encode(draft)).id
-}
-
-fn when_searched(api: web.Client, id: Str) -> Statement {
-  for _ in 0..600 {
-    statement = api.get_json<Statement>("/statements/{id}")
-    if not statement.is_searching { return statement }
-    _ = tasks.sleep(100ms)
-  }
-
-  panic("the search didn't end")
-}
-
-fn call_of(name: Str, arguments: [Text]) -> Text { "{name}({arguments.join(", ")})" }
 
 // Each of these comparisons runs until the search gives up.
 fn check_hard_pairs(api: web.Client) {
@@ -66,10 +23,6 @@ fn check_hard_pairs(api: web.Client) {
   sums = List.filled_by(30, i => "?a{i} + ?b{i}") + ["?x + ?y", "?y + ?z", "?z + ?x"]
   lemma = post(api, "proved", call_of("f", sums))
   if when_searched(api, lemma).undecided_count != 100 { panic("a hard pair was dropped") }
-}
-
-fn kinds_in(api: web.Client, path: Url) -> List<Text> {
-  api.get_json<Headings>(path).items.map(item => item.kind)
 }
 
 // A request has an index key for each path of four symbols, so this has the most and the longest.
@@ -111,10 +64,8 @@ fn check_largest_removal(api: web.Client) {
 }
 
 fn main() {
-  url = settings.url("URL") else panic("URL isn't set")
-  var api = web.Client { site: web.site(url) }, server = start()
-  token = api.post_json<Session>("/login", json.encode(maintainer)).token
-  api.auth = web.bearer_from_secret(copy token, url)
+  var server = start()
+  api = board.log_in()
 
   check_largest_removal(api)
 
