@@ -8,6 +8,7 @@ import tasks
 import server/http
 import server/rules
 import server/saved_state { Tx }
+import server/store
 import ./derivation { Step }
 import ./derivation_search { max_work }
 import ./finding { Finding, Notice }
@@ -29,23 +30,12 @@ const pause = 10ms
 pub fn add_jobs(edit router: http.Router<Text>) {
   router.background(() => {
     inquire_about_old_requests()
-    while wait_for_work() {
+    while store.on_sync.wait_until(forever, () => has_work(database.state())) {
       spread_news()
       search_some()
-      _ = tasks.sleep(pause)
+      if tasks.sleep(pause) is :canceled { return }
     }
   })
-}
-
-// Returns false if the server is stopping.
-fn wait_for_work() -> Bool {
-  while not tasks.is_canceled() {
-    if has_work(database.state()) { return true }
-    watch = database.watch(state => has_work(state))
-    _ = watch.key.wait_until(forever, () => watch.is_due())
-  }
-
-  false
 }
 
 pub fn has_work(state: State) -> Bool { state.news.size() > 0 or state.inquiries.size() > 0 }
