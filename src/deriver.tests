@@ -1,0 +1,74 @@
+// The board may change between a search and the change that saves its report. These tests pick the
+// moment, which a scene can't.
+import ./libraries { board_with }
+import ./pair { Pair }
+
+// The request "r" is waiting to be searched.
+fn board_wanting(request: Str, lemmas: List<Text>) -> State {
+  var state = board_with(lemmas)
+  state.statements.insert("r", Statement { ..libraries.lemma(request), kind: :wanted })
+  inquiry.open(edit state, "r", Moment.epoch())
+  state
+}
+
+fn save(edit state: State, reports: [(Text, Report?)]) {
+  var tx = saved_state.fake_tx("", Moment.epoch())
+  for (id, report) in reports { settle(edit state, edit tx, Set(), id, report) }
+}
+
+test "a derivation that ends during its search isn't announced, and the search is repeated" {
+  var state = board_wanting("p", ["p if q", "q"])
+  reports = next_reports(state)
+  state.statements.remove("1")
+  save(edit state, reports)
+  expect not state.findings.has("r") and state.inquiries.has("r")
+}
+
+test "a lemma that's posted during a search has the request searched again" {
+  var state = board_wanting("p", ["p if q"])
+  reports = next_reports(state)
+  (missing, unrelated) = (libraries.lemma("q"), libraries.lemma("other"))
+  save(edit state, reports)
+  expect concerned_by(state, [News.posted(news.topic_of_lemma(missing))]) == ["r"]
+  expect concerned_by(state, [News.posted(news.topic_of_lemma(unrelated))]).is_empty()
+}
+
+test "the news of a withdrawal isn't cleared with that of the lemma's posting" {
+  var state = State {}
+  state.news.put("0", :withdrawn(1))
+  clear_news(edit state, [("0", News.posted(1))])
+  expect state.news.has("0")
+}
+
+test "a single step is a derivation only if the search for matches gave up on it" {
+  var state = board_wanting("p", ["p"])
+  is_undecided = each(false, true)
+  if is_undecided {
+    state.pairs.put(
+      PairKey { request_id: "r", lemma_id: "0" },
+      Pair { request_author_id: "bob", lemma_author_id: "bob", saved: none, is_undecided },
+    )
+  }
+
+  save(edit state, next_reports(state))
+  expect state.findings.has("r") == is_undecided and state.searches.has("r") != is_undecided
+}
+
+test "a new request is searched before those that a lemma may help, and the hardest go last" {
+  var state = State {}
+  for id in ["hard", "easy", "new"] {
+    state.statements.insert(id, Statement { ..libraries.lemma("p"), kind: :wanted })
+    if id != "new" {
+      state.findings.put(id, Finding {
+        author_id: "bob",
+        notice: none,
+        gave_up: id == "hard",
+        topics: [],
+      })
+    }
+
+    inquiry.open(edit state, id, Moment.epoch())
+  }
+
+  expect next_reports(state).map(it => it.0) == ["new", "easy", "hard"]
+}
