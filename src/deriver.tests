@@ -2,6 +2,7 @@
 // moment, which a scene can't.
 import ./libraries { board_with }
 import ./pair { Pair }
+import ./recheck
 
 // The request "r" is waiting to be searched.
 fn board_wanting(request: Str, lemmas: List<Text>) -> State {
@@ -38,6 +39,23 @@ test "the news of a withdrawal isn't cleared with that of the lemma's posting" {
   state.news.put("0", :withdrawn(1))
   clear_news(edit state, [("0", News.posted(1))])
   expect state.news.has("0")
+}
+
+test "a derivation that a swap has hidden stays hidden until the news has been spread" {
+  var state = board_wanting("p", ["p if q(1 + 2)", "q(2 + 1)"])
+  var tx = saved_state.fake_tx("", Moment.epoch())
+  recheck.replace_swaps(edit state, edit tx, Set.of<Text>(["+"]))
+  for (id, report) in next_reports(state) {
+    settle(edit state, edit tx, state.swappable(), id, report)
+  }
+
+  expect to_search(state, state.swappable(), "r") is none
+  for symbols in ["*", "+", "+ *"] {
+    state.rechecks.clear()
+    recheck.replace_swaps(edit state, edit tx, Set.of<Text>(symbols.words().map(it => it)))
+  }
+
+  expect to_search(state, state.swappable(), "r") is not none
 }
 
 test "a single step is a derivation only if the search for matches gave up on it" {

@@ -174,8 +174,8 @@ test "a request that's about to be answered gets no derivation in the meantime" 
 
     // The withdrawal has the request searched before the answer's own search has reached it.
     set_disk_fault(:slow(100ms))
-    _ = ann.delete("/statements/{lemma}")
     _ = offer(ann, "p(?n)")
+    _ = ann.delete("/statements/{lemma}")
     expect becomes_true(1m, () => {
       expect ann.get("{path}/derivation").status() == 404
       ann.get(path).text_at("status") == "answered"
