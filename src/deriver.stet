@@ -154,7 +154,7 @@ fn settle(edit state: State, edit tx: Tx, swaps: Swaps, id: Str, reported: Repor
     identical(state.findings, old state.findings)
   }
 
-  // A member who polls hears of each derivation that's gained or lost, and of nothing else.
+  // A notice that changes gets a new id, and there's no ending unless there was a derivation.
   spec was = (old state).findings.row(id)?.notice
   claim state.findings.row(id)?.notice == was
     or (state.findings.row(id)?.notice is some(notice)
