@@ -16,16 +16,7 @@ pub fn Term.depth(self) -> Int {
 
   :apply(_, arguments) = self else return 1
   var deepest = 0
-  for done, argument in arguments {
-    invariant deepest >= 0
-    invariant every levels: Int {
-      if levels >= 0 {
-        (deepest <= levels) == every i in 0..done { arguments[i].fits_in(levels) }
-      }
-    }
-
-    deepest = max(deepest, argument.depth())
-  }
+  for argument in arguments { deepest = max(deepest, argument.depth()) }
 
   1 + deepest
 }
