@@ -6,34 +6,44 @@ import ./reading
 
 // Returns the number of steps in the shortest derivation, if there's any.
 pub fn fewest_steps(swaps: [Text], lemmas: [Sample], request: Sample) -> Int? {
-  count = try fewest_to(swaps, lemmas, request.assumptions, request.conclusion, levels: 4)
+  var model = Model { swaps, lemmas, given: request.assumptions }
+  count = try model.fewest_to(request.conclusion, levels: 4)
   if count <= 20 { count } else { none }
 }
 
-fn fewest_to(
+// `known` has the answer for each goal and number of levels that has been worked out.
+type Model {
   swaps: [Text],
   lemmas: [Sample],
   given: [Formula],
-  goal: Formula,
-  levels: Int,
-) -> Int? {
-  if levels == 0 or not could_be_posted(goal) { return none }
-  supplied = given.map(it => it.written(usual_names, swaps))
-  var counts = List<Int>()
-  for lemma in lemmas {
-    for values in fillings(swaps, lemma, given, goal) {
-      var total: Int? = 1
-      for needed in lemma.assumptions.map(it => it.with_values(values)) {
-        if supplied.has(needed.written(usual_names, swaps)) { continue }
-        so_far = total else break
-        total = fewest_to(swaps, lemmas, given, needed, levels - 1).map(below => so_far + below)
-      }
+  known: Map<(Text, Int), Int?> = Map(),
+}
 
-      if total is some(count) { counts.push(count) }
+fn Model.fewest_to(edit self, goal: Formula, levels: Int) -> Int? {
+  if levels == 0 or not could_be_posted(goal) { return none }
+  key = (goal.written(usual_names, @swaps), levels)
+  if @known.get(key) is some(answer) { return answer }
+
+  var counts = List<Int>()
+  for lemma in copy @lemmas {
+    for values in fillings(@swaps, lemma, @given, goal) {
+      needed = lemma.assumptions.map(it => it.with_values(values))
+      if @fewest_to_all(needed, levels - 1) is some(below) { counts.push(1 + below) }
     }
   }
 
+  @known[key] = counts.min()
   counts.min()
+}
+
+fn Model.fewest_to_all(edit self, needed: [Formula], levels: Int) -> Int? {
+  supplied = @given.map(it => it.written(usual_names, @swaps))
+  var total = 0
+  for goal in needed {
+    if not supplied.has(goal.written(usual_names, @swaps)) { total += try @fewest_to(goal, levels) }
+  }
+
+  total
 }
 
 pub fn could_be_posted(formula: Formula) -> Bool {
@@ -70,7 +80,7 @@ pub fn any_library(edit rng: Rng) -> Library {
     add_lemmas_for(edit rng, edit lemmas, request, request.conclusion, 3 + rng.below(3))
   }
 
-  for _ in 0..rng.below(3) {
+  for _ in 0..=rng.below(2) {
     lemmas.push(Sample { conclusion: any_fact(edit rng, 1), assumptions: [any_fact(edit rng, 1)] })
   }
 
