@@ -34,8 +34,8 @@ pub fn Finding.depends_on(self, topic: Topic) -> Bool {
   @topics.get(@topics.partition_point(other => other < topic)) == topic
 }
 
-// Its derivation holds now, and has done ever since it was announced. If a list
-// of swaps hid it even briefly, a member who polled back then may have moved past its id.
+// Its derivation holds now, and has done ever since it was announced. If a list of swaps hid it
+// even briefly, a member who polled back then may have moved past its id.
 pub spec fn Finding.stands(self, state: State, swaps: Swaps, request: Sequent) -> Bool {
   @notice is some(notice)
     and notice.top is some(top)
