@@ -1,7 +1,9 @@
 # Notes
 
 ## Open questions
-There are none.
+- Should a mute leave out a `derivation` notice that uses the muted lemma? The ticket on mutes says
+  "every notice that shows it", but it gives up only the notices of matches, and rule 10 says that I
+  hear of every derivation. Rule 10 is kept, so those notices stay, with all of their steps.
 
 ## Rules that must always hold
 1. The substitution in a match really turns the lemma into the statement that I wanted, with no
@@ -9,7 +11,8 @@ There are none.
 2. My request stays open while every matching lemma has an assumption that I don't supply.
 3. Renaming variables never changes who is notified.
 4. If a lemma fits my request, its author and I each get one notice, whichever of us posted first,
-   and even if the server crashes.
+   and even if the server crashes. Whoever has muted the lemma goes without theirs while it's muted,
+   unless the match answers the request, or did until a change of swaps left it an assumption.
 5. Only a maintainer decides which operators may be swapped.
 6. Nobody can post in my name or change my statements, and only I or a maintainer can withdraw one.
 7. If I only poll, I hear whenever a match of my request has ended, even if the server crashes.
@@ -19,6 +22,8 @@ There are none.
    declared swaps and my own assumptions.
 10. If I only poll, I hear whenever my open request gains or loses a derivation, even if the server
     crashes.
+11. Only I can see or change my mutes, and they never change what anyone else is told.
+12. Muting never keeps me from hearing that my request is answered, or is open again.
 
 ## Other rules
 - Every member can read every statement, match and derivation. Nobody can delete their own account.
@@ -70,6 +75,13 @@ There are none.
   otherwise the request is answered.
 - A request that's answered forgets its derivation. If it reopens without one, its author gets
   `match_ended` or a new `match`, and no `derivation_ended`.
+- A muted lemma's own author also gets the notice of a match that answers someone's request, or did.
+- A match that has answered its request gets past a mute until it ends, however often it changes,
+  since its latest notice may be the only word that the request is open again. That includes one
+  that was shown with no assumption left under a swap that was taken straight back.
+- A match from before there were mutes has no record of whether it once answered its request. It
+  gets past a mute if it may have: the swaps had changed since both statements were posted, and some
+  list of swaps would leave it no assumption, or the search for one gives up.
 - A statement can't be edited. Withdraw it and post it again. Duplicates are allowed.
 - A member may have 10,000 statements. A title has 1 to 200 characters, a note up to 2,000, and the
   list of swaps up to 1,000 operators.
