@@ -63,6 +63,10 @@ pub fn declare(member: TestClient, operators: List<Text>) -> Reply {
   member.put("/swaps", json.object().put("operators", operators).finish())
 }
 
+pub fn mute(member: TestClient, id: Str) -> Reply { member.put("/mutes/{id}", "") }
+
+pub fn unmute(member: TestClient, id: Str) -> Reply { member.delete("/mutes/{id}") }
+
 // Three variables can't all differ if there are only two values, but the search finds that out
 // again under each way of swapping the thirty sums before them.
 pub fn hard_formula(sum: fn(Int) -> Text, ending: Str) -> Text {

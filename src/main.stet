@@ -32,6 +32,7 @@ import ./accounts
 import ./deriver
 import ./match_routes
 import ./matcher
+import ./mute_routes
 import ./recheck
 import ./state { database, maintainer_role }
 import ./statement_routes
@@ -43,6 +44,7 @@ fn add_routes(edit router: http.Router<Text>) {
   statement_routes.add_routes(edit router)
   swap_routes.add_routes(edit router)
   match_routes.add_routes(edit router)
+  mute_routes.add_routes(edit router)
   matcher.add_jobs(edit router)
   deriver.add_jobs(edit router)
   recheck.add_jobs(edit router)

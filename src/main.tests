@@ -588,6 +588,11 @@ test "no route lets one member act as another" with scenarios {
     :shared_reply("GET /statements"),
     :shared("GET /statements/:id/*"),
     :shared_input("POST /join", "code"),  // A code works for whoever holds it.
+
+    // Anyone's lemma may be muted, and is then listed. muting.tests checks whose list it's on.
+    :shared_input("PUT /mutes/:lemma_id", "lemma_id"),
+    :shared_input("DELETE /mutes/:lemma_id", "lemma_id"),
+    :shared_reply("GET /mutes"),
   ])
 }
 

@@ -4,7 +4,7 @@ import server/http { Request, SignedIn }
 import server/store
 import server/verbs { Verbs }
 import ./state { database }
-import ./views { NoticeView, Page, PageSize, StatementView }
+import ./views { NoticeView, Page, PageSize, Paging, StatementView }
 
 pub fn add_routes(edit router: http.Router<Text>) {
   router.read("GET /statements/:id/matches", list_matches)
@@ -12,8 +12,6 @@ pub fn add_routes(edit router: http.Router<Text>) {
   router.read("GET /statements/:id/derivation", show_derivation)
   router.read("GET /notices", list_notices)
 }
-
-data Paging is http.Query { from: Text = "", limit: PageSize = 50 }
 
 fn list_matches(_: SignedIn<Text>, request: Request, id: Str, paging: Paging) -> Page<NoticeView> {
   database.read(request, state => {

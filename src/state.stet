@@ -4,6 +4,7 @@ import server/store
 import ./ending { Ending, EndingIndexes }
 import ./finding { Finding, FindingIndexes }
 import ./inquiry { Inquiry, InquiryIndexes }
+import ./mute { Mute, MuteKey }
 import ./news { News }
 import ./pair { Pair, PairIndexes, PairKey }
 import ./statement { Kind, Statement, StatementIndexes }
@@ -37,6 +38,8 @@ pub type State {
 
   // Each is under the id of its lemma, or of the list of swaps that was replaced.
   pub news: store.Table<Text, News> = store.Table(),
+
+  pub mutes: store.Table<MuteKey, Mute> = store.Table(),
 }
 
 pub State is store.Tables { past_swaps as "interim_swaps" }
@@ -94,6 +97,7 @@ pub State is saved_state.Stored {
       removals,
       inquiries,
       news,
+      mutes,
     } = after
 
     // Readers see the name and not the id, so both have to be the member's.
@@ -250,5 +254,9 @@ pub State is saved_state.Stored {
 
     kept_news_follows = tx.keeps_rule("a withdrawn lemma or a changed swap is news", news_follows)
     proved require kept_news_follows
+
+    own_mutes = mutes.all_changes(before.mutes, ((member_id, _), _, _) => member_id == tx.user_id)
+    kept_own_mutes = tx.keeps_rule("only a member changes their own mutes", own_mutes)
+    proved require kept_own_mutes
   }
 }

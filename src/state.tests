@@ -299,3 +299,13 @@ test "whatever may change a derivation is saved with the work that follows" {
     if not follows { state.news.clear() }
   })
 }
+
+test "only a member changes their own mutes" {
+  club = Club()
+  key: MuteKey = (club.bo.id, "0")
+  member = each(club.ann, club.bo, club.emmy)
+  is_own = member.id == club.bo.id
+  expect is_own == club.allows(member, state => state.mutes.put(key, Mute {}))
+  expect is_own
+    == club.allows_after(it => it.mutes.put(key, Mute {}), member, it => it.mutes.remove(key))
+}

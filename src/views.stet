@@ -1,6 +1,7 @@
 // What clients are sent. These have types of their own, so that a field that's added to a stored
 // row isn't sent by accident.
 import json { Json }
+import server/http
 import server/store
 import ./derivation { Step }
 import ./ending { Ending }
@@ -21,6 +22,7 @@ pub fn page<Item: Owned>(take rows: store.Page<Item>) -> Page<Item> {
 }
 
 pub type PageSize = Int where 1 <= it <= 200
+pub data Paging is http.Query { from: Text = "", limit: PageSize = 50 }
 
 pub data StatementView is Json {
   id: Text,
