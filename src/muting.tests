@@ -1,6 +1,8 @@
 // What members see of mutes, on the real server.
-import server/scenarios { Reply, TestClient, checkpoint, power_loss, start }
-import ./clients { ids_in, log_in, maintainer_settings, mute, offer, sign_up, unmute }
+import server/scenarios {
+  Reply, TestClient, checkpoint, power_loss, set_disk_fault, start, stored_rows, wait,
+}
+import ./clients { ids_in, log_in, maintainer_settings, mute, offer, remove, sign_up, unmute }
 import ./main
 
 fn with_server(scenario: fn()) {
@@ -43,5 +45,26 @@ test "nobody else sees or changes my mutes, by my cursor or by the log" with sce
 
     expect ids_in(ann.get("/mutes")) == [q, p]
     expect since.was_logged("/mutes/") and not since.was_logged(p)
+  })
+}
+
+test "a removed member's mutes are all cleared, and so are others' mutes of their lemmas"
+    with scenarios {
+  set_time_limit(2m)
+  with_server(() => {
+    (emmy, ann, eve) = (log_in("emmy"), sign_up("ann"), sign_up("eve"))
+    lemmas = List.filled_by(150, n => offer(ann, "p({n})"))
+    for id in lemmas { _ = mute(eve, id) }
+    _ = (mute(ann, lemmas[0]), mute(ann, offer(eve, "q")))
+
+    set_disk_fault(:slow(100ms))
+    expect remove(emmy, "eve").status() == 204
+    expect ids_in(ann.get("/mutes")) == [lemmas[0]]
+    power_loss()
+    start([])
+    expect ids_in(sign_up("eve").get("/mutes")).is_empty()
+    wait(5s)
+    expect ids_in(ann.get("/mutes")) == [lemmas[0]] and stored_rows("mutes").size == 1
+    for table in ["removals", "cleanups"] { expect stored_rows(table).is_empty() }
   })
 }

@@ -4,7 +4,7 @@ import server/store
 import ./ending { Ending, EndingIndexes }
 import ./finding { Finding, FindingIndexes }
 import ./inquiry { Inquiry, InquiryIndexes }
-import ./mute { Mute, MuteKey }
+import ./mute { Mute, MuteIndexes, MuteKey }
 import ./news { News }
 import ./pair { Pair, PairIndexes, PairKey }
 import ./statement { Kind, Statement, StatementIndexes }
@@ -39,7 +39,8 @@ pub type State {
   // Each is under the id of its lemma, or of the list of swaps that was replaced.
   pub news: store.Table<Text, News> = store.Table(),
 
-  pub mutes: store.Table<MuteKey, Mute> = store.Table(),
+  // A row stays for a moment after its lemma or its member has gone.
+  pub mutes: store.Table<MuteKey, Mute, store.InMemory, MuteIndexes> = store.Table(),
 }
 
 pub State is store.Tables { past_swaps as "interim_swaps" }
@@ -255,7 +256,11 @@ pub State is saved_state.Stored {
     kept_news_follows = tx.keeps_rule("a withdrawn lemma or a changed swap is news", news_follows)
     proved require kept_news_follows
 
-    own_mutes = mutes.all_changes(before.mutes, ((member_id, _), _, _) => member_id == tx.user_id)
+    own_mutes = mutes.all_changes(before.mutes, ((member_id, lemma_id), _, now) => {
+      is_left_over = before.removals.has(member_id) or not statements.has(lemma_id)
+      member_id == tx.user_id or (now is none and is_left_over)
+    })
+
     kept_own_mutes = tx.keeps_rule("only a member changes their own mutes", own_mutes)
     proved require kept_own_mutes
   }

@@ -309,3 +309,23 @@ test "only a member changes their own mutes" {
   expect is_own
     == club.allows_after(it => it.mutes.put(key, Mute {}), member, it => it.mutes.remove(key))
 }
+
+test "a job may clear just the mutes of a removed member or of a withdrawn lemma" {
+  (club, nobody) = (Club(), Member { id: "", name: "", role: 0 })
+  (removed, lemma_id) = (each(club.bo, club.emmy), each("0", "withdrawn"))
+  key: MuteKey = (club.bo.id, lemma_id)
+  allowed = club.allows_after(
+    state => {
+      state.mutes.put(key, Mute {})
+      state.remove_member(removed)
+    },
+    nobody,
+    state => state.mutes.remove(key),
+  )
+  expect allowed == (removed.id == club.bo.id or lemma_id == "withdrawn")
+  expect not club.allows_after(
+    state => state.remove_member(removed),
+    nobody,
+    state => state.mutes.put(key, Mute {}),
+  )
+}

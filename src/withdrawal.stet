@@ -12,6 +12,7 @@ import ./state { database, State }
 import ./work { Cleanup, Removal }
 
 const pairs_per_change = 100
+const mutes_per_change = 100
 
 // A statement may have hundreds of index keys, and a full server gives a change little memory.
 const statements_per_change = 10
@@ -56,7 +57,12 @@ pub fn withdraw_all_by(edit state: State, edit tx: Tx, author_id: Str) {
 fn continue_removal(edit state: State, edit tx: Tx, author_id: Str) {
   removal = state.removals.get(author_id) else panic("a removal that's due is there")
   withdraw_some_by(edit state, edit tx, author_id)
-  if state.statements.count_by(it => it.author, author_id) == 0 {
+  for key in state.mutes.all().under(author_id).limit(mutes_per_change).keys() {
+    state.mutes.remove(key)
+  }
+
+  if state.statements.count_by(it => it.author, author_id) == 0
+      and state.mutes.count_under(author_id) == 0 {
     return state.removals.remove(author_id)
   }
 
@@ -84,8 +90,17 @@ fn withdraw_some_by(edit state: State, edit tx: Tx, author_id: Str) {
 
 fn continue_cleanup(edit state: State, edit tx: Tx, id: Str) {
   cleanup = state.cleanups.get(id) else panic("a cleanup that's due is there")
+  if state.statements.has(id) { panic("only a withdrawn statement is cleaned up") }
   remove_some_pairs(edit state, edit tx, id)
-  if state.pairs.count_by(it => it.statement, id) == 0 { return state.cleanups.remove(id) }
+  for key in state.mutes.all_with_key(it => it.lemma, id).limit(mutes_per_change).keys() {
+    state.mutes.remove(key)
+  }
+
+  if state.pairs.count_by(it => it.statement, id) == 0
+      and state.mutes.count_by(it => it.lemma, id) == 0 {
+    return state.cleanups.remove(id)
+  }
+
   state.cleanups.put(id, Cleanup { due: work.next_turn(cleanup.due, tx.now) })
 }
 

@@ -21,7 +21,7 @@ pub RecheckIndexes is store.Indexes<Text, Recheck> {
   fn add_keys(edit self, _symbol: Text, recheck: Recheck) { @due.add(recheck.due) }
 }
 
-// A withdrawn statement whose matches are being removed.
+// A withdrawn statement whose matches and mutes are being removed.
 pub data Cleanup { due: Moment }
 
 pub data CleanupIndexes { due: store.Due }
