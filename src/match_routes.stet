@@ -72,7 +72,7 @@ fn list_notices(caller: SignedIn<Text>, request: Request, polling: Polling) -> P
     (swaps, start) = (state.swappable(), polling.start())
     pairs = state.pairs.all_by(it => it.inbox).under(caller.id).after((caller.id, start))
     matches = pairs.page("", polling.limit, (key, pair) => {
-      some(NoticeView.matched(try views.standing_match(state, swaps, key, pair)))
+      some(NoticeView.matched(try views.match_notice(state, swaps, caller.id, key, pair)))
     })
 
     endings = state.endings.all_by(it => it.inbox).under(caller.id).after((caller.id, start))
@@ -80,6 +80,7 @@ fn list_notices(caller: SignedIn<Text>, request: Request, polling: Polling) -> P
       some(NoticeView.match_ended(views.ended_match(state, swaps, request_id, ending)))
     })
 
+    // A member has to hear of every derivation, so a mute leaves none out.
     findings = state.findings.all_by(it => it.inbox).under(caller.id).after((caller.id, start))
     derived = findings.page("", polling.limit, (request_id, found) => {
       views.derivation_notice(state, swaps, request_id, found)

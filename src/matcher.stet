@@ -253,7 +253,24 @@ fn to_save(
     return saved
   }
 
-  SavedMatch { substitution: found.substitution, unmet_count, id: tx.new_id(), found_at: tx.now }
+  SavedMatch {
+    substitution: found.substitution,
+    unmet_count,
+    id: tx.new_id(),
+    found_at: tx.now,
+    was_answer: earlier is some(replaced) and was_ever_answer(state, replaced, lemma, request),
+  }
+}
+
+// A list of swaps may have met its assumptions, and been replaced before the search came to it.
+fn was_ever_answer(state: State, saved: SavedMatch, lemma: Sequent, request: Sequent) -> Bool {
+  if saved.has_answered() { return true }
+  for row in state.past_swaps.all().after(saved.id) {
+    shown = matches.verify(row.value(), lemma, request, saved.substitution)
+    if shown?.answers_request() == true { return true }
+  }
+
+  false
 }
 
 // A notice is shown under the swaps of the moment, so an earlier list may have hidden it, or left

@@ -10,7 +10,16 @@ pub fn PairKey.other_than(self, id: Str) -> Str {
 }
 
 // This was verified under the swaps of its day, so it's verified again before it's shown.
-pub data SavedMatch { substitution: Substitution, unmet_count: Size, id: Text, found_at: Moment }
+pub data SavedMatch {
+  substitution: Substitution,
+  unmet_count: Size,
+  id: Text,
+  found_at: Moment,
+  was_answer: Bool = false,  // It left no assumption under one of its earlier ids.
+}
+
+// Its notice may be the only word that its request is answered, or is open again.
+pub fn SavedMatch.has_answered(self) -> Bool { @unmet_count == 0 or @was_answer }
 
 pub data Pair {
   request_author_id: Text,

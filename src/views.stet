@@ -137,6 +137,21 @@ pub fn standing_match(state: State, swaps: Swaps, key: PairKey, pair: Pair) -> M
   }
 }
 
+// Returns none if the match no longer holds, or if the member's mute leaves it out.
+pub fn match_notice(
+  state: State,
+  swaps: Swaps,
+  member_id: Str,
+  key: PairKey,
+  pair: Pair,
+) -> MatchView? {
+  if state.mutes.has((member_id, key.lemma_id)) and pair.saved?.has_answered() != true {
+    return none
+  }
+
+  standing_match(state, swaps, key, pair)
+}
+
 // `names` are those of the variables in the substitution's values.
 fn written(lemma: Statement, substitution: Substitution, names: [Text]) -> Map<Text, Text> {
   var values = Map<Text, Text>()
