@@ -3,7 +3,9 @@
 import json { Json }
 import random { Rng }
 import server/scenarios { TestClient, kill, power_loss, set_disk_fault, start, wait }
-import ./clients { declare, draft, log_in, maintainer_settings, remove, sign_up }
+import ./clients {
+  declare, draft, ids_in, log_in, maintainer_settings, mute, remove, sign_up, unmute,
+}
 import ./derivation_model { Library }
 import ./large_samples { Theme }
 import ./main
@@ -126,6 +128,8 @@ type Board {
   requests: Map<Text, Posted> = Map(),
   ended: List<PairIds> = [],  // A pair is added each time that it stops matching.
   once_answered: Set<Text> = Set(),
+  mutes: Set<(Size, Text)> = Set(),      // Each is an author and a lemma's id.
+  former_answers: Set<PairIds> = Set(),  // These left no assumption, and have matched ever since.
 }
 
 const author_names: List<Text> = ["ann", "bo", "cy"]
@@ -171,6 +175,7 @@ fn Board.withdraw_any(edit self) {
     author = Size(@rng.below(@authors.size))
     expect remove(@maintainer, author_names[author]).status() == 204
     @forget((_, posted) => posted.author == author)
+    @mutes.retain(it => it.0 != author)
     @authors[author] = sign_up(author_names[author])
     return
   }
@@ -199,12 +204,16 @@ fn Board.matching_pairs(self) -> Set<PairIds> {
 }
 
 fn Board.note_what_ended(edit self, before: Set<PairIds>) {
-  @ended.extend(before.difference(@matching_pairs()).keys())
+  matching = @matching_pairs()
+  @ended.extend(before.difference(matching).keys())
+  @former_answers = @former_answers.intersection(matching)
 }
 
 // Call this before any match can end.
 fn Board.note_answers(edit self) {
-  @once_answered.extend(@expected_matches().filter(it => it.2 == 0).map(it => it.0))
+  answers = @expected_matches().filter(it => it.2 == 0)
+  @once_answered.extend(answers.map(it => it.0))
+  @former_answers.extend(answers.map(it => (it.0, it.1)))
 }
 
 fn Board.take_any_step(edit self) {
@@ -240,6 +249,13 @@ fn Board.expected_matches(self) -> List<Summary> {
 
 fn Board.concerns(self, author: Size, summary: Summary) -> Bool {
   @requests[summary.0].author == author or @lemmas[summary.1].author == author
+}
+
+// A mute leaves out each match of its lemma, except one that answers its request or did.
+fn Board.is_told(self, author: Size, summary: Summary) -> Bool {
+  (request_id, lemma_id, unmet_count) = summary
+  is_exception = unmet_count == 0 or @former_answers.has((request_id, lemma_id))
+  @concerns(author, summary) and (is_exception or not @mutes.has((author, lemma_id)))
 }
 
 fn Board.expect_true(self, notice: Notice) {
@@ -323,8 +339,10 @@ fn Board.expect_the_model(self) {
   for index, author in @authors {
     items = read_all(author, "/notices")
     (notices, endings) = (matches_in(items), endings_in(items))
-    expect notices.map(it => it.summary()).sorted() == expected.filter(it => @concerns(index, it))
+    expect notices.map(it => it.summary()).sorted() == expected.filter(it => @is_told(index, it))
     for notice in notices { @expect_true(notice) }
+    expect ids_in(author.get("/mutes"))
+      == @lemmas.keys().filter(id => @mutes.has((index, id))).reversed()
 
     expect Set.of(endings.map(it => it.request.id)).size == endings.size
     for ending in endings {
@@ -637,6 +655,106 @@ test "members know which assumptions remain, however the swaps are traded" (seed
       }
 
       board.settle(edit pollers)
+    }
+  })
+}
+
+// Posts statements whose matches go from answers to open and back as `+` and `*` are swapped.
+fn Board.post_near_answers(edit self) {
+  operators: List<Text> = ["+", "*"]
+  (x, zero) = (Formula.unknown(0), applied("0"))
+  for count in 1..=2 {
+    @post("proved", sample_about(operators[..count], x, zero))
+    @post("wanted", sample_about(operators[..count], zero, x))
+  }
+}
+
+// Three times in four, an author mutes each lemma, and otherwise unmutes it.
+fn Board.choose_mutes(edit self, author: Size) {
+  for id in @lemmas.keys() {
+    if @rng.below(4) == 0 {
+      expect unmute(@authors[author], id).status() == 204
+      _ = @mutes.swap_remove((author, id))
+    } else {
+      expect mute(@authors[author], id).status() == 204
+      @mutes.add((author, id))
+    }
+  }
+}
+
+fn Board.take_step_among_mutes(edit self) {
+  match @rng.below(8) {
+    0..=2 => {
+      var operators: List<Text> = ["+", "*", "f", "g"]
+      @rng.shuffle(edit operators)
+      @declare(copy operators[..@rng.below(5)])
+    }
+    3 => @choose_mutes(Size(@rng.below(@authors.size)))
+    4 => @withdraw_any()
+    else => @take_any_step()
+  }
+}
+
+fn Board.with_mutes(seed: u64) -> Board {
+  var board = Board(seed, is_large: false)
+  board.post_near_answers()
+  for _ in 0..6 { board.take_any_step() }
+  for author in 0..board.authors.size { board.choose_mutes(author) }
+  board
+}
+
+test "whatever members mute, each one's notices are the model's" (seed: u64) with scenarios {
+  set_time_limit(2m)
+  scenarios.run(main.main, settings: maintainer_settings, () => {
+    var board = Board.with_mutes(seed)
+    wait(5s)
+    for turn in 1..=12 {
+      board.take_step_among_mutes()
+      wait(5s)
+      if turn % 4 == 0 { board.expect_the_model() }
+    }
+  })
+}
+
+// They've heard of each answer to their requests, and of the end of each that they heard of.
+fn Poller.expect_to_know_answers(self, board: Board) {
+  answers = board.expected_matches().filter(it => it.2 == 0).map(it => (it.0, it.1))
+  heard = matches_in(@heard)
+  for pair in answers + heard.map(notice => notice.pair()) {
+    if board.requests.get(pair.0)?.author != @author { continue }
+    latest = heard.last_where(notice => notice.pair() == pair) else panic("an answer was missed")
+    if answers.has(pair) {
+      expect latest.remaining_assumptions.is_empty()
+    } else if latest.remaining_assumptions.is_empty() {
+      expect endings_in(@heard).any(ending => ending.request.id == pair.0 and ending.id > latest.id)
+    }
+  }
+}
+
+test "members who poll know which matches answer their requests, whatever they mute" (seed: u64)
+    with scenarios {
+  set_time_limit(2m)
+  scenarios.run(main.main, settings: maintainer_settings, () => {
+    var board = Board.with_mutes(seed)
+    var pollers = List.filled_by(board.authors.size, author => Poller { author })
+    for _ in 0..4 {
+      set_disk_fault(:slow(100ms))
+      for _ in 0..=board.rng.below(4) {
+        board.take_step_among_mutes()
+        wait(100ms * board.rng.below(5))
+        if board.rng.below(6) == 0 { crash(edit board.rng) }
+        for edit poller in pollers {
+          limit = 1 + board.rng.below(4)
+          if board.rng.below(2) == 0 { poller.poll(board, limit) }
+        }
+      }
+
+      set_disk_fault(:ok)
+      wait(10s)
+      for edit poller in pollers {
+        poller.poll(board, limit: 200)
+        poller.expect_to_know_answers(board)
+      }
     }
   })
 }
