@@ -33,6 +33,7 @@ import ./deriver
 import ./match_routes
 import ./matcher
 import ./mute_routes
+import ./old_matches
 import ./recheck
 import ./state { database, maintainer_role }
 import ./statement_routes
@@ -72,6 +73,7 @@ fn main() {
   http_config.validate(host)
   with saved_state.Store = database.open() {
     members.add_admin_from_env("MAINTAINER_NAME", "MAINTAINER_PASSWORD", database, maintainer_role)
+    old_matches.mark_former_answers()
     cores.each(config.core_count(port), _ => {
       http.serve(
         host,

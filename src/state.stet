@@ -41,6 +41,7 @@ pub type State {
 
   // A row stays for a moment after its lemma or its member has gone.
   pub mutes: store.Table<MuteKey, Mute, store.InMemory, MuteIndexes> = store.Table(),
+  pub has_marked_old_matches: Bool = false,
 }
 
 pub State is store.Tables { past_swaps as "interim_swaps" }
@@ -68,6 +69,11 @@ pub spec fn State.row_on_board(self, id: Str) -> Statement? {
 // Whether a match that leaves no assumption is saved for the request. It may no longer hold.
 pub fn State.has_answer(self, request_id: Str) -> Bool {
   @pairs.count_by(it => it.answered_request, request_id) > 0
+}
+
+pub fn State.is_addressed(self, key: PairKey, pair: Pair) -> Bool {
+  @is_by(key.request_id, :wanted, pair.request_author_id)
+    and @is_by(key.lemma_id, :proved, pair.lemma_author_id)
 }
 
 fn State.is_by(self, id: Str, kind: Kind, author_id: Str) -> Bool {
@@ -99,6 +105,7 @@ pub State is saved_state.Stored {
       inquiries,
       news,
       mutes,
+      has_marked_old_matches: _,
     } = after
 
     // Readers see the name and not the id, so both have to be the member's.
@@ -172,9 +179,7 @@ pub State is saved_state.Stored {
     proved require kept_recheck_follows
 
     rightly_addressed = pairs.all_changes(before.pairs, (key, _, now) => {
-      pair = now else return true
-      after.is_by(key.request_id, :wanted, pair.request_author_id)
-        and after.is_by(key.lemma_id, :proved, pair.lemma_author_id)
+      after.is_addressed(key, now else return true)
     })
 
     kept_rightly_addressed =

@@ -1,14 +1,33 @@
-// Starts the real server on data from before there were derivations.
+// Starts the real server on data from before there were derivations or mutes.
+import server/members
 import server/rules
 import server/saved_state { Tx }
-import server/scenarios { run_command, start, wait }
+import server/scenarios { kill, run_command, start, wait }
 import server/store
-import ./clients { column_of, log_in, maintainer_settings }
+import ./clients { column_of, declare, ids_in, log_in, maintainer_settings, mute }
 import ./libraries
 import ./main as server
+import ./matches { Substitution }
+import ./pair { PairKey }
+import ./search
 import ./statement { Statement }
+import ./term { Swaps }
 
-type OldState { statements: store.Table<Text, Statement> = store.Table() }
+data OldMatch { substitution: Substitution, unmet_count: Size, id: Text, found_at: Moment }
+
+data OldPair {
+  request_author_id: Text,
+  lemma_author_id: Text,
+  saved: OldMatch?,
+  is_undecided: Bool,
+}
+
+type OldState {
+  statements: store.Table<Text, Statement> = store.Table(),
+  interim_swaps: store.Table<Text, Swaps> = store.Table(),
+  pairs: store.Table<PairKey, OldPair> = store.Table(),
+}
+
 OldState is store.Tables
 
 OldState is saved_state.Stored {
@@ -35,9 +54,46 @@ fn save_old_board() {
   }
 }
 
+// Saves the request, and its match with the lemma, which leaves one assumption.
+fn OldState.want(edit self, edit tx: Tx, lemma_id: Str, text: Str) {
+  lemma = @statements.get(lemma_id) else panic("the lemma is posted first")
+  request = Statement { ..libraries.lemma(text), kind: :wanted, author_id: lemma.author_id }
+  key = PairKey { request_id: tx.new_id(), lemma_id }
+  substitution = search.best_substitution(Set(), lemma.sequent, request.sequent).substitution
+    else panic("they match")
+  @statements.insert(key.request_id, request)
+  @pairs.insert(key, OldPair {
+    request_author_id: lemma.author_id,
+    lemma_author_id: lemma.author_id,
+    saved: OldMatch { substitution, unmet_count: 1, id: tx.new_id(), found_at: tx.now },
+    is_undecided: false,
+  })
+}
+
+// Only the first request was answered while `+` was swapped. The last came after that.
+fn save_old_matches() {
+  with saved_state.Store = old_database.open() {
+    members.add_admin_from_env("MAINTAINER_NAME", "MAINTAINER_PASSWORD", old_database, 1)
+    old_database.change(rules.no_caller(), (state, tx) => {
+      emmy = tx.members.any_by_name("emmy") else panic("she has just been added")
+      lemma_id = tx.new_id()
+      lemma = libraries.lemma("p(?a + ?b) if q(?a)")
+      state.statements.insert(lemma_id, Statement { ..lemma, author_id: emmy.id })
+      for text in ["p(1 + 2) if q(2)", "p(3 + 4) if q(5)", "p(5 + 6)"] {
+        state.want(edit tx, lemma_id, text)
+      }
+
+      state.interim_swaps.insert(tx.new_id(), Set.of<Text>(["+"]))
+      state.want(edit tx, lemma_id, "p(7 + 8) if q(8)")
+    })
+
+    old_database.close()
+  }
+}
+
 fn main() -> u8 {
-  if Env.args().is_empty() { return server.main() }
-  save_old_board()
+  [command] = Env.args() else return server.main()
+  if command == "old" { save_old_board() } else { save_old_matches() }
   0
 }
 
@@ -49,5 +105,23 @@ test "requests from before there were derivations are searched for one" with sce
     requests = log_in("emmy").get("/statements?kind=wanted")
     expect column_of(requests, "derivation") == ["none", "found"]
     expect column_of(requests, "is_searching") == ["false", "false"]
+  })
+}
+
+test "a mute hides the matches from before there were mutes, unless they may have been answers"
+    with scenarios {
+  scenarios.run(main, autostart: false, settings: maintainer_settings, () => {
+    expect run_command("old-matches").exit_code == 0
+    start([])
+    emmy = log_in("emmy")
+    expect ids_in(emmy.get("/notices")).size == 4
+    _ = mute(emmy, ids_in(emmy.get("/statements?kind=proved"))[0])
+    expect column_of(emmy.get("/notices"), "request.formula") == ["p(1 + 2)"]
+
+    // Only the first start has to guess.
+    _ = declare(emmy, ["*"])
+    kill()
+    start([])
+    expect column_of(emmy.get("/notices"), "request.formula") == ["p(1 + 2)"]
   })
 }
