@@ -37,6 +37,11 @@ fn continue_search(edit state: State, edit tx: Tx, id: Str) {
   swaps = state.swappable()
   var comparisons = 0, steps = 0
   while comparisons < comparisons_per_change and steps < search.max_steps {
+    invariant every request_id: Text {
+      state.findings.row(request_id) is none
+        or identical(state.findings.row(request_id), (old state).findings.row(request_id))
+    }
+
     shape = progress.shapes.first() else return finish_search(edit state, id, statement, tx.now)
     candidates =
       state.statements.all_with_key(it => it.shape, (statement.kind.opposite().name, shape))
@@ -141,6 +146,15 @@ fn compare(
     Tx.new_id returned saved.id
       or ((old state).pairs.row(key)?.saved == saved
         and has_stood(old state, saved, swaps, lemma.sequent, request.sequent))
+  }
+
+  // A match that has been an answer is remembered as one for as long as it lasts, and a new one
+  // isn't.
+  claim if state.pairs.row(key)?.saved is some(saved) {
+    match (old state).pairs.row(key)?.saved {
+      some(earlier) => if earlier.has_answered() { saved.has_answered() }
+      none => not saved.was_answer
+    }
   }
 
   // The request's author hears if a saved match has ended, but not if it has only changed.

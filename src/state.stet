@@ -268,5 +268,11 @@ pub State is saved_state.Stored {
 
     kept_own_mutes = tx.keeps_rule("only a member changes their own mutes", own_mutes)
     proved require kept_own_mutes
+
+    answer_remembered = pairs.all_changes(before.pairs, (_, was, now) => {
+      was?.saved?.has_answered() != true or now?.saved?.has_answered() != false
+    })
+
+    tx.guard_rule("a match that has been an answer gets past a mute", answer_remembered)
   }
 }

@@ -329,3 +329,21 @@ test "a job may clear just the mutes of a removed member or of a withdrawn lemma
     state => state.mutes.put(key, Mute {}),
   )
 }
+
+test "a match that has been an answer gets past a mute" {
+  (club, was_answer) = (Club(), each(false, true))
+  allowed = club.allows_after(it => it.answer(club), club.bo, state => {
+    saved = SavedMatch {
+      substitution: [],
+      unmet_count: 1,
+      id: "n",
+      found_at: Moment.epoch(),
+      was_answer,
+    }
+
+    _ = state.pairs.update(answer_key, pair => { pair.saved = saved })
+    state.inquire()
+  })
+
+  expect allowed == was_answer
+}

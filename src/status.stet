@@ -21,7 +21,7 @@ spec fn answers(
     }
 }
 
-spec fn is_saved_answer(state: State, swaps: Swaps, key: PairKey, request: Sequent) -> Bool {
+pub spec fn is_saved_answer(state: State, swaps: Swaps, key: PairKey, request: Sequent) -> Bool {
   state.pairs.row(key) is some(pair)
     and pair.saved is some(saved)
     and saved.unmet_count == 0

@@ -145,6 +145,24 @@ pub fn match_notice(
   key: PairKey,
   pair: Pair,
 ) -> MatchView? {
+  // Only the member's own mute of that very lemma leaves out a match, and never one that answers
+  // its request, or did.
+  claim if state.mutes.row((member_id, key.lemma_id)) is not none
+      and pair.saved is some(saved)
+      and saved.unmet_count > 0
+      and not saved.was_answer {
+    result is none
+  } else {
+    result == standing_match(state, swaps, key, pair)
+  }
+
+  // If this match is what makes a request answered, that's heard whatever is muted.
+  claim if state.row_on_board(key.request_id) is some(request)
+      and state.pairs.row(key) == pair
+      and status.is_saved_answer(state, swaps, key, request.sequent) {
+    result is not none
+  }
+
   if state.mutes.has((member_id, key.lemma_id)) and pair.saved?.has_answered() != true {
     return none
   }
