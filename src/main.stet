@@ -8,6 +8,7 @@
 //    renaming.stet shows that the numbers don't matter either.
 // 4. Both authors hear, once. `State.rules` has a search saved with each statement, the claims on
 //    `matcher.compare` say what it finds, and one row is both notices. history.tests has the rest.
+//    Only `views.match_notice` leaves one out for a mute.
 // 5 and 6. Who may do what. `State.rules` says that, and every route and job is proved to keep it.
 // 7. An ending is heard. `State.rules` has a notice saved in the change that drops a match, and the
 //    claims on `matcher.compare` and `withdrawal.remove_pair` say that it has a new id.
@@ -19,6 +20,10 @@
 // 10. A derivation that comes or goes is heard. `State.rules` has news or an inquiry saved with
 //    whatever may change one, and the claims on `deriver.settle` say that its notice has a new id.
 //    history.tests checks that the news reaches every request that it concerns.
+// 11. Mutes are private. `State.rules` lets only their member change them, and the claims on
+//    `views.match_notice` say that nobody else's matter. muting.tests checks who sees them.
+// 12. A mute hides no answer or reopening. `views.match_notice` shows a match that is or was an
+//    answer, `matcher.compare` remembers that it was, and old_matches.stet does so for old data.
 
 import cores
 import settings
