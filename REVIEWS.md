@@ -1,5 +1,49 @@
 # Reviews
 
+## 2027-01-09, at cb6cb76
+
+One more bug, which takes statements near the size limits. The code is the same as in the review
+below, so its bug and its questions still stand.
+
+### Bug: a maintainer can't remove a member whose first ten statements have large matches
+Let N be a name of 64 letters, and T be `N(N(…N…))` with 63 Ns.
+1. On a new board, bob posts the lemma `p(?n)` ten times, each with the 20 assumptions `?x0` to `?x19`.
+2. ann wants each of `p(0)` to `p(99)`, with the one assumption `g(T, T, T, T)`. The searches finish.
+3. emmy sends `DELETE /members/bob`.
+
+**Right answer:** 204, with bob's sessions ended and his statements off the board. README.md says so
+of that route, and all 110 statements are within its limits.
+
+**What it did:** 422 `over_cpu` after a second, saying to "ask for less at once". bob stayed a member,
+and could still post. It's the same if he posts the requests himself, so a member can arrange it alone.
+All 48 tries on 8 idle boards failed, including one on each after a restart. It depends on the machine's
+speed: with a name of 8 letters, 7 of 15 tries failed. The removal worked once emmy had withdrawn the
+ten lemmas one by one.
+
+### For the owner to decide
+1. **A leaked password can't be changed, and a maintainer's can't be shut out.** After a restart with a
+   new `MAINTAINER_PASSWORD`, only the old one logged in. A second maintainer got 403 for removing the
+   first, who could still remove members. Another member can only be removed and invited again, which
+   withdraws all of their statements. Should there be a way to set a new password?
+2. **One letter typed in two ways is two variables.** `?µ <= ?μ`, with the micro sign (U+00B5) and the
+   Greek mu (U+03BC), looks true, and makes `1 <= 0` `answered`. So does `?Ω = ?Ω`, with the ohm sign
+   (U+2126) and omega (U+03A9), for `1 = 0`. It's the harm of the first question below. Should a
+   statement with both be refused, or should they be one variable?
+
+### What was tried, with nothing wrong
+- 3,750 random requests over 150 libraries, against a model written for this review. Each derivation
+  had the fewest steps, none was missed, and the text of every step was read back and checked.
+- Eight large identities, such as Euler's four squares and a 4 by 4 determinant, each wanted with 20
+  random choices of swaps. All were answered.
+- 3,000 lemmas and 3,000 requests from eight callers at once. None was undecided, and a member who
+  polled throughout missed none of her 6,034 notices. Then a stop while busy, and a linked data folder.
+- Data from 538e41f and 17eda1b, each killed just after a withdrawal and a change of swaps over 3,000
+  requests, and killed again after the upgrade. Every ending and derivation arrived.
+- Removing a member while they post and mute, and reusing their idempotency key after they rejoin.
+- Removing a member from a full server, at 200 MB and 1 GB, with small and large matches.
+- Paging through 210 large derivations, and polling past 380,000 muted notices during hard searches.
+- About 90 odd formulas, bodies, queries and swaps, and giving a member's name as `MAINTAINER_NAME`.
+
 ## 2027-01-09, at 3396f41
 
 One bug, which needs data from the earliest builds. None was found on a board that starts empty.
