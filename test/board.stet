@@ -7,7 +7,10 @@ import tasks
 import web
 
 data Login is Json { name: Text, password: Text }
-pub data Session is Json { token: Text }
+data Session is Json { token: Text }
+data Invitee is Json { name: Text }
+data Invitation is Json { code: Text }
+data Joining is Json { name: Text, password: Text, code: Text }
 data Draft is Json { kind: Text, title: Text, note: Text, formula: Text, assumptions: List<Text> }
 pub data Statement is Json { id: Text, derivation: Text?, is_searching: Bool, undecided_count: Int }
 data Heading is Json { kind: Text }
@@ -34,10 +37,18 @@ pub fn start() -> exec.Child {
 }
 
 // Returns the maintainer's client.
-pub fn log_in() -> web.Client {
+pub fn log_in() -> web.Client { begin_session("/login", json.encode(maintainer)) }
+
+// Has the maintainer invite a member, and returns that member's client.
+pub fn sign_up(api: web.Client, name: Str) -> web.Client {
+  code = api.post_json<Invitation>("/invitations", json.encode(Invitee { name })).code
+  begin_session("/join", json.encode(Joining { name, password: "another password", code }))
+}
+
+fn begin_session(path: Url, body: json.Whole) -> web.Client {
   url = settings.url("URL") else panic("URL isn't set")
   var api = web.Client { site: web.site(url) }
-  token = api.post_json<Session>("/login", json.encode(maintainer)).token
+  token = api.post_json<Session>(path, body).token
   api.auth = web.bearer_from_secret(copy token, url)
   api
 }

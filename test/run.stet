@@ -1,15 +1,11 @@
 // Runs the largest inputs through the built server, with real sockets and files.
 import exec
 import json { Json }
-import settings
 import tasks
 import unix
 import web
-import ./board { Session, call_of, kinds_in, post, start, when_searched }
+import ./board { call_of, kinds_in, post, start, when_searched }
 
-data Invitee is Json { name: Text }
-data Invitation is Json { code: Text }
-data Joining is Json { name: Text, password: Text, code: Text }
 data Swaps is Json { operators: List<Text> }
 data Notice is Json { substitution: Map<Text, Text>, remaining_assumptions: List<Text> }
 data Notices is Json { items: List<Notice> }
@@ -35,12 +31,7 @@ fn widest_formula(tag: Str) -> Text {
 // A member's 10,000 statements may have more index keys than one change to the store can remove.
 // This needs an empty board, and leaves one.
 fn check_largest_removal(api: web.Client) {
-  url = settings.url("URL") else panic("URL isn't set")
-  code = api.post_json<Invitation>("/invitations", json.encode(Invitee { name: "eve" })).code
-  var eve = web.Client { site: web.site(url) }
-  joining = json.encode(Joining { name: "eve", password: "another password", code })
-  eve.auth = web.bearer_from_secret(eve.post_json<Session>("/join", joining).token, url)
-
+  eve = board.sign_up(api, "eve")
   _ = tasks.map_index(9, task => {
     for n in 0..1_111 { _ = post(eve, "wanted", widest_formula("n{task}_{n}")) }
   })
