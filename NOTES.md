@@ -24,6 +24,7 @@
     crashes.
 11. Only I can see or change my mutes, and they never change what anyone else is told.
 12. Muting never keeps me from hearing that my request is answered, or is open again.
+13. A maintainer can always remove a member who isn't a maintainer, whatever that member has posted.
 
 ## Other rules
 - Every member can read every statement, match and derivation. Nobody can delete their own account.
@@ -54,8 +55,8 @@
   changed straight back, so that someone who polled in between hears how things ended.
 - When a statement or a swap is withdrawn, the matches that relied on it vanish at once, with their
   notices, and their requests reopen. A withdrawal announces its first 100 endings at once, and a
-  removal does so for the member's first 10 statements. The rest follow in the background, as do
-  those of a swap.
+  removal does so for the member's first 10 statements, or fewer if the matches are large. The rest
+  follow in the background, as do those of a swap.
 - If a swap is restored before the search reaches a request, its match gets a new `match` notice,
   and no `match_ended`.
 - A match that stops fitting has ended, even if the search then gives up on its pair. A pair that

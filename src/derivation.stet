@@ -62,6 +62,12 @@ pub fn Step.count(self) -> Int {
   1 + @premises.sum(premise => if premise is some(below) { below.count() } else { 0 })
 }
 
+// Counts the symbols in its substitution, and in those of all the steps below it.
+pub fn Step.symbol_count(self) -> Int {
+  @substitution.sum(value => value.symbol_count())
+    + @premises.sum(premise => premise?.symbol_count() else 0)
+}
+
 pub fn is_derivation(state: State, swaps: Swaps, request: Sequent, top: Step) -> Bool {
   claim result == derives(state, swaps, request, top)
 

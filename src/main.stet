@@ -24,6 +24,8 @@
 //    `views.match_notice` say that nobody else's matter. muting.tests checks who sees them.
 // 12. A mute hides no answer or reopening. `views.match_notice` shows a match that is or was an
 //    answer, `matcher.compare` remembers that it was, and old_matches.stet does so for old data.
+// 13. A member can always be removed. One row hides all of their statements, and withdrawal.stet
+//    limits how many rows and symbols each change drops. withdrawal.tests counts them.
 
 import cores
 import settings

@@ -30,6 +30,11 @@ pub data Pair {
 
 pub fn Pair.is_answer(self) -> Bool { @saved?.unmet_count == 0 }
 
+pub fn Pair.symbol_count(self) -> Int {
+  saved = @saved else return 0
+  saved.substitution.sum(value => value.symbol_count())
+}
+
 // A member's notices are the matches in their `inbox`, so none can reach just one of the authors.
 pub data PairIndexes {
   statement: store.Index<Text>,

@@ -17,6 +17,10 @@ const mutes_per_change = 100
 // A statement may have hundreds of index keys, and a full server gives a change little memory.
 const statements_per_change = 10
 
+// A change gets about a second, and a row takes time to remove for each of its symbols. A match may
+// have 5,000, and a derivation 100,000. So a loop also stops once it has removed this many.
+const symbols_per_change = 50_000
+
 pub fn add_jobs(edit router: http.Router<Text>) {
   router.background(() => {
     jobs.when_due(database, state => state.cleanups.times(it => it.due), continue_cleanup)
@@ -27,7 +31,9 @@ pub fn add_jobs(edit router: http.Router<Text>) {
   })
 }
 
-pub fn withdraw(edit state: State, edit tx: Tx, id: Str) {
+// Returns the number of symbols in the derivation and the matches that it removed.
+pub fn withdraw(edit state: State, edit tx: Tx, id: Str) -> Int {
+  derived_count = state.findings.read(id, finding => finding.notice?.top?.symbol_count() else 0)
   if state.statements.get(id) is some(lemma) and lemma.kind is :proved {
     state.news.put(id, :withdrawn(news.topic_of_lemma(lemma)))
   }
@@ -37,7 +43,7 @@ pub fn withdraw(edit state: State, edit tx: Tx, id: Str) {
   state.endings.remove(id)
   state.findings.remove(id)
   state.cleanups.insert(id, Cleanup { due: tx.now })
-  remove_some_pairs(edit state, edit tx, id)
+  (derived_count else 0) + remove_some_pairs(edit state, edit tx, id)
 }
 
 // A member may have more rows than one change can remove, so it's the removal that hides them.
@@ -85,13 +91,17 @@ fn withdraw_some_by(edit state: State, edit tx: Tx, author_id: Str) {
   }
 
   rows = state.statements.all_with_key(it => it.author, author_id)
-  for id in rows.limit(statements_per_change).keys() { withdraw(edit state, edit tx, id) }
+  var symbol_count = 0
+  for id in rows.limit(statements_per_change).keys() {
+    if symbol_count >= symbols_per_change { break }
+    symbol_count += withdraw(edit state, edit tx, id)
+  }
 }
 
 fn continue_cleanup(edit state: State, edit tx: Tx, id: Str) {
   cleanup = state.cleanups.get(id) else panic("a cleanup that's due is there")
   if state.statements.has(id) { panic("only a withdrawn statement is cleaned up") }
-  remove_some_pairs(edit state, edit tx, id)
+  _ = remove_some_pairs(edit state, edit tx, id)
   for key in state.mutes.all_with_key(it => it.lemma, id).limit(mutes_per_change).keys() {
     state.mutes.remove(key)
   }
@@ -104,11 +114,19 @@ fn continue_cleanup(edit state: State, edit tx: Tx, id: Str) {
   state.cleanups.put(id, Cleanup { due: work.next_turn(cleanup.due, tx.now) })
 }
 
-fn remove_some_pairs(edit state: State, edit tx: Tx, id: Str) {
+// Returns the number of symbols in the matches that it removed.
+fn remove_some_pairs(edit state: State, edit tx: Tx, id: Str) -> Int {
   claim has_only_ended_matches(old state, state)
 
   rows = state.pairs.all_with_key(it => it.statement, id)
-  for key in rows.limit(pairs_per_change).keys() { remove_pair(edit state, edit tx, key) }
+  var symbol_count = 0
+  for key in rows.limit(pairs_per_change).keys() {
+    if symbol_count >= symbols_per_change { break }
+    symbol_count += state.pairs.read(key, pair => pair.symbol_count()) else panic("it was listed")
+    remove_pair(edit state, edit tx, key)
+  }
+
+  symbol_count
 }
 
 fn remove_pair(edit state: State, edit tx: Tx, key: PairKey) {

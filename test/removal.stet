@@ -1,5 +1,4 @@
 // Removes a member who has a thousand of the largest matches from the built server.
-import error
 import exec
 import json { Json }
 import tasks
@@ -21,10 +20,7 @@ fn notices_after(api: web.Client, last_seen: Str) -> List<Notice> {
   }
 }
 
-fn status_of(api: web.Client, path: Url) -> Int {
-  _ = api.get(path) catch error.Error(e) { return e.status }
-  200
-}
+fn status_of(api: web.Client, path: Url) -> u16? { api.send(path, web.Request {}).status() }
 
 // Each of a lemma's twenty variables is filled with this.
 fn longest_assumption() -> Text {
