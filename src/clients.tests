@@ -15,9 +15,14 @@ pub fn sign_up(name: Str) -> TestClient {
 
 pub fn log_in(name: Str) -> TestClient { as_user(name).with_login(try_logging_in(name)) }
 
-pub fn try_logging_in(name: Str) -> Reply {
-  body = json.object().put("name", name).put("password", "{name} password")
+pub fn try_logging_in(name: Str, password: Str? = none) -> Reply {
+  body = json.object().put("name", name).put("password", password else "{name} password")
   anonymous().post("/login", body.finish())
+}
+
+pub fn change_password(member: TestClient, password: Str, new_password: Str) -> Reply {
+  body = json.object().put("password", password).put("new_password", new_password)
+  member.post("/password", body.finish())
 }
 
 pub fn invite(member: TestClient, name: Str) -> Reply {
