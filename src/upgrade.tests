@@ -1,10 +1,13 @@
-// Starts the real server on data from before there were derivations or mutes.
+// Starts the real server on data from before there were derivations, mutes or new passwords.
+import server/auth
+import server/http
 import server/members
 import server/rules
 import server/saved_state { Tx }
 import server/scenarios { kill, run_command, start, wait }
 import server/store
-import ./clients { column_of, declare, ids_in, log_in, maintainer_settings, mute }
+import server/verbs { Verbs }
+import ./clients { column_of, declare, ids_in, log_in, maintainer_settings, mute, try_logging_in }
 import ./libraries
 import ./main as server
 import ./matches { Substitution }
@@ -91,7 +94,31 @@ fn save_old_matches() {
   }
 }
 
+// Makes the maintainer, and lets them log in.
+fn serve_old_logins() {
+  with saved_state.Store = old_database.open() {
+    members.add_admin_from_env("MAINTAINER_NAME", "MAINTAINER_PASSWORD", old_database, 1)
+    http.serve(
+      "127.0.0.1",
+      8090,
+      http.Config {},
+      auth.no_sign_in,
+      routes: router => router.with(members.slow, group => {
+        group.write("POST /login", (_: http.Anyone<http.NoLimit>, request: http.Request) => {
+          members.log_in_by_name(request, old_database)
+        })
+      }),
+      store: old_database.upkeep(),
+    )
+  }
+}
+
 fn main() -> u8 {
+  if Env.get("BUILD") == "old" {
+    serve_old_logins()
+    return 0
+  }
+
   [command] = Env.args() else return server.main()
   if command == "old" { save_old_board() } else { save_old_matches() }
   0
@@ -123,5 +150,27 @@ test "a mute hides the matches from before there were mutes, unless they may hav
     kill()
     start([])
     expect column_of(emmy.get("/notices"), "request.formula") == ["p(1 + 2)"]
+  })
+}
+
+test "on old data too, a maintainer's sessions end just when the setting is a new password"
+    with scenarios {
+  (first, later) =
+    (each("emmy password", "x", "a better one"), each("emmy password", "a better one"))
+  scenarios.run(main, settings: maintainer_settings + ["BUILD=old"], () => {
+    // These are as many as a member may have, so one more would end the first.
+    sessions = List.filled_by(20, _ => log_in("emmy"))
+    var has_changed = false
+    for setting in [first, later] {
+      start(["BUILD=new", "MAINTAINER_PASSWORD={setting}"])
+      has_changed = has_changed or setting == "a better one"
+      for emmy in sessions {
+        expect emmy.get("/swaps").status() == if has_changed { 401 } else { 200 }
+      }
+    }
+
+    for password in ["emmy password", "a better one"] {
+      expect try_logging_in("emmy", password).status() == if password == later { 200 } else { 401 }
+    }
   })
 }
