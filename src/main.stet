@@ -41,6 +41,7 @@ import ./match_routes
 import ./matcher
 import ./mute_routes
 import ./old_matches
+import ./passwords
 import ./recheck
 import ./state { database, maintainer_role }
 import ./statement_routes
@@ -49,6 +50,7 @@ import ./withdrawal
 
 fn add_routes(edit router: http.Router<Text>) {
   accounts.add_routes(edit router)
+  passwords.add_routes(edit router)
   statement_routes.add_routes(edit router)
   swap_routes.add_routes(edit router)
   match_routes.add_routes(edit router)
