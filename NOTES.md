@@ -25,6 +25,8 @@
 11. Only I can see or change my mutes, and they never change what anyone else is told.
 12. Muting never keeps me from hearing that my request is answered, or is open again.
 13. A maintainer can always remove a member who isn't a maintainer, whatever that member has posted.
+14. Only I can change my password, and only the server's settings can change a maintainer's. After a
+    change, neither the old one nor any earlier token lets anyone in, even if the server crashes.
 
 ## Other rules
 - Every member can read every statement, match and derivation. Nobody can delete their own account.
@@ -37,6 +39,8 @@
   does a repeat of one that worked, and a member who missed the reply just logs in.
 - A member is removed under any spelling of their name. Someone who's only invited isn't a member,
   and gets 404. To take an invitation back, invite the name again and throw the new code away.
+- `MAINTAINER_PASSWORD` is valid if joining would accept it, and it isn't blank, a hash or a text
+  with a control character. An invalid one is logged, and the maintainer keeps their password.
 - A swap exchanges the two arguments of one symbol. It never regroups, so `a + b + c` isn't
   `a + (b + c)`, and it doesn't apply where the symbol has one argument or three.
 - Symbols have no built-in meaning. `=` is swapped only if it's declared, `a > b` isn't `b < a`, `1.0`

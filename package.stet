@@ -11,3 +11,4 @@ limits src/main.stet
   only src/accounts may use members.sign_up_and_log_in
   only src/invitations may use members.add_account
   nobody may use members.sign_up, members.sign_up_by_name, members.sign_up_with_identity, members.sign_up_as_guest
+  only src/passwords may use members.new_password, members.set_password, members.allowed_by_app, settings.Secret.expose

@@ -26,6 +26,8 @@
 //    answer, `matcher.compare` remembers that it was, and old_matches.stet does so for old data.
 // 13. A member can always be removed. One row hides all of their statements, and withdrawal.stet
 //    limits how many rows and symbols each change drops. withdrawal.tests counts them.
+// 14. A replaced password is useless. server/members ends the sessions in the change that saves the
+//    new one, and package.stet lets only passwords.stet call it. passwords.tests has a model.
 
 import cores
 import settings
@@ -82,6 +84,7 @@ fn main() {
   http_config.validate(host)
   with saved_state.Store = database.open() {
     members.add_admin_from_env("MAINTAINER_NAME", "MAINTAINER_PASSWORD", database, maintainer_role)
+    passwords.follow_settings()
     old_matches.mark_former_answers()
     cores.each(config.core_count(port), _ => {
       http.serve(

@@ -6,8 +6,8 @@ import server/scenarios {
   Reply, TestClient, anonymous, as_user, kill, power_loss, set_disk_fault, start, stored_rows, wait,
 }
 import ./clients {
-  column_of, declare, draft, hard_formula, ids_in, log_in, maintainer_settings, invite, join, offer,
-  remove, sign_up, try_logging_in, want,
+  change_password, column_of, declare, draft, hard_formula, ids_in, log_in, maintainer_settings,
+  invite, join, offer, remove, sign_up, try_logging_in, want,
 }
 
 fn with_server(scenario: fn()) { scenarios.run(main, settings: maintainer_settings, scenario) }
@@ -564,7 +564,8 @@ test "whatever fails while members post at once, each match is announced once" w
 }
 
 fn set_up_customer(name: Str) -> Customer {
-  (owner, spare) = (sign_up(name), log_in(name))
+  changed = change_password(sign_up(name), "{name} password", "{name} password")
+  (owner, spare) = (as_user(name).with_login(changed), log_in(name))
   _ = owner.post("/statements", draft("wanted", "{name}(1)", title: "{name} wants"))
   _ = owner.post("/statements", draft("proved", "{name}(?n)", title: "{name} proves"))
   _ = owner.post("/statements", draft("wanted", "{name}(0, 0)", title: "{name} derives"))

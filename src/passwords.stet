@@ -1,8 +1,11 @@
-// Changing passwords. A member changes their own, and that ends all of their sessions.
+// Changing passwords. A member changes their own, and the settings change a maintainer's. Either
+// ends all of that account's sessions.
 import error
+import settings
 import server/account
 import server/http { Request, Response, SignedIn }
 import server/members
+import server/rules
 import server/verbs { Verbs }
 import ./state { database, maintainer_role }
 
@@ -21,4 +24,34 @@ fn change(caller: SignedIn<Text>, request: Request) -> Response {
   members.new_password(request, caller, given, chosen, database, (_, member) => {
     member.to_response()
   })
+}
+
+// Call this before any route runs, so that the old password never gets a turn.
+pub fn follow_settings() {
+  name = settings.text("MAINTAINER_NAME") else return
+  maintainer = database.members().any_by_name(name) else return
+  if maintainer.role < maintainer_role { return }
+
+  last = database.state().maintainer_passwords.get(maintainer.id)
+  hash = hash_if_new(last) else return
+  setting = settings.secret("MAINTAINER_PASSWORD") else panic("it has just been hashed")
+  password = members.hash_password(setting.expose(), database)
+  database.change(rules.no_caller(), (state, tx) => {
+    tx.allow_when_full()
+    members.set_password(edit tx, maintainer.id, password, members.allowed_by_app(), database)
+    state.maintainer_passwords.put(maintainer.id, hash)
+  })
+}
+
+// Returns none if the setting matches the last hash, or isn't a valid password.
+fn hash_if_new(last: Str?) -> Text? {
+  allowed = account.PasswordRules {}
+  {
+    known = last else return account.hash_env_password("MAINTAINER_PASSWORD", allowed)
+    account.hash_env_password_if_changed("MAINTAINER_PASSWORD", allowed, known)
+  } catch error.Error(e) {
+    if e.status != 500 { fail e }  // A bad setting is a 500, and a shortage of memory is a 503.
+    Log.line("the maintainer keeps their password: {e}")
+    none
+  }
 }

@@ -17,6 +17,10 @@ pub type State {
   // Each name that's invited and hasn't joined yet, and the SHA-256 of its code.
   pub invitations: store.Table<Text, [u8; 32]> = store.Table(),
 
+  // A hash of the password that the settings last gave each maintainer, by their id. server/members
+  // has its own, but compares a password with that only in a login.
+  pub maintainer_passwords: store.Table<Text, Text> = store.Table(),
+
   // A removed member's rows stay here for a moment, so show a statement by way of `on_board`.
   pub statements: store.Table<Text, Statement, store.InMemory, StatementIndexes> = store.Table(),
 
@@ -92,6 +96,7 @@ pub State is saved_state.Stored {
     // A new table won't compile until it's listed here.
     State {
       invitations,
+      maintainer_passwords: _,
       statements,
       swaps,
       pairs,
