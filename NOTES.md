@@ -41,6 +41,9 @@
   and gets 404. To take an invitation back, invite the name again and throw the new code away.
 - `MAINTAINER_PASSWORD` is valid if joining would accept it, and it isn't blank, a hash or a text
   with a control character. An invalid one is logged, and the maintainer keeps their password.
+- On data from before passwords could change, the first start compares the setting with a signed-in
+  maintainer's password by calling itself on a spare port of 127.0.0.1. If that call fails, the
+  setting is taken to be new, and the maintainer has to log in again.
 - A swap exchanges the two arguments of one symbol. It never regroups, so `a + b + c` isn't
   `a + (b + c)`, and it doesn't apply where the symbol has one argument or three.
 - Symbols have no built-in meaning. `=` is swapped only if it's declared, `a > b` isn't `b < a`, `1.0`

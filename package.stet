@@ -2,7 +2,10 @@ stet 55 sha384:26ddffcae810c9e652173bd82c143449b901fbec22662ef3d37be99e9c436ea6b
 
 // All that this program may access. If its code needs more, stet check says what to add.
 limits src/main.stet
-  may listen on ($HOST or 127.0.0.1):($PORT or 8080)
+  may listen on ($HOST or 127.0.0.1):($PORT or 8080), 127.0.0.1:0
+  // On old data, the first start listens on a spare port and calls itself there.
+  may connect to 127.0.0.1
+  only src/old_passwords may use net.connect
   may read $BACKUP_SENT
   // `including` lets an operator link a subfolder to another disk, which they name in MORE_DATA.
   may edit ($DATA or data) including $MORE_DATA

@@ -7,6 +7,7 @@ import server/http { Request, Response, SignedIn }
 import server/members
 import server/rules
 import server/verbs { Verbs }
+import ./old_passwords
 import ./state { database, maintainer_role }
 
 pub fn add_routes(edit router: http.Router<Text>) {
@@ -36,10 +37,17 @@ pub fn follow_settings() {
   hash = hash_if_new(last) else return
   setting = settings.secret("MAINTAINER_PASSWORD") else panic("it has just been hashed")
   password = members.hash_password(setting.expose(), database)
+
+  // With no session to end, it makes no difference whether the password is new.
+  is_unchanged = last is none
+    and database.members().has_session(maintainer.id)
+    and old_passwords.is_current(members.Login(name, account.Password(setting.expose())))
+
   database.change(rules.no_caller(), (state, tx) => {
     tx.allow_when_full()
-    members.set_password(edit tx, maintainer.id, password, members.allowed_by_app(), database)
     state.maintainer_passwords.put(maintainer.id, hash)
+    if is_unchanged { return }
+    members.set_password(edit tx, maintainer.id, password, members.allowed_by_app(), database)
   })
 }
 

@@ -174,3 +174,13 @@ test "on old data too, a maintainer's sessions end just when the setting is a ne
     }
   })
 }
+
+test "whatever fails as it starts on old data, a server keeps no leaked password" with scenarios {
+  set_time_limit(2m)
+  scenarios.run(main, settings: maintainer_settings + ["BUILD=old"], () => {
+    emmy = log_in("emmy")
+    simulate(() => start(["BUILD=new", "MAINTAINER_PASSWORD=a better one"]))
+    expect emmy.get("/swaps").status() == 401 and try_logging_in("emmy").status() == 401
+    expect try_logging_in("emmy", "a better one").status() == 200
+  })
+}
