@@ -238,6 +238,39 @@ test "a request stays open until it supplies every assumption of some lemma" wit
   })
 }
 
+test "a letter that's typed in two ways is one variable, and so answers no false request"
+    with scenarios {
+  with_server(() => {
+    (ann, eve) = (sign_up("ann"), sign_up("eve"))
+    posted = eve.post("/statements", draft("proved", "?\u{b5} <= ?\u{3bc}"))
+    expect posted.text_at("formula") == "?\u{3bc} <= ?\u{3bc}"
+    _ = offer(eve, "?\u{2126} = ?\u{3a9}")
+    for id in [want(ann, "1 <= 0"), want(ann, "1 = 0")] {
+      expect status_of(ann, id) == "open" and ids_in(matches_of(ann, id)).is_empty()
+    }
+
+    request = want(ann, "2 <= 2")
+    expect status_of(ann, request) == "answered"
+    expect matches_of(ann, request).json_at("items.0.substitution") == "\{\"?\u{3bc}\":\"2\"}"
+  })
+}
+
+test "a sign is its letter in assumptions too, but not in a constant, and look-alikes differ"
+    with scenarios {
+  with_server(() => {
+    (ann, eve) = (sign_up("ann"), sign_up("eve"))
+    _ = offer(eve, "k(?\u{212a})", ["j(?K)"])
+    request = want(ann, "k(1)", ["j(2)"])
+    expect status_of(ann, request) == "open"
+    expect matches_of(ann, request).json_at("items.0.remaining_assumptions") == `["j(1)"]`
+
+    _ = (offer(eve, "two(?\u{3c6}, ?\u{3d5})"), offer(eve, "m(\u{b5})"))
+    expect status_of(ann, want(ann, "two(1, 2)")) == "answered"
+    expect status_of(ann, want(ann, "m(\u{b5})")) == "answered"
+    expect ids_in(matches_of(ann, want(ann, "m(\u{3bc})"))).is_empty()
+  })
+}
+
 test "a swap that's declared later finds new matches, and one that's taken back ends them"
     with scenarios {
   with_server(() => {
