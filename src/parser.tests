@@ -119,3 +119,26 @@ test "a variable never takes in something that's done to it" {
     expect parse("p", [formula]) fails SyntaxError { assumption: some(0), column: (column), .. }
   }
 }
+
+// Unicode's own tables say which letter each of the four signs is.
+fn letter_for(c: Char) -> Text {
+  if Int(c) is 0xb5 | 0x2126 | 0x212a | 0x212b { unicode.nfkc("{c}") } else { "{c}" }
+}
+
+test "four signs are read as letters in a variable, and every other character as itself" {
+  for code in 0..=0x10ffff {
+    c = Char.of(u32(code)) else continue
+    if not unicode.is_letter(c) or is_raised(c) { continue }
+    expect parse("?{c}a{c}", []).variable_names == ["{letter_for(c)}a{letter_for(c)}"]
+    expect tree("{c}({c})") == :apply("{c}", [:apply("{c}", [])])
+  }
+}
+
+test "however a variable's letters are typed, the statement is the same" {
+  (sign, length) = (each('\u{b5}', '\u{2126}', '\u{212a}', '\u{212b}'), each(1, 2, 22, 32))
+  plain = "?{letter_for(sign).repeat(length)}"
+  for typed_count in 1..=length {
+    typed = "?{letter_for(sign).repeat(length - typed_count)}{"{sign}".repeat(typed_count)}"
+    expect parse("{typed} < {plain}", ["p({typed})"]) == parse("{plain} < {plain}", ["p({plain})"])
+  }
+}
