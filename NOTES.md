@@ -50,6 +50,8 @@
   isn't `1`, and `p -> q` as a formula isn't `q` with the assumption `p`.
 - A statement that was accepted with a variable such as `?l.length` or `?sᶜ` stays on the board, and
   each of those is still one variable in it, until someone withdraws it.
+- So does one that was accepted with a sign such as the micro sign in a variable, which is still
+  shown as the sign and isn't the letter. In a new one, a name's 64 bytes are counted as it's shown.
 - A request's own variables are never filled in, so a lemma about `0` doesn't match one about `?x`.
 - A request may have more assumptions than the lemma needs, in any order.
 - Of several substitutions, the one that leaves the fewest assumptions is announced. A lemma's

@@ -28,7 +28,7 @@ pub table Problem  | message: Literal {
 // `assumption` is none if the problem is in the conclusion. `column` counts characters from 1.
 pub data SyntaxError { problem: Problem, assumption: Size?, column: Int }
 
-// Variable n of the sequent was written as `variable_names[n]`, after its question mark.
+// Variable n of the sequent is called `variable_names[n]`, after its question mark.
 pub data Parsed { sequent: Sequent, variable_names: List<Text> }
 
 pub fn parse(conclusion: Str, assumptions: [Text]) -> Parsed {
@@ -128,13 +128,24 @@ fn Parser.operand(edit self) -> Term {
 }
 
 fn Parser.variable(edit self) -> Term {
-  name = @name() else fail @error(:unnamed_variable)
+  typed = @typed_name() else fail @error(:unnamed_variable)
+  name = @checked_word(with_signs_as_letters(typed))
   @check_variable_name(name)
   if @input.skip_to_token() == some('(') { fail @error(:applied_variable) }
   if @variable_names.find(name) is some(number) { return :variable(number) }
   number = @variable_names.size
   @variable_names.push(name)
   :variable(number)
+}
+
+// Each of these signs is another way to type a letter, and would otherwise make a second variable
+// that looks just like the first.
+fn with_signs_as_letters(name: Str) -> Text {
+  name
+    .replace("\u{b5}", "\u{3bc}")    // micro
+    .replace("\u{2126}", "\u{3a9}")  // ohm
+    .replace("\u{212a}", "K")        // kelvin
+    .replace("\u{212b}", "\u{c5}")   // angstrom
 }
 
 // A dot or a superscript does something to a variable. If it were part of the name that has just
@@ -165,20 +176,25 @@ fn Parser.arguments(edit self) -> List<Term> {
   arguments
 }
 
-fn Parser.name(edit self) -> Text? {
+fn Parser.name(edit self) -> Text? { @checked_word(try @typed_name()) }
+
+fn Parser.typed_name(edit self) -> Text? {
   if not unicode.is_letter(try @input.peek()) { return none }
-  @word(continues_name)
+  @input.eat_chars_while(continues_name)
 }
 
 fn continues_name(c: Char) -> Bool {
   unicode.is_letter(c) or c is '0'..='9' | '₀'..='₉' | '_' | '.' | '\''
 }
 
-fn Parser.number(edit self) -> Text { @word(c => c is '0'..='9' | '.') }
+fn Parser.number(edit self) -> Text {
+  digits: Text = @input.eat_chars_while(c => c is '0'..='9' | '.')
+  @checked_word(digits)
+}
 
-// Reads a name or a number. If it could end with a full stop, `?a.` would be a second variable.
-fn Parser.word(edit self, continues: fn(Char) -> Bool) -> Text {
-  word: Text = @input.eat_chars_while(continues)
+// Checks the name or the number that has just been read. If it could end with a full stop, `?a.`
+// would be a second variable.
+fn Parser.checked_word(self, take word: Text) -> Text {
   if word.size > max_name_bytes { fail @error(:long_name) }
   if word.ends_with(".") { fail @error(:final_dot) }
   word
