@@ -1,4 +1,4 @@
-import random
+import random { Rng }
 import ./large_samples
 import ./matches
 import ./model { Sample }
@@ -110,4 +110,49 @@ test "the samples have answers, partial matches and misses" {
   }
 
   for outcome in [none, some(0), some(1)] { expect counts.count(it => it == outcome) >= 15 }
+}
+
+// Writes a form such as "A < B" with the names of two points of a chain.
+fn between(form: Str, a: Str, b: Str) -> Text { form.replace("A", a).replace("B", b) }
+
+// Point i is linked to point i + 1 by form i, and the links are in any order.
+fn any_chain(edit rng: Rng, forms: [Text], points: [Text]) -> List<Text> {
+  var links = List.filled_by(forms.size, i => between(forms[i], points[i], points[i + 1]))
+  rng.shuffle(edit links)
+  links
+}
+
+fn any_points(edit rng: Rng, forms: [Text]) -> List<Text> {
+  var points = List.filled_by(21, i => between(forms[rng.below(forms.size)], "{i}", ""))
+  rng.shuffle(edit points)
+  points
+}
+
+const link_forms: List<Text> = ["A < B", "B ⊆ A", "r(?order, A, B)", "f(A) - 1 <= f(B) / 2"]
+
+// `=` and `+` are swapped. A formula needn't name either end of its chain.
+const chain_formulas: List<(Text, Text)> = [
+  ("A < B", "A < B"),
+  ("A = B", "B = A"),
+  ("p(A + B)", "p(B + A)"),
+  ("p(B)", "p(B)"),
+  ("q", "q"),
+]
+
+test "a chain of up to twenty links is answered, in any order and under any names" (seed: u64) {
+  set_time_limit(2m)
+  var rng = random.new(seed)
+  length = if rng.below(2) == 0 { 20 } else { 1 + rng.below(20) }
+  (first, mixed_count) = (rng.below(link_forms.size), if rng.below(4) == 0 { 3 } else { 1 })
+  forms = List.filled_by(length, _ => link_forms[(first + rng.below(mixed_count)) % 4])
+  (general, special) = chain_formulas[rng.below(chain_formulas.size)]
+  (a, b) = if rng.below(2) == 0 { (0, length) } else { (rng.below(length), rng.below(length)) }
+  (xs, ys) = (any_points(edit rng, ["?xA"]), any_points(edit rng, ["?xA", "?yA", "A"]))
+
+  lemma = sequent(between(general, xs[a], xs[b]), any_chain(edit rng, forms, xs))
+  request = sequent(between(special, ys[a], ys[b]), any_chain(edit rng, forms, ys))
+  outcome = best_substitution(usual_swaps, lemma, request)
+  answer = outcome.substitution else panic("it was missed")
+  expect not outcome.gave_up
+  expect matches.verify(usual_swaps, lemma, request, answer)?.answers_request() == true
 }
