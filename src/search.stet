@@ -3,7 +3,7 @@
 //
 // Matching with swaps is NP-complete, so the search gives up after a number of steps. It counts
 // steps and not time, so that the same two sequents always get the same answer.
-part proofs/search
+part answer_search, proofs/search
 
 import ./matches { Substitution, count_unmet, filled, fits, same, supplies }
 import ./term { Sequent, Swaps, Term }
@@ -35,11 +35,7 @@ pub fn best_substitution(
 
   (patterns, targets) = (Graph(swaps, lemma), Graph(swaps, request))
   problem = Problem { swaps, patterns, targets }
-  start = Branch {
-    bindings: List.filled(lemma.variable_count, none),
-    goals: [Goal { pattern: patterns.conclusion, target: targets.conclusion }],
-  }
-
+  start = problem.start(lemma.variable_count)
   var search = Search { pending: [start], steps: patterns.nodes.size + targets.nodes.size }
   while search.steps < step_limit and search.pending.pop() is some(branch) {
     invariant search.is_sound(problem)
@@ -62,7 +58,21 @@ pub fn best_substitution(
 
   prove if search.best is some(best) and substitution is some(found) { problem.allows(best, found) }
 
-  Outcome { substitution, gave_up: not search.pending.is_empty(), steps: search.steps }
+  outcome = Outcome { substitution, gave_up: not search.pending.is_empty(), steps: search.steps }
+  if not outcome.gave_up or lemma.assumptions.is_empty() or request.assumptions.is_empty() {
+    return outcome
+  }
+
+  // Nothing is better than an answer, so one that passes the check decides the pair.
+  (answer, more_steps) = find_answer(problem, start, step_limit)
+  steps = search.steps + more_steps
+  finished = answer else return Outcome { ..outcome, steps }
+  proposed = problem.substitution(finished, request.variable_count)
+  if matches.verify(swaps, lemma, request, proposed)?.answers_request() != true {
+    panic("the second search only proposes answers")
+  }
+
+  Outcome { substitution: proposed, gave_up: false, steps }
 }
 
 // The patterns are the lemma's terms, and the targets are the request's.
@@ -78,6 +88,13 @@ data Branch {
   choices: List<(Goal, Goal)> = [],  // Pairs of arguments, to match either as they are or swapped.
   next_assumption: Size = 0,
   unmet_count: Int = 0,
+}
+
+fn Problem.start(self, variable_count: Size) -> Branch {
+  Branch {
+    bindings: List.filled(variable_count, none),
+    goals: [Goal { pattern: @patterns.conclusion, target: @targets.conclusion }],
+  }
 }
 
 // The variables that the branch leaves open get the numbers from `first_unused` on.

@@ -86,6 +86,20 @@ test "the search finds just what trying every substitution finds" (seed: u64) {
   expect fewest_found(swaps, lemma, request) == model.fewest_unmet(swaps, lemma, request)
 }
 
+test "the second search finds an answer just when lining the statements up does" (seed: u64) {
+  var rng = random.new(seed)
+  (symbols, theme) = (large_samples.any_swaps(edit rng), large_samples.any_theme(edit rng))
+  sample = theme.any_request(edit rng)
+  (swaps, lemma, request) = (Set.of(symbols), parsed(theme.lemma), parsed(sample))
+  (patterns, targets) = (Graph(swaps, lemma), Graph(swaps, request))
+  problem = Problem { swaps, patterns, targets }
+  (answer, _) = find_answer(problem, problem.start(lemma.variable_count), max_steps)
+  expect (answer is not none)
+    == (model.fewest_unmet_by_lining_up(symbols, theme.lemma, sample) == 0)
+  values = problem.substitution(answer else return, request.variable_count)
+  expect matches.verify(swaps, lemma, request, values)?.answers_request() == true
+}
+
 test "on large statements, the search finds just what lining them up finds" (seed: u64) {
   var rng = random.new(seed)
   (swaps, theme) = (large_samples.any_swaps(edit rng), large_samples.any_theme(edit rng))
