@@ -94,6 +94,22 @@ fn save_old_matches() {
   }
 }
 
+// The earliest builds kept no record of a change of swaps, unless searches were under way.
+fn save_unrecorded_reopening() {
+  with saved_state.Store = old_database.open() {
+    members.add_admin_from_env("MAINTAINER_NAME", "MAINTAINER_PASSWORD", old_database, 1)
+    old_database.change(rules.no_caller(), (state, tx) => {
+      emmy = tx.members.any_by_name("emmy") else panic("she has just been added")
+      lemma_id = tx.new_id()
+      lemma = libraries.lemma("?a = ?b if ?a <= ?b; ?b <= ?a")
+      state.statements.insert(lemma_id, Statement { ..lemma, author_id: emmy.id })
+      state.want(edit tx, lemma_id, "?x + 1 = ?y if ?x + 1 <= ?y; ?y <= 1 + ?x")
+    })
+
+    old_database.close()
+  }
+}
+
 // Makes the maintainer, and lets them log in.
 fn serve_old_logins() {
   with saved_state.Store = old_database.open() {
@@ -120,7 +136,12 @@ fn main() -> u8 {
   }
 
   [command] = Env.args() else return server.main()
-  if command == "old" { save_old_board() } else { save_old_matches() }
+  match command {
+    "old" => save_old_board()
+    "old-matches" => save_old_matches()
+    else => save_unrecorded_reopening()
+  }
+
   0
 }
 
@@ -150,6 +171,19 @@ test "a mute hides the matches from before there were mutes, unless they may hav
     kill()
     start([])
     expect column_of(emmy.get("/notices"), "request.formula") == ["p(1 + 2)"]
+  })
+}
+
+test "a mute hides no reopening, even from a build that kept no record of its swaps"
+    with scenarios {
+  scenarios.run(main, autostart: false, settings: maintainer_settings, () => {
+    expect run_command("unrecorded-reopening").exit_code == 0
+    start([])
+    emmy = log_in("emmy")
+    _ = mute(emmy, ids_in(emmy.get("/statements?kind=proved"))[0])
+    poll = emmy.get("/notices")
+    expect column_of(poll, "request.status") == ["open"]
+    expect poll.json_at("items.0.remaining_assumptions") == `["?y <= ?x + 1"]`
   })
 }
 
