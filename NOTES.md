@@ -90,8 +90,9 @@
   since its latest notice may be the only word that the request is open again. That includes one
   that was shown with no assumption left under a swap that was taken straight back.
 - A match from before there were mutes has no record of whether it once answered its request. It
-  gets past a mute if it may have: the swaps had changed since both statements were posted, and some
-  list of swaps would leave it no assumption, or the search for one gives up.
+  gets past a mute if it may have: some list of swaps would leave it no assumption, or the search
+  for one gives up. That's unless the data shows that the swaps last changed before both statements
+  were on the board. Data with no record of a change shows nothing, since early builds kept none.
 - A statement can't be edited. Withdraw it and post it again. Duplicates are allowed.
 - A member may have 10,000 statements. A title has 1 to 200 characters, a note up to 2,000, and the
   list of swaps up to 1,000 operators.

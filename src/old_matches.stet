@@ -28,12 +28,13 @@ pub fn mark_former_answers() {
 }
 
 fn possible_answers(state: State) -> List<PairKey> {
-  // Ids are in the order of time, and the list of swaps that was replaced last is always kept.
-  [last_change] = state.past_swaps.all().reversed().limit(1).keys() else return []
+  // Ids are in the order of time, and if any list of swaps was kept, so was the last to be
+  // replaced. The earliest builds often kept none, and then the swaps may have changed at any time.
+  last_change = state.past_swaps.all().reversed().limit(1).keys().first()
   var keys = List<PairKey>()
   for row in state.pairs.all() {
     key = row.key()
-    if last_change < max(key.request_id, key.lemma_id) { continue }
+    if last_change is some(id) and id < max(key.request_id, key.lemma_id) { continue }
     if row.value().saved?.has_answered() != false { continue }
     request = state.on_board(key.request_id) else continue
     lemma = state.on_board(key.lemma_id) else continue
