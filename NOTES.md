@@ -1,9 +1,7 @@
 # Notes
 
 ## Open questions
-- Should a mute leave out a `derivation` notice that uses the muted lemma? The ticket on mutes says
-  "every notice that shows it", but it gives up only the notices of matches, and rule 10 says that I
-  hear of every derivation. Rule 10 is kept, so those notices stay, with all of their steps.
+There are none.
 
 ## Rules that must always hold
 1. The substitution in a match really turns the lemma into the statement that I wanted, with no
