@@ -5,12 +5,7 @@ import server/scenarios {
   TestClient, anonymous, as_user, power_loss, start, wait, count_files_containing,
 }
 import ./clients {
-  invite, join, log_in, maintainer_settings, offer, remove, sign_up, draft, try_logging_in,
-}
-import ./main
-
-fn with_server(scenario: fn()) {
-  scenarios.run(main.main, settings: maintainer_settings, scenario)
+  draft, invite, join, log_in, offer, remove, sign_up, try_logging_in, with_server,
 }
 
 test "a stranger can't join, and a member joins with the latest code for their name"

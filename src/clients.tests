@@ -1,11 +1,16 @@
-// What members do in the scenes that run the real server.
+// Starts the real server on a simulated network, disk and clock, and does what its members do.
 import json
-import server/scenarios { Reply, TestClient, anonymous, as_user }
+import server/scenarios { Reply, TestClient, anonymous, as_user, wait }
+import ./main
 
 pub const maintainer_settings: List<Text> = [
   "MAINTAINER_NAME=emmy",
   "MAINTAINER_PASSWORD=emmy password",
 ]
+
+pub fn with_server(scene: fn()) {
+  scenarios.run(main.main, settings: maintainer_settings, scene)
+}
 
 pub fn sign_up(name: Str) -> TestClient {
   code = invite(log_in("emmy"), name).text_at("code")
@@ -71,6 +76,28 @@ pub fn declare(member: TestClient, operators: List<Text>) -> Reply {
 pub fn mute(member: TestClient, id: Str) -> Reply { member.put("/mutes/{id}", "") }
 
 pub fn unmute(member: TestClient, id: Str) -> Reply { member.delete("/mutes/{id}") }
+
+// Lets the background work finish first.
+pub fn notices_of(member: TestClient, after: Str = "", limit: Int = 200) -> Reply {
+  wait(5s)
+  member.get("/notices?limit={limit}&after={after}")
+}
+
+// A member's notices, read by polling. `last_seen` is the id that the next poll passes as `after`.
+pub data Inbox { member: TestClient, last_seen: Text = "" }
+
+pub fn Inbox.poll(edit self, limit: Int = 200) -> Reply {
+  page = notices_of(@member, after: @last_seen, limit)
+  if ids_in(page).last() is some(id) { @last_seen = id }
+  page
+}
+
+// Polls, and expects notices of just these kinds.
+pub fn Inbox.expect_kinds(edit self, kinds: List<Text>) -> Reply {
+  page = @poll()
+  expect column_of(page, "kind") == kinds
+  page
+}
 
 // Three variables can't all differ if there are only two values, but the search finds that out
 // again under each way of swapping the thirty sums before them.

@@ -1,20 +1,11 @@
 // The cases that derivations were asked for with. They run in order, on one server.
 import server/scenarios { Reply, TestClient, kill, start, wait }
 import ./clients {
-  column_of, declare, ids_in, log_in, maintainer_settings, offer, remove, sign_up, want,
+  Inbox, column_of, declare, ids_in, log_in, offer, remove, sign_up, want, with_server,
 }
-import ./main
 
-type Scene { emmy: TestClient, ann: TestClient, bob: TestClient, eve: TestClient, after: Text = "" }
-
-// Lets the searches finish, and expects ann's poll to give notices of just these kinds.
-fn Scene.poll(edit self, kinds: List<Text>) -> Reply {
-  wait(5s)
-  page = @ann.get("/notices?after={@after}")
-  expect column_of(page, "kind") == kinds
-  if ids_in(page).last() is some(last) { @after = last }
-  page
-}
+// The inbox is Ann's.
+type Scene { emmy: TestClient, ann: TestClient, bob: TestClient, eve: TestClient, inbox: Inbox }
 
 fn Scene.verdict(self, id: Str) -> Text {
   shown = @ann.get("/statements/{id}")
@@ -43,13 +34,13 @@ fn goals_at(reply: Reply, path: Str) -> List<Text> {
 fn Scene.the_missing_lemma_is_posted(edit self) -> Text {
   _ = (offer(@bob, "?a / ?a = 1", ["?a != 0"]), offer(@bob, "?a != 0", ["0 < ?a"]))
   request = want(@ann, "pi / pi = 1")
-  _ = @poll(["match"])
+  _ = @inbox.expect_kinds(["match"])
   expect @verdict(request) == "none"
 
   missing = offer(@eve, "0 < pi")
   kill()
   start([])
-  news = @poll(["derivation"])
+  news = @inbox.expect_kinds(["derivation"])
   expect news.json_at("items.0") == @derivation(request).body
   expect news.json_at("items.0.request") == @ann.get("/statements/{request}").body
   expect @verdict(request) == "found" and @goals(request) == ["pi / pi = 1", "pi != 0", "0 < pi"]
@@ -70,15 +61,15 @@ fn Scene.the_missing_lemma_is_posted(edit self) -> Text {
 
 fn Scene.a_circle_proves_nothing(edit self) {
   assuming = want(@ann, "?x / ?x = 1", ["0 < ?x"])
-  _ = @poll(["match", "derivation"])
+  _ = @inbox.expect_kinds(["match", "derivation"])
   expect @goals(assuming) == ["?x / ?x = 1", "?x != 0", "null"]
 
   bare = want(@ann, "?x / ?x = 1")
-  _ = @poll(["match"])
+  _ = @inbox.expect_kinds(["match"])
   expect @verdict(bare) == "none"
 
   _ = offer(@bob, "0 < ?a", ["?a != 0"])
-  _ = @poll([])
+  _ = @inbox.expect_kinds([])
   expect @verdict(bare) == "none" and ids_in(@ann.get("/statements?derivation=none")) == [bare]
   expect @ann.get("/statements?derivation=maybe").status() == 400
 }
@@ -99,15 +90,15 @@ fn Scene.withdraw(self, id: Str) { expect @bob.delete("/statements/{id}").status
 
 fn Scene.a_lemma_goes(edit self, request: Str) {
   bobs = offer(@bob, "0 < pi")
-  _ = @poll([])
+  _ = @inbox.expect_kinds([])
 
   expect remove(@emmy, "eve").status() == 204
-  news = @poll(["derivation"])
+  news = @inbox.expect_kinds(["derivation"])
   expect news.text_at("items.0.request.id") == request and @listed(request) == ids_in(news)
   expect news.text_at("items.0.step.premises.0.premises.0.lemma.id") == bobs
 
   @withdraw(bobs)
-  ending = @poll(["derivation_ended"])
+  ending = @inbox.expect_kinds(["derivation_ended"])
   expect @verdict(request) == "none" and @listed(request) == ids_in(ending)
   (id, shown) = (ending.text_at("items.0.id"), @ann.get("/statements/{request}").body)
   expect ending.json_at("items.0")
@@ -118,52 +109,54 @@ fn Scene.a_lemma_goes(edit self, request: Str) {
 fn Scene.a_shorter_one_turns_up(edit self) -> Text {
   _ = (offer(@bob, "nat(0)"), offer(@bob, "nat(s(?n))", ["nat(?n)"]))
   three = want(@ann, "nat(s(s(s(0))))")
-  notice = @poll(["match", "derivation"]).text_at("items.1.id")
+  notice = @inbox.expect_kinds(["match", "derivation"]).text_at("items.1.id")
   four = want(@ann, "nat(s(s(s(s(0)))))")
-  _ = @poll(["match"])
+  _ = @inbox.expect_kinds(["match"])
   expect @goals(three).size == 4 and @verdict(four) == "none"
 
   _ = offer(@bob, "nat(s(0))")
-  expect @poll(["derivation"]).text_at("items.0.request.id") == four and @goals(four).size == 4
+  expect @inbox.expect_kinds(["derivation"]).text_at("items.0.request.id") == four
+    and @goals(four).size == 4
   expect @listed(three) == [notice] and @goals(three).size == 4
   three
 }
 
 fn Scene.a_request_is_answered_and_reopens(edit self, request: Str) {
   answer = offer(@bob, "nat(s(s(s(0))))")
-  _ = @poll(["match"])
+  _ = @inbox.expect_kinds(["match"])
   shown = @ann.get("/statements/{request}")
   expect shown.text_at("status") == "answered" and not shown.contains("derivation")
   expect @derivation(request).status() == 404 and @listed(request).is_empty()
 
   @withdraw(answer)
-  _ = @poll(["match_ended", "derivation"])
+  _ = @inbox.expect_kinds(["match_ended", "derivation"])
   expect @goals(request).size == 3
 }
 
 fn Scene.a_swap_comes_and_goes(edit self) {
   _ = (offer(@bob, "pos(?a + ?b)", ["big(?a)"]), offer(@bob, "big(9)"))
   request = want(@ann, "pos(1 + 9)")
-  _ = @poll(["match"])
+  _ = @inbox.expect_kinds(["match"])
   expect @verdict(request) == "none"
 
   _ = declare(@emmy, ["+"])
-  expect @poll(["derivation"]).json_at("items.0.step.substitution") == `{"?a":"9","?b":"1"}`
+  expect @inbox.expect_kinds(["derivation"]).json_at("items.0.step.substitution")
+    == `{"?a":"9","?b":"1"}`
   matches = @ann.get("/statements/{request}/matches")
   expect column_of(matches, "remaining_assumptions.0") == ["big(1)"]
 
   _ = declare(@emmy, [])
-  expect @poll(["derivation_ended"]).text_at("items.0.request.id") == request
+  expect @inbox.expect_kinds(["derivation_ended"]).text_at("items.0.request.id") == request
 }
 
 fn Scene.no_value_is_guessed(edit self) {
   _ = (offer(@bob, "1 < 2"), offer(@bob, "2 < 3"), offer(@bob, "?a < ?c", ["?a < ?b", "?b < ?c"]))
   supplying = want(@ann, "?x < 2", ["?x < 1"])
-  expect @poll(["match", "derivation"]).text_at("items.1.step.substitution.?b") == "1"
+  expect @inbox.expect_kinds(["match", "derivation"]).text_at("items.1.step.substitution.?b") == "1"
   expect @goals(supplying) == ["?x < 2", "null", "1 < 2"]
 
   guessing = want(@ann, "1 < 3")
-  _ = @poll(["match"])
+  _ = @inbox.expect_kinds(["match"])
   expect @verdict(guessing) == "none"
 }
 
@@ -174,26 +167,21 @@ fn Scene.twenty_steps_are_the_most(edit self) {
   }
 
   longest = want(@ann, "w19")
-  _ = @poll(["match", "derivation"])
+  _ = @inbox.expect_kinds(["match", "derivation"])
   too_long = want(@ann, "w20")
-  _ = @poll(["match"])
+  _ = @inbox.expect_kinds(["match"])
   expect @goals(longest).size == 20 and @verdict(too_long) == "none"
 
   expect @ann.delete("/statements/{longest}").status() == 204
   expect @listed(longest).is_empty()
-  _ = @poll([])
+  _ = @inbox.expect_kinds([])
 }
 
 test "derivations come and go as the cases say" with scenarios {
   set_time_limit(2m)
-  scenarios.run(main.main, settings: maintainer_settings, () => {
-    var scene = Scene {
-      emmy: log_in("emmy"),
-      ann: sign_up("ann"),
-      bob: sign_up("bob"),
-      eve: sign_up("eve"),
-    }
-
+  with_server(() => {
+    (emmy, ann, bob, eve) = (log_in("emmy"), sign_up("ann"), sign_up("bob"), sign_up("eve"))
+    var scene = Scene { emmy, ann, bob, eve, inbox: Inbox { member: ann } }
     division = scene.the_missing_lemma_is_posted()
     scene.a_circle_proves_nothing()
     scene.a_lemma_goes(division)

@@ -4,13 +4,8 @@ import server/scenarios {
   Reply, TestClient, becomes_true, kill, power_loss, set_disk_fault, start, stored_rows, wait,
 }
 import ./clients {
-  column_of, declare, draft, hard_formula, ids_in, log_in, maintainer_settings, offer, remove,
-  sign_up, want,
-}
-import ./main
-
-fn with_server(scenario: fn()) {
-  scenarios.run(main.main, settings: maintainer_settings, scenario)
+  column_of, declare, draft, hard_formula, ids_in, log_in, notices_of, offer, remove, sign_up, want,
+  with_server,
 }
 
 // Lets the background work finish first.
@@ -99,12 +94,6 @@ test "one lemma gives a derivation to more requests than one change takes" with 
     wait(5s)
     expect ids_in(ann.get("/statements?derivation=none")).is_empty()
   })
-}
-
-// Lets the background work finish first.
-fn notices_of(member: TestClient, after: Str = "") -> Reply {
-  wait(5s)
-  member.get("/notices?after={after}")
 }
 
 // How the derivation of `p(1 + 2)` ends.

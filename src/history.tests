@@ -3,12 +3,9 @@
 import json { Json }
 import random { Rng }
 import server/scenarios { TestClient, kill, power_loss, set_disk_fault, start, wait }
-import ./clients {
-  declare, draft, ids_in, log_in, maintainer_settings, mute, remove, sign_up, unmute,
-}
+import ./clients { declare, draft, ids_in, log_in, mute, remove, sign_up, unmute, with_server }
 import ./derivation_model { Library }
 import ./large_samples { Theme }
-import ./main
 import ./model { Formula, Sample }
 import ./reading { Named }
 
@@ -356,7 +353,7 @@ fn Board.expect_the_model(self) {
 test "after any history, the notices and statuses are the model's" (seed: u64, is_large: Bool)
     with scenarios {
   set_time_limit(2m)
-  scenarios.run(main.main, settings: maintainer_settings, () => {
+  with_server(() => {
     var board = Board(seed, is_large)
     for _ in 0..20 { board.take_any_step() }
     wait(5s)
@@ -468,7 +465,7 @@ test "members who poll all along hear of every match, through crashes and change
   is_large: Bool,
 ) with scenarios {
   set_time_limit(2m)
-  scenarios.run(main.main, settings: maintainer_settings, () => {
+  with_server(() => {
     var board = Board(seed, is_large)
     var pollers = List.filled_by(board.authors.size, author => Poller { author })
     for _ in 0..10 { board.take_any_step() }
@@ -493,7 +490,7 @@ test "members who poll all along hear of every match, through crashes and change
 
 test "members who poll hear of each match that ends, however it ends" (seed: u64) with scenarios {
   set_time_limit(2m)
-  scenarios.run(main.main, settings: maintainer_settings, () => {
+  with_server(() => {
     var board = Board(seed, is_large: false)
     var pollers = List.filled_by(board.authors.size, author => Poller { author })
     board.declare(["f", "g"])
@@ -558,7 +555,7 @@ fn Board.change_library(edit self, library: Library) {
 test "members who poll hear of each derivation that comes or goes, through crashes" (seed: u64)
     with scenarios {
   set_time_limit(2m)
-  scenarios.run(main.main, settings: maintainer_settings, () => {
+  with_server(() => {
     var board = Board(seed, is_large: false)
     var pollers = List.filled_by(board.authors.size, author => Poller { author })
     library = board.post_library()
@@ -589,7 +586,7 @@ fn Step.lemma_ids(self) -> List<Text> {
 test "a new derivation has the fewest steps, and one that holds is kept" (seed: u64)
     with scenarios {
   set_time_limit(2m)
-  scenarios.run(main.main, settings: maintainer_settings, () => {
+  with_server(() => {
     var board = Board(seed, is_large: false), known = Map<Text, Derived?>()
     library = derivation_model.any_library(edit board.rng)
     board.post("wanted", library.request)
@@ -633,7 +630,7 @@ fn sample_about(operators: [Text], left: Formula, right: Formula) -> Sample {
 test "members know which assumptions remain, however the swaps are traded" (seed: u64)
     with scenarios {
   set_time_limit(2m)
-  scenarios.run(main.main, settings: maintainer_settings, () => {
+  with_server(() => {
     var board = Board(seed, is_large: false)
     var pollers = List.filled_by(board.authors.size, author => Poller { author })
     var operators: List<Text> = ["+", "*", "=", "f"]
@@ -705,7 +702,7 @@ fn Board.with_mutes(seed: u64) -> Board {
 
 test "whatever members mute, each one's notices are the model's" (seed: u64) with scenarios {
   set_time_limit(2m)
-  scenarios.run(main.main, settings: maintainer_settings, () => {
+  with_server(() => {
     var board = Board.with_mutes(seed)
     wait(5s)
     for turn in 1..=12 {
@@ -734,7 +731,7 @@ fn Poller.expect_to_know_answers(self, board: Board) {
 test "members who poll know which matches answer their requests, whatever they mute" (seed: u64)
     with scenarios {
   set_time_limit(2m)
-  scenarios.run(main.main, settings: maintainer_settings, () => {
+  with_server(() => {
     var board = Board.with_mutes(seed)
     var pollers = List.filled_by(board.authors.size, author => Poller { author })
     for _ in 0..4 {
@@ -798,7 +795,7 @@ test "a search, a recheck or a cleanup that takes several changes goes on after 
     with scenarios {
   set_time_limit(2m)
   crowd = each(Crowd.all)
-  scenarios.run(main.main, settings: maintainer_settings, () => {
+  with_server(() => {
     var board = Board(1, is_large: false)
     var pollers = List.filled_by(board.authors.size, author => Poller { author })
     board.declare(["+"])
@@ -824,7 +821,7 @@ test "a search, a recheck or a cleanup that takes several changes goes on after 
 test "no match is lost if a swap is restored at any stage of its recheck" with scenarios {
   set_time_limit(2m)
   (crowd, pause) = (each(Crowd.all), each(0ms, 150ms, 250ms, 450ms))
-  scenarios.run(main.main, settings: maintainer_settings, () => {
+  with_server(() => {
     var board = Board(1, is_large: false)
     var pollers = List.filled_by(board.authors.size, author => Poller { author })
     board.declare(["+"])

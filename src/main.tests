@@ -6,11 +6,9 @@ import server/scenarios {
   Reply, TestClient, anonymous, as_user, kill, power_loss, set_disk_fault, start, stored_rows, wait,
 }
 import ./clients {
-  change_password, column_of, declare, draft, hard_formula, ids_in, log_in, maintainer_settings,
-  invite, join, offer, remove, sign_up, try_logging_in, want,
+  change_password, column_of, declare, draft, hard_formula, ids_in, invite, join, log_in,
+  notices_of, offer, remove, sign_up, try_logging_in, want, with_server,
 }
-
-fn with_server(scenario: fn()) { scenarios.run(main, settings: maintainer_settings, scenario) }
 
 test "a statement is saved once for each idempotency key, and colleagues can read it"
     with scenarios {
@@ -157,11 +155,6 @@ test "a search or a cleanup that takes several changes misses nothing" with scen
     expect matches_of(ann, lemma).status() == 404
     expect stored_rows("pairs").is_empty() and stored_rows("cleanups").is_empty()
   })
-}
-
-fn notices_of(member: TestClient, after: Str = "") -> Reply {
-  wait(5s)
-  member.get("/notices?limit=200&after={after}")
 }
 
 test "both authors get one notice, and nobody else does" with scenarios {

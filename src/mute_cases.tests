@@ -1,10 +1,9 @@
 // The eight cases that mutes were asked for with. They run in order on one server.
 import server/scenarios { Reply, TestClient, anonymous, kill, start, wait }
 import ./clients {
-  column_of, declare, ids_in, log_in, maintainer_settings, mute, offer, remove, sign_up, unmute,
-  want,
+  Inbox, column_of, declare, ids_in, log_in, mute, offer, remove, sign_up, unmute, want,
+  with_server,
 }
-import ./main
 
 // Returns one field of each notice after that id, through all the pages.
 fn listed(member: TestClient, field: Str, after: Str = "") -> List<Text> {
@@ -18,19 +17,12 @@ fn listed(member: TestClient, field: Str, after: Str = "") -> List<Text> {
   }
 }
 
-// `a` and `b` are the ids of the two lemmas, and `seen` is the last notice that Ann polled.
-type Scene { emmy: TestClient, ann: TestClient, bob: TestClient, a: Text, b: Text, seen: Text = "" }
-
-fn Scene.poll(edit self, limit: Int = 50) -> Reply {
-  wait(5s)
-  page = @ann.get("/notices?limit={limit}&after={@seen}")
-  if ids_in(page).last() is some(id) { @seen = id }
-  page
-}
+// The inbox is Ann's, and `a` and `b` are the ids of the two lemmas.
+type Scene { emmy: TestClient, ann: TestClient, bob: TestClient, inbox: Inbox, a: Text, b: Text }
 
 fn Scene.mute_hides_old_notices(edit self) {
   request = want(@ann, "pi / pi = 1")
-  expect column_of(@poll(), "kind") == ["match", "match"]
+  expect column_of(@inbox.poll(), "kind") == ["match", "match"]
   for _ in 0..2 { expect mute(@ann, @a).status() == 204 }
   expect listed(@ann, "lemma.id") == [@b] and ids_in(@ann.get("/mutes")) == [@a]
   for other in [@bob, @emmy] { expect ids_in(other.get("/mutes")).is_empty() }
@@ -42,11 +34,11 @@ fn Scene.mute_lasts_through_a_crash(edit self, eve: TestClient) {
   _ = (want(@ann, "f(1) = 2"), want(eve, "f(2) = 3"))
   kill()
   start([])
-  expect ids_in(@poll()).is_empty() and listed(eve, "lemma.id") == [@a]
+  expect ids_in(@inbox.poll()).is_empty() and listed(eve, "lemma.id") == [@a]
 }
 
 fn Scene.expect_match_with_a(edit self, remaining: Str, status: Str) {
-  page = @poll()
+  page = @inbox.poll()
   expect column_of(page, "lemma.id") == [@a] and page.text_at("items.0.request.status") == status
   expect page.json_at("items.0.remaining_assumptions") == remaining
 }
@@ -67,9 +59,9 @@ fn Scene.reopening_is_heard(edit self) {
 fn Scene.hidden_notices_take_no_room(edit self) {
   for n in 1..=300 { _ = want(@ann, "g({n}) = 0") }
   request = want(@ann, "2 / 2 = 1")
-  page = @poll(limit: 1)
+  page = @inbox.poll(limit: 1)
   expect column_of(page, "lemma.id") == [@b] and column_of(page, "request.id") == [request]
-  expect page.json_at("next") == "null" and ids_in(@poll()).is_empty()
+  expect page.json_at("next") == "null" and ids_in(@inbox.poll()).is_empty()
 }
 
 fn Scene.unmuting_brings_them_back(self) {
@@ -108,16 +100,16 @@ fn Scene.refusals_and_removal(self, eve: TestClient) {
 fn Scene.endings_are_heard(self) {
   _ = (mute(@ann, @a), @bob.delete("/statements/{@a}"))
   expect ids_in(@ann.get("/mutes")).is_empty() and mute(@ann, @a).status() == 404
-  expect listed(@ann, "kind", after: @seen) == List.filled<Text>(305, "match_ended")
+  expect listed(@ann, "kind", after: @inbox.last_seen) == List.filled<Text>(305, "match_ended")
 }
 
 test "the eight cases of muting a lemma that fits everything" with scenarios {
   set_time_limit(2m)
-  scenarios.run(main.main, settings: maintainer_settings, () => {
+  with_server(() => {
     (ann, bob, eve) = (sign_up("ann"), sign_up("bob"), sign_up("eve"))
     a = offer(bob, "?a = ?b", ["?a <= ?b", "?b <= ?a"])
     b = offer(bob, "?a / ?a = 1", ["?a != 0"])
-    var scene = Scene { emmy: log_in("emmy"), ann, bob, a, b }
+    var scene = Scene { emmy: log_in("emmy"), ann, bob, inbox: Inbox { member: ann }, a, b }
     scene.mute_hides_old_notices()
     scene.mute_lasts_through_a_crash(eve)
     scene.answer_is_heard()

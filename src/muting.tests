@@ -3,13 +3,8 @@ import server/scenarios {
   Reply, TestClient, checkpoint, power_loss, set_disk_fault, start, stored_rows, wait,
 }
 import ./clients {
-  column_of, declare, ids_in, log_in, maintainer_settings, mute, offer, remove, sign_up, unmute,
-  want,
-}
-import ./main
-
-fn with_server(scenario: fn()) {
-  scenarios.run(main.main, settings: maintainer_settings, scenario)
+  column_of, declare, ids_in, log_in, mute, notices_of, offer, remove, sign_up, unmute, want,
+  with_server,
 }
 
 test "mutes are listed as the board is, in pages, and last through a power failure" with scenarios {
@@ -70,12 +65,6 @@ test "a removed member's mutes are all cleared, and so are others' mutes of thei
     expect ids_in(ann.get("/mutes")) == [lemmas[0]] and stored_rows("mutes").size == 1
     for table in ["removals", "cleanups"] { expect stored_rows(table).is_empty() }
   })
-}
-
-// Lets the background work finish first.
-fn notices_of(member: TestClient, after: Str = "") -> Reply {
-  wait(5s)
-  member.get("/notices?limit=200&after={after}")
 }
 
 test "a lemma's author may mute it, and then hears only of the requests that it answers"

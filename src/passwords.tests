@@ -3,13 +3,7 @@ import random { Rng }
 import tasks
 import server/scenarios { Reply, TestClient, anonymous, as_user, kill, power_loss, start, wait }
 import ./clients {
-  change_password, declare, ids_in, log_in, maintainer_settings, mute, offer, sign_up,
-  try_logging_in, want,
-}
-import ./main
-
-fn with_server(scenario: fn()) {
-  scenarios.run(main.main, settings: maintainer_settings, scenario)
+  change_password, declare, ids_in, log_in, mute, offer, sign_up, try_logging_in, want, with_server,
 }
 
 fn is_let_in(member: TestClient) -> Bool {
