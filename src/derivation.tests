@@ -1,4 +1,4 @@
-import ./libraries { board_with, sequent }
+import ./fixtures { board_with, sequent }
 import ./statement { Statement }
 import ./work { Removal }
 

@@ -1,7 +1,7 @@
 import random
 import ./derivation_model { Library }
-import ./libraries { board_with, sequent }
-import ./model { Sample }
+import ./fixtures { board_with, sequent, text_of }
+import ./model
 
 // Returns the number of steps that are found, and expects them to pass the check.
 fn steps_to(request: Str, lemmas: List<Text>, symbols: List<Text> = []) -> Int? {
@@ -68,11 +68,6 @@ test "a search that runs out of work says so, and keeps what it has found" {
     expect outcome.gave_up and outcome.work < 110_000
     expect outcome.top?.count() == count
   }
-}
-
-fn text_of(sample: Sample) -> Text {
-  if sample.assumptions.is_empty() { return sample.conclusion.written() }
-  "{sample.conclusion.written()} if {sample.assumptions.map(it => it.written()).join(";")}"
 }
 
 test "the search finds just as few steps as the model" (seed: u64) {

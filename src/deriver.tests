@@ -1,13 +1,13 @@
 // The board may change between a search and the change that saves its report. These tests pick the
 // moment, which a scene can't.
-import ./libraries { board_with }
+import ./fixtures { board_with }
 import ./pair { Pair }
 import ./recheck
 
 // The request "r" is waiting to be searched.
 fn board_wanting(request: Str, lemmas: List<Text>) -> State {
   var state = board_with(lemmas)
-  state.statements.insert("r", Statement { ..libraries.lemma(request), kind: :wanted })
+  state.statements.insert("r", fixtures.request(request))
   inquiry.open(edit state, "r", Moment.epoch())
   state
 }
@@ -28,7 +28,7 @@ test "a derivation that ends during its search isn't announced, and the search i
 test "a lemma that's posted during a search has the request searched again" {
   var state = board_wanting("p", ["p if q"])
   reports = next_reports(state)
-  (missing, unrelated) = (libraries.lemma("q"), libraries.lemma("other"))
+  (missing, unrelated) = (fixtures.lemma("q"), fixtures.lemma("other"))
   save(edit state, reports)
   expect concerned_by(state, [News.posted(news.topic_of_lemma(missing))]) == ["r"]
   expect concerned_by(state, [News.posted(news.topic_of_lemma(unrelated))]).is_empty()
@@ -75,7 +75,7 @@ test "a single step is a derivation only if the search for matches gave up on it
 test "a new request is searched before those that a lemma may help, and the hardest go last" {
   var state = State {}
   for id in ["hard", "easy", "new"] {
-    state.statements.insert(id, Statement { ..libraries.lemma("p"), kind: :wanted })
+    state.statements.insert(id, fixtures.request("p"))
     if id != "new" {
       state.findings.put(id, Finding {
         author_id: "bob",

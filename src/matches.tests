@@ -1,9 +1,5 @@
 import tasks
-import ./parser
-
-fn sequent(conclusion: Str, assumptions: List<Text> = []) -> Sequent {
-  parser.parse(conclusion, assumptions).sequent
-}
+import ./fixtures { assuming, sequent }
 
 fn terms(formulas: List<Text>) -> List<Term> {
   formulas.map(formula => sequent(formula).conclusion)
@@ -28,9 +24,9 @@ test "a swap moves just two arguments, and doesn't regroup them" {
 }
 
 test "an assumption is met only by the request's own" {
-  lemma = sequent("p(?a)", ["0 < ?a", "q(?a + 1)"])
-  expect unmet(lemma, sequent("p(2)", ["q(1 + 2)", "0 < 3"]), ["2"]) == some([0])
-  expect unmet(lemma, sequent("p(2)", ["q(1 + 2)", "0 < 2"]), ["2"]) == some([])
+  lemma = sequent("p(?a) if 0 < ?a; q(?a + 1)")
+  expect unmet(lemma, sequent("p(2) if q(1 + 2); 0 < 3"), ["2"]) == some([0])
+  expect unmet(lemma, sequent("p(2) if q(1 + 2); 0 < 2"), ["2"]) == some([])
 }
 
 fn call_of(name: Str, argument: Str, count: Size) -> Text {
@@ -44,7 +40,7 @@ fn unmet_in_little_memory(lemma: Sequent, request: Sequent, values: List<Text>) 
 
 test "an assumption that repeats a large value is cheap to check" {
   large = call_of("g", "n".repeat(64), 255)
-  lemma = sequent("?p", [call_of("h", "?p", 254)])
+  lemma = sequent("?p if {call_of("h", "?p", 254)}")
   expect unmet_in_little_memory(lemma, sequent(large), [large]) == some([0])
 }
 
@@ -55,8 +51,8 @@ test "no check costs more than its statements, wherever a variable is repeated" 
   assumptions = List.filled(count, repeated)
 
   expect unmet_in_little_memory(sequent(repeated), sequent(large), [large]) is none
-  expect unmet_in_little_memory(sequent("?p", assumptions), sequent(large, ["q"]), [large])?.size
-    == count
-  expect unmet_in_little_memory(sequent("q", assumptions), sequent("q", [large]), [large])?.size
-    == count
+  for (conclusion, request) in [("?p", "{large} if q"), ("q", "q if {large}")] {
+    lemma = sequent(assuming(conclusion, assumptions))
+    expect unmet_in_little_memory(lemma, sequent(request), [large])?.size == count
+  }
 }

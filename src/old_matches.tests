@@ -1,7 +1,7 @@
 // Plays the old builds' part on a State, with what each of them recorded of the swaps.
 import random { Rng }
-import ./libraries
-import ./statement { Kind, Statement }
+import ./fixtures
+import ./statement { Kind }
 import ./term { Swaps }
 
 const lemma_texts: List<Text> = [
@@ -32,7 +32,7 @@ fn OldBoard.new_id(edit self) -> Text {
 }
 
 fn OldBoard.post(edit self, kind: Kind, texts: [Text]) {
-  statement = Statement { ..libraries.lemma(texts[@rng.below(texts.size)]), kind }
+  statement = fixtures.statement(kind, texts[@rng.below(texts.size)])
   @state.statements.insert(@new_id(), statement)
 }
 

@@ -1,13 +1,9 @@
 import random { Rng }
+import ./fixtures { assuming, sequent, text_of }
 import ./large_samples
 import ./matches
 import ./model { Sample }
-import ./parser
 import ./printer
-
-fn sequent(conclusion: Str, assumptions: List<Text> = []) -> Sequent {
-  parser.parse(conclusion, assumptions).sequent
-}
 
 const usual_swaps = Set.of<Text>(["+", "*", "="])
 
@@ -34,16 +30,16 @@ test "declared swaps are made at any depth, even inside a variable's value" {
 }
 
 test "the swaps that meet the most assumptions are chosen" {
-  lemma = sequent("p(?a + ?b)", ["0 < ?a", "q(?b)"])
+  lemma = sequent("p(?a + ?b) if 0 < ?a; q(?b)")
   expect found(lemma, sequent("p(1 + 2)")) == "1, 2; 2"
-  expect found(lemma, sequent("p(1 + 2)", ["0 < 2"])) == "2, 1; 1"
-  expect found(lemma, sequent("p(1 + 2)", ["0 < 1", "0 < 2", "q(1)"])) == "2, 1; 0"
+  expect found(lemma, sequent("p(1 + 2) if 0 < 2")) == "2, 1; 1"
+  expect found(lemma, sequent("p(1 + 2) if 0 < 1; 0 < 2; q(1)")) == "2, 1; 0"
 }
 
 test "a variable that's only in assumptions is taken from the request's, or left open" {
-  transitivity = sequent("?a < ?c", ["?a < ?b", "?b < ?c"])
-  expect found(transitivity, sequent("1 < 4", ["1 < 2", "1 < 3", "3 < 4"])) == "1, 4, 3; 0"
-  expect found(transitivity, sequent("1 < 4", ["1 < 2", "3 < 4"])) == "1, 4, 2; 1"
+  transitivity = sequent("?a < ?c if ?a < ?b; ?b < ?c")
+  expect found(transitivity, sequent("1 < 4 if 1 < 2; 1 < 3; 3 < 4")) == "1, 4, 3; 0"
+  expect found(transitivity, sequent("1 < 4 if 1 < 2; 3 < 4")) == "1, 4, 2; 1"
   expect found(transitivity, sequent("?x < ?y")) == "?v0, ?v1, ?v4; 2"
 }
 
@@ -54,7 +50,7 @@ fn sum_of(count: Size, term: fn(Int) -> Text) -> Text {
 test "forty independent swaps don't make the search give up" {
   (general, special) = (sum_of(40, i => "?a{i} * ?b{i}"), sum_of(40, i => "x{i} * y{i}"))
   expect found(sequent("{general} = 0"), sequent("{special} = 1")) is none
-  expect found(sequent("{general} = 0", ["q(?a0)"]), sequent("{special} = 0"))?.ends_with("; 1")
+  expect found(sequent("{general} = 0 if q(?a0)"), sequent("{special} = 0"))?.ends_with("; 1")
     == true
 
   chosen = sequent("{general} = {sum_of(40, i => "?a{i}")}")
@@ -68,7 +64,7 @@ test "a search that runs out of steps says so" {
 }
 
 fn parsed(sample: Sample, names: [Text] = model.usual_names) -> Sequent {
-  sequent(sample.conclusion.written(names), sample.assumptions.map(it => it.written(names)))
+  sequent(text_of(sample, names))
 }
 
 fn fewest_found(symbols: [Text], lemma: Sample, request: Sample) -> Int? {
@@ -163,8 +159,8 @@ test "a chain of up to twenty links is answered, in any order and under any name
   (a, b) = if rng.below(2) == 0 { (0, length) } else { (rng.below(length), rng.below(length)) }
   (xs, ys) = (any_points(edit rng, ["?xA"]), any_points(edit rng, ["?xA", "?yA", "A"]))
 
-  lemma = sequent(between(general, xs[a], xs[b]), any_chain(edit rng, forms, xs))
-  request = sequent(between(special, ys[a], ys[b]), any_chain(edit rng, forms, ys))
+  lemma = sequent(assuming(between(general, xs[a], xs[b]), any_chain(edit rng, forms, xs)))
+  request = sequent(assuming(between(special, ys[a], ys[b]), any_chain(edit rng, forms, ys)))
   outcome = best_substitution(usual_swaps, lemma, request)
   answer = outcome.substitution else panic("it was missed")
   expect not outcome.gave_up

@@ -2,20 +2,11 @@
 // would notice if a rule were weakened or removed.
 import server/members { Member }
 import ./finding { Notice }
+import ./fixtures
 import ./pair { SavedMatch }
-import ./parser
 
-fn statement_by(author: Member) -> Statement {
-  Statement {
-    author_id: author.id,
-    author_name: author.name,
-    kind: :wanted,
-    title: "a",
-    note: "",
-    sequent: parser.parse("p", []).sequent,
-    variable_names: [],
-    posted_at: Moment.epoch(),
-  }
+fn statement_by(author: Member, kind: Kind = :wanted) -> Statement {
+  Statement { ..fixtures.statement(kind, "p", author.id), author_name: author.name }
 }
 
 // These save the background work that has to follow, so that a test breaks only the rule it's
@@ -124,7 +115,7 @@ test "a member posts only in their own name" {
 
 test "a statement is never edited" {
   club = Club()
-  edited = Statement { ..statement_by(club.ann), kind: :proved }
+  edited = statement_by(club.ann, :proved)
   expect not club.allows(club.ann, state => state.post("0", edited))
 }
 
@@ -165,7 +156,7 @@ test "a new statement or a changed swap is saved with its search" {
 fn Club.may_save(self, request_id: Str, requester: Member, lemma_id: Str, prover: Member) -> Bool {
   saved = SavedMatch { substitution: [], unmet_count: 0, id: "m", found_at: Moment.epoch() }
   @allows(@bo, state => {
-    state.post("1", Statement { ..statement_by(@bo), kind: :proved })
+    state.post("1", statement_by(@bo, :proved))
     state.pairs.insert(
       PairKey { request_id, lemma_id },
       Pair {
@@ -213,7 +204,7 @@ test "a match that ends leaves a notice" {
   saved = SavedMatch { substitution: [], unmet_count: 0, id: "m", found_at: Moment.epoch() }
   allowed = club.allows_after(
     state => {
-      state.post("1", Statement { ..statement_by(club.bo), kind: :proved })
+      state.post("1", statement_by(club.bo, :proved))
       state.pairs.put(key, Pair { ..undecided, saved })
     },
     club.bo,
@@ -253,7 +244,7 @@ const answer_key = PairKey { request_id: "0", lemma_id: "1" }
 
 // Bo posts the lemma "1", which answers Ann's request.
 fn State.answer(edit self, club: Club) {
-  @post("1", Statement { ..statement_by(club.bo), kind: :proved })
+  @post("1", statement_by(club.bo, :proved))
   saved = SavedMatch { substitution: [], unmet_count: 0, id: "m", found_at: Moment.epoch() }
   (request_author_id, lemma_author_id) = (club.ann.id, club.bo.id)
   @pairs.put(answer_key, Pair { request_author_id, lemma_author_id, saved, is_undecided: false })

@@ -8,7 +8,7 @@ import server/scenarios { kill, run_command, start, wait }
 import server/store
 import server/verbs { Verbs }
 import ./clients { column_of, declare, ids_in, log_in, maintainer_settings, mute, try_logging_in }
-import ./libraries
+import ./fixtures
 import ./main as server
 import ./matches { Substitution }
 import ./pair { PairKey }
@@ -45,11 +45,11 @@ fn save_old_board() {
   with saved_state.Store = old_database.open() {
     old_database.change(rules.no_caller(), (state, tx) => {
       for text in ["?a / ?a = 1 if ?a != 0", "pi != 0"] {
-        state.statements.insert(tx.new_id(), libraries.lemma(text))
+        state.statements.insert(tx.new_id(), fixtures.lemma(text))
       }
 
       for text in ["pi / pi = 1", "e / e = 1"] {
-        state.statements.insert(tx.new_id(), Statement { ..libraries.lemma(text), kind: :wanted })
+        state.statements.insert(tx.new_id(), fixtures.request(text))
       }
     })
 
@@ -60,7 +60,7 @@ fn save_old_board() {
 // Saves the request, and its match with the lemma, which leaves one assumption.
 fn OldState.want(edit self, edit tx: Tx, lemma_id: Str, text: Str) {
   lemma = @statements.get(lemma_id) else panic("the lemma is posted first")
-  request = Statement { ..libraries.lemma(text), kind: :wanted, author_id: lemma.author_id }
+  request = fixtures.request(text, lemma.author_id)
   key = PairKey { request_id: tx.new_id(), lemma_id }
   substitution = search.best_substitution(Set(), lemma.sequent, request.sequent).substitution
     else panic("they match")
@@ -80,8 +80,7 @@ fn save_old_matches() {
     old_database.change(rules.no_caller(), (state, tx) => {
       emmy = tx.members.any_by_name("emmy") else panic("she has just been added")
       lemma_id = tx.new_id()
-      lemma = libraries.lemma("p(?a + ?b) if q(?a)")
-      state.statements.insert(lemma_id, Statement { ..lemma, author_id: emmy.id })
+      state.statements.insert(lemma_id, fixtures.lemma("p(?a + ?b) if q(?a)", emmy.id))
       for text in ["p(1 + 2) if q(2)", "p(3 + 4) if q(5)", "p(5 + 6)"] {
         state.want(edit tx, lemma_id, text)
       }
@@ -101,8 +100,7 @@ fn save_unrecorded_reopening() {
     old_database.change(rules.no_caller(), (state, tx) => {
       emmy = tx.members.any_by_name("emmy") else panic("she has just been added")
       lemma_id = tx.new_id()
-      lemma = libraries.lemma("?a = ?b if ?a <= ?b; ?b <= ?a")
-      state.statements.insert(lemma_id, Statement { ..lemma, author_id: emmy.id })
+      state.statements.insert(lemma_id, fixtures.lemma("?a = ?b if ?a <= ?b; ?b <= ?a", emmy.id))
       state.want(edit tx, lemma_id, "?x + 1 = ?y if ?x + 1 <= ?y; ?y <= 1 + ?x")
     })
 

@@ -1,11 +1,11 @@
 import random { Rng }
 import ./derivation { Step }
 import ./finding { Finding, Notice }
-import ./libraries
+import ./fixtures
 import ./matches { Substitution }
 import ./mute { Mute }
 import ./pair { Pair, SavedMatch }
-import ./statement { Kind, Statement }
+import ./statement { Kind }
 import ./term { Term }
 
 // A scene would need more members than it's quick to sign up.
@@ -37,7 +37,7 @@ fn size_of(substitution: Substitution) -> Int { substitution.sum(value => value.
 
 fn Heavy.post(edit self, author_id: Str, kind: Kind) -> Text {
   id = @state.statements.size().zero_pad(3)
-  @state.statements.insert(id, Statement { ..libraries.lemma("p"), author_id, kind })
+  @state.statements.insert(id, fixtures.statement(kind, "p", author_id))
   id
 }
 
