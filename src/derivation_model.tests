@@ -1,4 +1,4 @@
-// A slow, plain version of derivations, written from the ticket, and small libraries to try it on.
+// A slow, plain version of derivations, written from README.md, and small libraries to try it on.
 // It shares no code with the search or the check.
 import random { Rng }
 import ./model { Formula, Sample, Values, line_up, usual_names }

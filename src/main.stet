@@ -21,7 +21,7 @@
 //    whatever may change one, and the claims on `deriver.settle` say that its notice has a new id.
 //    history.tests checks that the news reaches every request that it concerns.
 // 11. Mutes are private. `State.rules` lets only their member change them, and the claims on
-//    `views.match_notice` say that nobody else's matter. muting.tests checks who sees them.
+//    `views.match_notice` say that nobody else's matter. mutes.tests checks who sees them.
 // 12. A mute hides no answer or reopening. `views.match_notice` shows a match that is or was an
 //    answer, `matcher.compare` remembers that it was, and old_matches.stet does so for old data.
 // 13. A member can always be removed. One row hides all of their statements, and withdrawal.stet

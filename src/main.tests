@@ -5,7 +5,7 @@ import server/request_search
 import server/scenarios {
   Reply, TestClient, anonymous, as_user, kill, power_loss, set_disk_fault, start, stored_rows, wait,
 }
-import ./clients {
+import ./scenes/support/clients {
   change_password, column_of, declare, draft, hard_formula, ids_in, invite, join, log_in,
   notices_of, offer, remove, sign_up, try_logging_in, want, with_server,
 }
@@ -646,7 +646,7 @@ test "no route lets one member act as another" with scenarios {
     :shared("GET /statements/:id/*"),
     :shared_input("POST /join", "code"),  // A code works for whoever holds it.
 
-    // Anyone's lemma may be muted, and is then listed. muting.tests checks whose list it's on.
+    // Anyone's lemma may be muted, and is then listed. mutes.tests checks whose list it's on.
     :shared_input("PUT /mutes/:lemma_id", "lemma_id"),
     :shared_input("DELETE /mutes/:lemma_id", "lemma_id"),
     :shared_reply("GET /mutes"),

@@ -3,11 +3,13 @@
 import json { Json }
 import random { Rng }
 import server/scenarios { TestClient, kill, power_loss, set_disk_fault, start, wait }
-import ./clients { declare, draft, ids_in, log_in, mute, remove, sign_up, unmute, with_server }
-import ./derivation_model { Library }
-import ./large_samples { Theme }
-import ./model { Formula, Sample }
-import ./reading { Named }
+import ./support/clients {
+  declare, draft, ids_in, log_in, mute, remove, sign_up, unmute, with_server,
+}
+import ../derivation_model { Library }
+import ../large_samples { Theme }
+import ../model { Formula, Sample }
+import ../reading { Named }
 
 // The parts of the replies that a member reads.
 data Shown is Json {

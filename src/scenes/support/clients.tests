@@ -1,7 +1,7 @@
 // Starts the real server on a simulated network, disk and clock, and does what its members do.
 import json
 import server/scenarios { Reply, TestClient, anonymous, as_user, wait }
-import ./main
+import ../../main
 
 pub const maintainer_settings: List<Text> = [
   "MAINTAINER_NAME=emmy",

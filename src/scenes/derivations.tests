@@ -3,7 +3,7 @@ import tasks
 import server/scenarios {
   Reply, TestClient, becomes_true, kill, power_loss, set_disk_fault, start, stored_rows, wait,
 }
-import ./clients {
+import ./support/clients {
   column_of, declare, draft, hard_formula, ids_in, log_in, notices_of, offer, remove, sign_up, want,
   with_server,
 }

@@ -2,7 +2,7 @@
 import server/scenarios {
   Reply, TestClient, checkpoint, power_loss, set_disk_fault, start, stored_rows, wait,
 }
-import ./clients {
+import ./support/clients {
   column_of, declare, ids_in, log_in, mute, notices_of, offer, remove, sign_up, unmute, want,
   with_server,
 }

@@ -2,7 +2,7 @@
 import random { Rng }
 import tasks
 import server/scenarios { Reply, TestClient, anonymous, as_user, kill, power_loss, start, wait }
-import ./clients {
+import ./support/clients {
   change_password, declare, ids_in, log_in, mute, offer, sign_up, try_logging_in, want, with_server,
 }
 
@@ -69,7 +69,7 @@ const bad_passwords: List<Text> = ["x", "", "password"]
 // `tokens` are those that were given out since the password last changed.
 data Account { password: Text, is_maintainer: Bool, tokens: List<TestClient> = [] }
 
-// Who should be let in, by the ticket's words. `ended` has every other token.
+// Who should be let in, by rule 14 in NOTES.md. `ended` has every other token.
 type Keys { rng: Rng, accounts: Map<Text, Account>, ended: List<TestClient> = [] }
 
 fn Keys.any_of(edit self, choices: [Text]) -> Text { choices[@rng.below(choices.size)] }

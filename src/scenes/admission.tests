@@ -4,7 +4,7 @@ import tasks
 import server/scenarios {
   TestClient, anonymous, as_user, power_loss, start, wait, count_files_containing,
 }
-import ./clients {
+import ./support/clients {
   draft, invite, join, log_in, offer, remove, sign_up, try_logging_in, with_server,
 }
 

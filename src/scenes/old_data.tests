@@ -7,14 +7,16 @@ import server/saved_state { Tx }
 import server/scenarios { kill, run_command, start, wait }
 import server/store
 import server/verbs { Verbs }
-import ./clients { column_of, declare, ids_in, log_in, maintainer_settings, mute, try_logging_in }
-import ./fixtures
-import ./main as server
-import ./matches { Substitution }
-import ./pair { PairKey }
-import ./search
-import ./statement { Statement }
-import ./term { Swaps }
+import ./support/clients {
+  column_of, declare, ids_in, log_in, maintainer_settings, mute, try_logging_in,
+}
+import ../fixtures
+import ../main as server
+import ../matches { Substitution }
+import ../pair { PairKey }
+import ../search
+import ../statement { Statement }
+import ../term { Swaps }
 
 data OldMatch { substitution: Substitution, unmet_count: Size, id: Text, found_at: Moment }
 

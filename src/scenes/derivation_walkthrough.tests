@@ -1,6 +1,7 @@
-// The cases that derivations were asked for with. They run in order, on one server.
+// One long scene, in which Ann's requests gain and lose derivations. Each part builds on the board
+// that those before it left. derivations.tests has scenes that stand alone.
 import server/scenarios { Reply, TestClient, kill, start, wait }
-import ./clients {
+import ./support/clients {
   Inbox, column_of, declare, ids_in, log_in, offer, remove, sign_up, want, with_server,
 }
 
@@ -177,7 +178,7 @@ fn Scene.twenty_steps_are_the_most(edit self) {
   _ = @inbox.expect_kinds([])
 }
 
-test "derivations come and go as the cases say" with scenarios {
+test "derivations come and go as the lemmas and the swaps do" with scenarios {
   set_time_limit(2m)
   with_server(() => {
     (emmy, ann, bob, eve) = (log_in("emmy"), sign_up("ann"), sign_up("bob"), sign_up("eve"))

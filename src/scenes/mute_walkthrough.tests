@@ -1,6 +1,7 @@
-// The eight cases that mutes were asked for with. They run in order on one server.
+// One long scene, in which Ann mutes a lemma that fits every equation, and later unmutes it. Each
+// part builds on the board that those before it left. mutes.tests has scenes that stand alone.
 import server/scenarios { Reply, TestClient, anonymous, kill, start, wait }
-import ./clients {
+import ./support/clients {
   Inbox, column_of, declare, ids_in, log_in, mute, offer, remove, sign_up, unmute, want,
   with_server,
 }
@@ -103,7 +104,8 @@ fn Scene.endings_are_heard(self) {
   expect listed(@ann, "kind", after: @inbox.last_seen) == List.filled<Text>(305, "match_ended")
 }
 
-test "the eight cases of muting a lemma that fits everything" with scenarios {
+test "a member mutes a lemma that fits everything, and still hears all that she needs to"
+    with scenarios {
   set_time_limit(2m)
   with_server(() => {
     (ann, bob, eve) = (sign_up("ann"), sign_up("bob"), sign_up("eve"))
