@@ -1,96 +1,11 @@
 // These tests run the real server on a simulated network, disk and clock.
 import tasks
-import server/access_test { Customer }
-import server/request_search
 import server/scenarios {
-  Reply, TestClient, anonymous, as_user, kill, power_loss, set_disk_fault, start, stored_rows, wait,
+  Reply, TestClient, kill, power_loss, set_disk_fault, start, stored_rows, wait,
 }
 import ./scenes/support/clients {
-  change_password, column_of, declare, draft, hard_formula, ids_in, invite, join, log_in,
-  notices_of, offer, remove, sign_up, try_logging_in, want, with_server,
-}
-
-test "a statement is saved once for each idempotency key, and colleagues can read it"
-    with scenarios {
-  with_server(() => {
-    (ann, bo) = (sign_up("ann").with_header("idempotency-key", "k"), sign_up("bo"))
-    id = want(ann, "(?n/?n)=1", ["?n≠0"])
-    expect want(ann, "(?n/?n)=1", ["?n≠0"]) == id
-
-    shown = bo.get("/statements/{id}")
-    expect shown.text_at("author") == "ann" and shown.text_at("formula") == "?n / ?n = 1"
-    expect shown.json_at("assumptions") == `["?n != 0"]`
-    expect anonymous().get("/statements/{id}").status() == 401
-  })
-}
-
-test "the deepest formula survives a crash" with scenarios {
-  with_server(() => {
-    ann = sign_up("ann")
-    deepest = "?a" + " + 1".repeat(63)
-    id = want(ann, deepest, [deepest])
-    kill()
-    start([])
-    expect ann.get("/statements/{id}").text_at("assumptions.0") == deepest
-  })
-}
-
-test "a bad formula is refused, and the reply says where" with scenarios {
-  with_server(() => {
-    ann = sign_up("ann")
-    refusal = ann.post("/statements", draft("wanted", "p", ["q", "(1 + 2"]))
-    expect refusal.status() == 400 and refusal.text_at("field") == "assumptions[1]"
-    expect refusal.contains("at character 7: expected a closing parenthesis")
-    expect ann.post("/statements", draft("wanted", "p", List.filled(21, "q"))).status() == 400
-    expect ids_in(ann.get("/statements")).is_empty()
-  })
-}
-
-test "a variable with a dot or a superscript is refused, and so answers no false request"
-    with scenarios {
-  with_server(() => {
-    bob = sign_up("bob")
-    for (lemma, field, column) in [
-      (draft("proved", "?s ∩ ?sᶜ = empty"), "formula", 8),
-      (draft("proved", "0 <= ?l.length"), "formula", 8),
-      (draft("proved", "?p.1 = ?p.1"), "formula", 3),
-      (draft("proved", "p(?A)", ["det(?Aᵀ) = 1"]), "assumptions[0]", 7),
-    ] {
-      refusal = bob.post("/statements", lemma)
-      expect refusal.status() == 400 and refusal.text_at("error") == "bad_formula"
-      expect refusal.text_at("field") == field and refusal.contains("at character {column}:")
-      expect refusal.contains("write a function instead")
-    }
-
-    allowed = "q(?xᵢ, ?x₁, ?x', Nat.zero, ℝˣ, 1.5)"
-    expect bob.post("/statements", draft("proved", allowed)).text_at("formula") == allowed
-  })
-}
-
-test "the board is listed newest first, by kind or by author, in pages" with scenarios {
-  with_server(() => {
-    (ann, bo) = (sign_up("ann"), sign_up("bo"))
-    (p, q, r) = (want(ann, "p"), offer(ann, "q"), want(bo, "r"))
-    expect ids_in(ann.get("/statements?kind=wanted")) == [r, p]
-    expect ids_in(ann.get("/statements?mine=true")) == [q, p]
-    expect ids_in(ann.get("/statements?mine=true&kind=proved")) == [q]
-
-    first = ann.get("/statements?limit=2")
-    expect ids_in(first) == [r, q]
-    expect ids_in(ann.get("/statements?from={first.text_at("next")}")) == [p]
-  })
-}
-
-test "only its author or a maintainer can withdraw a statement, and only once" with scenarios {
-  with_server(() => {
-    (ann, bo) = (sign_up("ann"), sign_up("bo"))
-    path = "/statements/{want(ann, "p")}"
-    expect bo.delete(path).status() == 403
-    statuses = simulate(only: [], () => tasks.map_index(2, _ => ann.delete(path).status()))
-    expect statuses.sorted() == [204, 404]
-    expect bo.get(path).status() == 404
-    expect log_in("emmy").delete("/statements/{offer(bo, "?anything")}").status() == 204
-  })
+  column_of, declare, draft, ending_in, hard_formula, ids_in, log_in, matches_of, notices_of, offer,
+  remove, sign_up, status_of, want, with_server,
 }
 
 test "only a maintainer declares swaps, and each list replaces the last" with scenarios {
@@ -105,12 +20,6 @@ test "only a maintainer declares swaps, and each list replaces the last" with sc
 
     expect ann.get("/swaps").json_at("operators") == `["+","gcd"]`
   })
-}
-
-// Lets the background work finish first.
-fn matches_of(member: TestClient, id: Str) -> Reply {
-  wait(5s)
-  member.get("/statements/{id}/matches?limit=200")
 }
 
 test "a lemma is matched with a request, whichever is posted first" with scenarios {
@@ -205,13 +114,6 @@ test "`after` takes an id or nothing, and no other text" with scenarios {
   })
 }
 
-fn status_of(member: TestClient, id: Str) -> Text {
-  wait(5s)
-  shown = member.get("/statements/{id}")
-  expect shown.json_at("is_searching") == "false"
-  shown.text_at("status")
-}
-
 test "a request stays open until it supplies every assumption of some lemma" with scenarios {
   with_server(() => {
     (ann, bo) = (sign_up("ann"), sign_up("bo"))
@@ -228,39 +130,6 @@ test "a request stays open until it supplies every assumption of some lemma" wit
     expect bo.delete("/statements/{stronger}").status() == 204
     expect ann.get("/statements/{partly}").text_at("status") == "open"
     expect not ann.get("/notices").contains(stronger)
-  })
-}
-
-test "a letter that's typed in two ways is one variable, and so answers no false request"
-    with scenarios {
-  with_server(() => {
-    (ann, eve) = (sign_up("ann"), sign_up("eve"))
-    posted = eve.post("/statements", draft("proved", "?\u{b5} <= ?\u{3bc}"))
-    expect posted.text_at("formula") == "?\u{3bc} <= ?\u{3bc}"
-    _ = offer(eve, "?\u{2126} = ?\u{3a9}")
-    for id in [want(ann, "1 <= 0"), want(ann, "1 = 0")] {
-      expect status_of(ann, id) == "open" and ids_in(matches_of(ann, id)).is_empty()
-    }
-
-    request = want(ann, "2 <= 2")
-    expect status_of(ann, request) == "answered"
-    expect matches_of(ann, request).json_at("items.0.substitution") == "\{\"?\u{3bc}\":\"2\"}"
-  })
-}
-
-test "a sign is its letter in assumptions too, but not in a constant, and look-alikes differ"
-    with scenarios {
-  with_server(() => {
-    (ann, eve) = (sign_up("ann"), sign_up("eve"))
-    _ = offer(eve, "k(?\u{212a})", ["j(?K)"])
-    request = want(ann, "k(1)", ["j(2)"])
-    expect status_of(ann, request) == "open"
-    expect matches_of(ann, request).json_at("items.0.remaining_assumptions") == `["j(1)"]`
-
-    _ = (offer(eve, "two(?\u{3c6}, ?\u{3d5})"), offer(eve, "m(\u{b5})"))
-    expect status_of(ann, want(ann, "two(1, 2)")) == "answered"
-    expect status_of(ann, want(ann, "m(\u{b5})")) == "answered"
-    expect ids_in(matches_of(ann, want(ann, "m(\u{3bc})"))).is_empty()
   })
 }
 
@@ -321,14 +190,6 @@ test "authors hear again when a swap changes which assumption remains" with scen
     expect ids_in(news).size == 1 and ids_in(notices_of(emmy)) == ids_in(news)
     expect news.json_at("items.0.remaining_assumptions") == `["0 < x + 1"]`
   })
-}
-
-// Expects a poll to say just that a match of this open request has ended, and returns its id.
-fn ending_in(poll: Reply, request: Str) -> Text {
-  expect column_of(poll, "kind") == ["match_ended"]
-  expect poll.text_at("items.0.request.id") == request
-  expect poll.text_at("items.0.request.status") == "open"
-  poll.text_at("items.0.id")
 }
 
 test "a member who polls hears each time that a lemma is withdrawn, even after a crash"
@@ -420,73 +281,6 @@ test "a page that's cut short by large matches skips neither them nor the ending
     expect ids_in(ann.get("/notices?from=null")) == ids_in(first)
     expect ids_in(ann.get("/notices?from={first.text_at("next")}&after={ids_in(rest)[0]}"))
       == [ids_in(rest)[1]]
-  })
-}
-
-test "a removed member's account and statements go at once, and the name may be invited again"
-    with scenarios {
-  with_server(() => {
-    (emmy, ann) = (log_in("emmy"), sign_up("ann"))
-    code = invite(emmy, "eve").text_at("code")
-    eve = as_user("eve").with_login(join("eve", code))
-    request = want(ann, "r(5)")
-    posted = [offer(eve, "r(?a)"), offer(eve, "r(5)"), want(eve, "r(6)")]
-    [_, last_match] = ids_in(notices_of(ann)) else panic("not two")
-
-    expect remove(emmy, "eve").status() == 204
-    for id in posted { expect ann.get("/statements/{id}").status() == 404 }
-    expect eve.get("/notices").status() == 401 and try_logging_in("eve").status() == 401
-    expect join("eve", code).status() == 403
-    _ = ending_in(notices_of(ann, after: last_match), request)
-
-    expect remove(emmy, "eve").status() == 404 and remove(emmy, "emmy").status() == 403
-    expect remove(ann, "emmy").status() == 403
-    new_eve = sign_up("eve")
-    expect ids_in(new_eve.get("/statements?mine=true")).is_empty()
-    expect ids_in(notices_of(new_eve)).is_empty() and eve.get("/notices").status() == 401
-  })
-}
-
-test "a removed member's statements are gone before their rows are, and a crash brings none back"
-    with scenarios {
-  set_time_limit(2m)
-  with_server(() => {
-    (emmy, ann, eve) = (log_in("emmy"), sign_up("ann"), sign_up("eve"))
-    _ = declare(emmy, ["+"])
-    for n in 0..150 { _ = want(eve, "filler({n})") }
-    gone = [
-      offer(eve, "p(?n)"),
-      want(eve, "q(1)"),
-      offer(eve, hard_formula(i => "?a{i} + ?b{i}", "?x + ?y, ?y + ?z, ?z + ?x")),
-    ]
-    (request, lemma) = (want(ann, "p(1)"), offer(ann, "q(?n)"))
-    hard = want(ann, hard_formula(_ => "0 + 1", "0 + 1, 0 + 1, 0 + 1"))
-    expect ids_in(notices_of(ann)).size == 2
-    expect ids_in(ann.get("/statements/{hard}/undecided")) == [gone[2]]
-
-    set_disk_fault(:slow(100ms))
-    expect remove(emmy, "eve").status() == 204
-    power_loss()
-    start([])
-    later = want(ann, "p(2)")
-    expect ids_in(ann.get("/statements")) == [later, hard, lemma, request]
-    expect ids_in(ann.get("/statements?status=answered")).is_empty()
-    expect ids_in(ann.get("/statements/{hard}/undecided")).is_empty()
-    expect ids_in(ann.get("/statements/{lemma}/matches")).is_empty()
-    expect ids_in(ann.get("/notices")).is_empty()
-    for id in gone {
-      for list in ["", "/matches", "/undecided"] {
-        expect ann.get("/statements/{id}{list}").status() == 404
-      }
-    }
-
-    expect emmy.delete("/statements/{gone[0]}").status() == 404
-
-    // Neither a request that came too late to be matched nor an undecided one has lost a match.
-    set_disk_fault(:ok)
-    _ = ending_in(notices_of(ann), request)
-    expect stored_rows("statements").size == 4
-    for table in ["pairs", "removals", "cleanups"] { expect stored_rows(table).is_empty() }
   })
 }
 
@@ -617,42 +411,4 @@ test "whatever fails while members post at once, each match is announced once" w
     wait(2m)  // A background step that failed is retried within a minute.
     for author in authors { expect ids_in(notices_of(author)).size == 4 }
   })
-}
-
-fn set_up_customer(name: Str) -> Customer {
-  changed = change_password(sign_up(name), "{name} password", "{name} password")
-  (owner, spare) = (as_user(name).with_login(changed), log_in(name))
-  _ = owner.post("/statements", draft("wanted", "{name}(1)", title: "{name} wants"))
-  _ = owner.post("/statements", draft("proved", "{name}(?n)", title: "{name} proves"))
-  _ = owner.post("/statements", draft("wanted", "{name}(0, 0)", title: "{name} derives"))
-  _ = owner.post(
-    "/statements",
-    draft("proved", "{name}(?n, 0)", ["{name}(2)"], title: "{name} links"),
-  )
-  emmy = log_in("emmy")
-  _ = declare(emmy, ["+"])
-  Customer {
-    people: [owner],
-    staff: [emmy],
-    staff_only: ["PUT /swaps", "POST /invitations", "DELETE /members/*"],
-    leavers: [(spare, spare.new_request("POST", "/logout", ""))],
-  }
-}
-
-test "no route lets one member act as another" with scenarios {
-  set_time_limit(5m)
-  access_test.run(with_server, set_up_customer, [
-    :shared_reply("GET /statements"),
-    :shared("GET /statements/:id/*"),
-    :shared_input("POST /join", "code"),  // A code works for whoever holds it.
-
-    // Anyone's lemma may be muted, and is then listed. mutes.tests checks whose list it's on.
-    :shared_input("PUT /mutes/:lemma_id", "lemma_id"),
-    :shared_input("DELETE /mutes/:lemma_id", "lemma_id"),
-    :shared_reply("GET /mutes"),
-  ])
-}
-
-test "no sequence of requests breaks a rule" (seed: request_search.Seed) with scenarios {
-  request_search.run(with_server, seed, set_up_customer)
 }

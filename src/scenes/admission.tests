@@ -1,12 +1,10 @@
-// Tests who gets onto the board, on the real server.
+// Who gets onto the board, by invitation. removal.tests has what goes when a member is removed.
 import random { Rng }
 import tasks
 import server/scenarios {
-  TestClient, anonymous, as_user, power_loss, start, wait, count_files_containing,
+  TestClient, anonymous, as_user, count_files_containing, power_loss, start,
 }
-import ./support/clients {
-  draft, invite, join, log_in, offer, remove, sign_up, try_logging_in, with_server,
-}
+import ./support/clients { invite, join, log_in, remove, try_logging_in, with_server }
 
 test "a stranger can't join, and a member joins with the latest code for their name"
     with scenarios {
@@ -99,42 +97,6 @@ test "a code that's cancelled while it's being used either makes the account or 
 
     expect statuses == [200, 409] or statuses == [403, 201]
     expect (try_logging_in("ann").status() == 200) == (statuses[0] == 200)
-  })
-}
-
-test "no code from before a removal lets the member back in, under any spelling" with scenarios {
-  names: List<Text> = each(
-    ["zoé", "ZOÉ"],
-    ["zoe\u{301}", "zoé"],
-    ["al@example.org", "AL@example.org"],
-    ["50% a?#", "50% A?#"],
-  )
-  with_server(() => {
-    emmy = log_in("emmy")
-    codes = names.map(name => invite(emmy, name).text_at("code"))
-    expect join(names[1], codes[1]).text_at("name") == names[1]
-    expect remove(emmy, names[0]).status() == 204
-    for name in names {
-      for code in codes { expect join(name, code).status() == 403 }
-    }
-  })
-}
-
-test "whatever fails, a member who posts while being removed is left with all or nothing"
-    with scenarios {
-  set_time_limit(2m)
-  with_server(() => {
-    (emmy, eve) = (log_in("emmy"), sign_up("eve"))
-    earlier = offer(eve, "p")
-    replies = simulate(() => tasks.map_index(3, n => {
-      if n == 1 { remove(emmy, "eve") } else { eve.post("/statements", draft("proved", "p")) }
-    }))
-
-    wait(2m)
-    is_member = eve.get("/notices").status() == 200
-    expect not (is_member and replies[1].end is :status(204))
-    expect (emmy.get("/statements/{earlier}").status() == 200) == is_member
-    expect is_member or emmy.get("/statements").json_at("items") == "[]"
   })
 }
 

@@ -77,10 +77,30 @@ pub fn mute(member: TestClient, id: Str) -> Reply { member.put("/mutes/{id}", ""
 
 pub fn unmute(member: TestClient, id: Str) -> Reply { member.delete("/mutes/{id}") }
 
-// Lets the background work finish first.
+// These three let the background work finish first.
 pub fn notices_of(member: TestClient, after: Str = "", limit: Int = 200) -> Reply {
   wait(5s)
   member.get("/notices?limit={limit}&after={after}")
+}
+
+pub fn matches_of(member: TestClient, id: Str) -> Reply {
+  wait(5s)
+  member.get("/statements/{id}/matches?limit=200")
+}
+
+pub fn status_of(member: TestClient, id: Str) -> Text {
+  wait(5s)
+  shown = member.get("/statements/{id}")
+  expect shown.json_at("is_searching") == "false"
+  shown.text_at("status")
+}
+
+// Expects a poll to say just that a match of this open request has ended, and returns its id.
+pub fn ending_in(poll: Reply, request: Str) -> Text {
+  expect column_of(poll, "kind") == ["match_ended"]
+  expect poll.text_at("items.0.request.id") == request
+  expect poll.text_at("items.0.request.status") == "open"
+  poll.text_at("items.0.id")
 }
 
 // A member's notices, read by polling. `last_seen` is the id that the next poll passes as `after`.
