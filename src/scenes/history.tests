@@ -445,16 +445,44 @@ fn Poller.expect_to_know_derivation(self, board: Board, request_id: Str) {
   expect @heard.any(item => item.match_request() == request_id and item.id() > (believed else ""))
 }
 
+// A poller for each of the board's authors.
+type Pollers { members: List<Poller> }
+
+fn Pollers.new(board: Board) -> Pollers {
+  Pollers { members: List.filled_by(board.authors.size, author => Poller { author }) }
+}
+
+fn Pollers.poll_all(edit self, board: Board) {
+  for edit poller in @members { poller.poll(board, limit: 200) }
+}
+
+// Each member polls one time in `one_in`, with pages of 1 to 4 notices unless there's a `limit`.
+fn Pollers.poll_some(edit self, edit board: Board, one_in: Int = 2, limit: Int? = none) {
+  for edit poller in @members {
+    page_size = limit else (1 + board.rng.below(4))
+    if board.rng.below(one_in) == 0 { poller.poll(board, page_size) }
+  }
+}
+
 // Lets the background work finish, and expects that everyone has then heard of every match, and
 // of the end of each that they relied on.
-fn Board.settle(self, edit pollers: List<Poller>) {
+fn Pollers.expect_to_catch_up(edit self, board: Board) {
+  finish_background_work()
+  board.expect_the_model()
+  @poll_all(board)
+  for poller in @members { poller.expect_up_to_date(board) }
+}
+
+// Asks less of them, since a mute may leave out any match but an answer.
+fn Pollers.expect_to_learn_answers(edit self, board: Board) {
+  finish_background_work()
+  @poll_all(board)
+  for poller in @members { poller.expect_to_know_answers(board) }
+}
+
+fn finish_background_work() {
   set_disk_fault(:ok)
   wait(10s)
-  @expect_the_model()
-  for edit poller in pollers {
-    poller.poll(self, limit: 200)
-    poller.expect_up_to_date(self)
-  }
 }
 
 fn crash(edit rng: Rng) {
@@ -468,8 +496,7 @@ test "members who poll all along hear of every match, through crashes and change
 ) with scenarios {
   set_time_limit(2m)
   with_server(() => {
-    var board = Board(seed, is_large)
-    var pollers = List.filled_by(board.authors.size, author => Poller { author })
+    var board = Board(seed, is_large), pollers = Pollers(board)
     for _ in 0..10 { board.take_any_step() }
 
     // On a slow disk, polls and crashes come while the background work is unfinished.
@@ -478,23 +505,18 @@ test "members who poll all along hear of every match, through crashes and change
       swaps_before = board.swaps
       board.take_any_step()
       if board.rng.below(8) == 0 { crash(edit board.rng) }
-      for edit poller in pollers {
-        limit = 1 + board.rng.below(4)
-        if board.rng.below(3) == 0 { poller.poll(board, limit) }
-      }
-
+      pollers.poll_some(edit board, one_in: 3)
       if board.swaps != swaps_before and board.rng.below(2) == 0 { board.declare(swaps_before) }
     }
 
-    board.settle(edit pollers)
+    pollers.expect_to_catch_up(board)
   })
 }
 
 test "members who poll hear of each match that ends, however it ends" (seed: u64) with scenarios {
   set_time_limit(2m)
   with_server(() => {
-    var board = Board(seed, is_large: false)
-    var pollers = List.filled_by(board.authors.size, author => Poller { author })
+    var board = Board(seed, is_large: false), pollers = Pollers(board)
     board.declare(["f", "g"])
     for topic in copy board.topics {
       for _ in 0..2 {
@@ -503,7 +525,7 @@ test "members who poll hear of each match that ends, however it ends" (seed: u64
       }
     }
 
-    board.settle(edit pollers)
+    pollers.expect_to_catch_up(board)
     set_disk_fault(:slow(100ms))
     for _ in 0..8 {
       if board.rng.below(2) == 0 {
@@ -513,13 +535,10 @@ test "members who poll hear of each match that ends, however it ends" (seed: u64
       }
 
       if board.rng.below(4) == 0 { crash(edit board.rng) }
-      for edit poller in pollers {
-        limit = 1 + board.rng.below(4)
-        if board.rng.below(2) == 0 { poller.poll(board, limit) }
-      }
+      pollers.poll_some(edit board)
     }
 
-    board.settle(edit pollers)
+    pollers.expect_to_catch_up(board)
   })
 }
 
@@ -558,8 +577,7 @@ test "members who poll hear of each derivation that comes or goes, through crash
     with scenarios {
   set_time_limit(2m)
   with_server(() => {
-    var board = Board(seed, is_large: false)
-    var pollers = List.filled_by(board.authors.size, author => Poller { author })
+    var board = Board(seed, is_large: false), pollers = Pollers(board)
     library = board.post_library()
     for _ in 0..3 {
       set_disk_fault(:slow(100ms))
@@ -568,15 +586,11 @@ test "members who poll hear of each derivation that comes or goes, through crash
         board.change_library(library)
         wait(100ms * board.rng.below(5))
         if board.rng.below(5) == 0 { crash(edit board.rng) }
-        for edit poller in pollers {
-          limit = 1 + board.rng.below(4)
-          if board.rng.below(2) == 0 { poller.poll(board, limit) }
-        }
-
+        pollers.poll_some(edit board)
         if board.swaps != swaps_before and board.rng.below(2) == 0 { board.declare(swaps_before) }
       }
 
-      board.settle(edit pollers)
+      pollers.expect_to_catch_up(board)
     }
   })
 }
@@ -633,8 +647,7 @@ test "members know which assumptions remain, however the swaps are traded" (seed
     with scenarios {
   set_time_limit(2m)
   with_server(() => {
-    var board = Board(seed, is_large: false)
-    var pollers = List.filled_by(board.authors.size, author => Poller { author })
+    var board = Board(seed, is_large: false), pollers = Pollers(board)
     var operators: List<Text> = ["+", "*", "=", "f"]
     (x, zero) = (Formula.unknown(0), applied("0"))
     board.post("proved", sample_about(operators, x, zero))
@@ -648,12 +661,10 @@ test "members know which assumptions remain, however the swaps are traded" (seed
       for _ in 0..=board.rng.below(3) {
         board.rng.shuffle(edit operators)
         board.declare(copy operators[..1 + board.rng.below(2)])
-        for edit poller in pollers {
-          if board.rng.below(2) == 0 { poller.poll(board, limit: 200) }
-        }
+        pollers.poll_some(edit board, limit: 200)
       }
 
-      board.settle(edit pollers)
+      pollers.expect_to_catch_up(board)
     }
   })
 }
@@ -734,26 +745,17 @@ test "members who poll know which matches answer their requests, whatever they m
     with scenarios {
   set_time_limit(2m)
   with_server(() => {
-    var board = Board.with_mutes(seed)
-    var pollers = List.filled_by(board.authors.size, author => Poller { author })
+    var board = Board.with_mutes(seed), pollers = Pollers(board)
     for _ in 0..4 {
       set_disk_fault(:slow(100ms))
       for _ in 0..=board.rng.below(4) {
         board.take_step_among_mutes()
         wait(100ms * board.rng.below(5))
         if board.rng.below(6) == 0 { crash(edit board.rng) }
-        for edit poller in pollers {
-          limit = 1 + board.rng.below(4)
-          if board.rng.below(2) == 0 { poller.poll(board, limit) }
-        }
+        pollers.poll_some(edit board)
       }
 
-      set_disk_fault(:ok)
-      wait(10s)
-      for edit poller in pollers {
-        poller.poll(board, limit: 200)
-        poller.expect_to_know_answers(board)
-      }
+      pollers.expect_to_learn_answers(board)
     }
   })
 }
@@ -785,11 +787,11 @@ fn Board.post_crowd(edit self, crowd: Crowd) {
   }
 }
 
-fn Board.crash_while_searching(edit self, edit pollers: List<Poller>) {
+fn Board.crash_while_searching(edit self, edit pollers: Pollers) {
   for _ in 0..3 {
     wait(120ms)
     crash(edit @rng)
-    for edit poller in pollers { poller.poll(self, limit: 200) }
+    pollers.poll_all(self)
   }
 }
 
@@ -798,25 +800,24 @@ test "a search, a recheck or a cleanup that takes several changes goes on after 
   set_time_limit(2m)
   crowd = each(Crowd.all)
   with_server(() => {
-    var board = Board(1, is_large: false)
-    var pollers = List.filled_by(board.authors.size, author => Poller { author })
+    var board = Board(1, is_large: false), pollers = Pollers(board)
     board.declare(["+"])
     board.post_crowd(crowd)
     board.crash_while_searching(edit pollers)
-    board.settle(edit pollers)
+    pollers.expect_to_catch_up(board)
 
     board.declare([])
-    board.settle(edit pollers)
+    pollers.expect_to_catch_up(board)
     set_disk_fault(:slow(100ms))
     board.declare(["+"])
     board.crash_while_searching(edit pollers)
-    board.settle(edit pollers)
+    pollers.expect_to_catch_up(board)
     expect board.expected_matches().size == 130
 
     set_disk_fault(:slow(100ms))
     board.withdraw(board.lemmas.keys()[0])
     board.crash_while_searching(edit pollers)
-    board.settle(edit pollers)
+    pollers.expect_to_catch_up(board)
   })
 }
 
@@ -824,8 +825,7 @@ test "no match is lost if a swap is restored at any stage of its recheck" with s
   set_time_limit(2m)
   (crowd, pause) = (each(Crowd.all), each(0ms, 150ms, 250ms, 450ms))
   with_server(() => {
-    var board = Board(1, is_large: false)
-    var pollers = List.filled_by(board.authors.size, author => Poller { author })
+    var board = Board(1, is_large: false), pollers = Pollers(board)
     board.declare(["+"])
     board.post_crowd(crowd)
     wait(5s)
@@ -835,8 +835,8 @@ test "no match is lost if a swap is restored at any stage of its recheck" with s
     // The latest notices need no swap, so polling takes members past those that are hidden.
     board.declare([])
     wait(pause)
-    for edit poller in pollers { poller.poll(board, limit: 200) }
+    pollers.poll_all(board)
     board.declare(["+"])
-    board.settle(edit pollers)
+    pollers.expect_to_catch_up(board)
   })
 }
