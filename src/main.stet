@@ -7,8 +7,8 @@
 // 3. Renaming changes nothing. The parser numbers the variables, matching never sees a name, and
 //    renaming.stet shows that the numbers don't matter either.
 // 4. Both authors hear, once. `State.rules` has a search saved with each statement, the claims on
-//    `matcher.compare` say what it finds, and one row is both notices. history.tests has the rest.
-//    Only `views.match_notice` leaves one out for a mute.
+//    `matcher.compare` say what it finds, and one row is both notices. match_histories.tests has
+//    the rest. Only `views.match_notice` leaves one out for a mute.
 // 5 and 6. Who may do what. `State.rules` says that, and every route and job is proved to keep it.
 // 7. An ending is heard. `State.rules` has a notice saved in the change that drops a match, and the
 //    claims on `matcher.compare` and `withdrawal.remove_pair` say that it has a new id.
@@ -19,7 +19,7 @@
 //    passes it on the board of the moment, and meaning.stet has the reason.
 // 10. A derivation that comes or goes is heard. `State.rules` has news or an inquiry saved with
 //    whatever may change one, and the claims on `deriver.settle` say that its notice has a new id.
-//    history.tests checks that the news reaches every request that it concerns.
+//    derivation_histories.tests checks that the news reaches every request that it concerns.
 // 11. Mutes are private. `State.rules` lets only their member change them, and the claims on
 //    `views.match_notice` say that nobody else's matter. mutes.tests checks who sees them.
 // 12. A mute hides no answer or reopening. `views.match_notice` shows a match that is or was an

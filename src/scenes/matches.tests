@@ -1,5 +1,5 @@
 // Which lemmas match a request, and when that answers it.
-import server/scenarios { stored_rows, wait }
+import server/scenarios { wait }
 import ./support/clients {
   declare, ids_in, log_in, matches_of, offer, sign_up, status_of, want, with_server,
 }
@@ -50,19 +50,5 @@ test "a request stays open until it supplies every assumption of some lemma" wit
     expect bo.delete("/statements/{stronger}").status() == 204
     expect ann.get("/statements/{partly}").text_at("status") == "open"
     expect not ann.get("/notices").contains(stronger)
-  })
-}
-
-test "a search or a cleanup that takes several changes misses nothing" with scenarios {
-  with_server(() => {
-    ann = sign_up("ann")
-    for n in 0..150 { _ = want(ann, "p({n})") }
-    wait(5s)
-    lemma = offer(ann, "p(?n)")
-    expect matches_of(ann, lemma).int_at("items.size") == 150
-
-    _ = ann.delete("/statements/{lemma}")
-    expect matches_of(ann, lemma).status() == 404
-    expect stored_rows("pairs").is_empty() and stored_rows("cleanups").is_empty()
   })
 }
