@@ -1,8 +1,8 @@
 // How a member hears that a match has ended.
 import server/scenarios { kill, power_loss, set_disk_fault, start }
 import ./support/clients {
-  column_of, declare, ending_in, ids_in, log_in, matches_of, notices_of, offer, remove, sign_up,
-  status_of, want, with_server,
+  Inbox, column_of, declare, ending_in, ids_in, log_in, matches_of, notices_of, offer, remove,
+  sign_up, status_of, want, with_server,
 }
 
 test "a member who polls hears each time that a lemma is withdrawn, even after a crash"
@@ -70,5 +70,30 @@ test "a member who polls hears that a swap has ended a match, and that it's back
     expect news.json_at("items.0.substitution") == `{"?a":"2"}`
     expect ids_in(notices_of(ann)) == [ending] + ids_in(news)
     expect notices_of(ann).text_at("items.0.request.status") == "answered"
+  })
+}
+
+test "a request that two copies of a lemma answer is open again only when both have gone"
+    with scenarios {
+  with_server(() => {
+    emmy = log_in("emmy")
+    var inboxes = [Inbox { member: sign_up("ann") }, Inbox { member: sign_up("bob") }]
+    requests = inboxes.map(inbox => want(inbox.member, "r(1)"))
+    for edit inbox in inboxes { _ = inbox.expect_kinds([]) }
+
+    lemmas = List.filled_by(2, _ => offer(emmy, "r(?n)"))
+    for edit inbox in inboxes {
+      expect column_of(inbox.expect_kinds(["match", "match"]), "lemma.id").sorted() == lemmas
+    }
+
+    expect ids_in(notices_of(emmy)).size == 4
+    expect emmy.delete("/statements/{lemmas[0]}").status() == 204
+    for edit inbox in inboxes {
+      expect inbox.expect_kinds(["match_ended"]).text_at("items.0.request.status") == "answered"
+    }
+
+    expect ids_in(notices_of(emmy)).size == 2
+    expect emmy.delete("/statements/{lemmas[1]}").status() == 204
+    for index, edit inbox in inboxes { _ = ending_in(inbox.poll(), requests[index]) }
   })
 }

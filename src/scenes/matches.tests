@@ -52,3 +52,14 @@ test "a request stays open until it supplies every assumption of some lemma" wit
     expect not ann.get("/notices").contains(stronger)
   })
 }
+
+test "symbols have no built-in meaning" with scenarios {
+  with_server(() => {
+    (ann, bob) = (sign_up("ann"), sign_up("bob"))
+    for lemma in ["s(1)", "1 < 2", "u -> v"] { _ = offer(bob, lemma) }
+    for id in [want(ann, "s(1.0)"), want(ann, "2 > 1"), want(ann, "v", ["u"])] {
+      expect status_of(ann, id) == "open" and ids_in(matches_of(ann, id)).is_empty()
+      expect ann.get("/statements/{id}").text_at("derivation") == "none"
+    }
+  })
+}

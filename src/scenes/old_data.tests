@@ -1,4 +1,5 @@
-// Starts the real server on data from before there were derivations, mutes or new passwords.
+// Starts the server on data that earlier versions wrote.
+import json
 import server/auth
 import server/http
 import server/members
@@ -8,7 +9,8 @@ import server/scenarios { kill, run_command, start, wait }
 import server/store
 import server/verbs { Verbs }
 import ./support/clients {
-  column_of, declare, ids_in, log_in, maintainer_settings, mute, try_logging_in,
+  column_of, declare, ids_in, log_in, maintainer_settings, matches_of, mute, status_of,
+  try_logging_in, want,
 }
 import ../fixtures
 import ../main as server
@@ -110,6 +112,23 @@ fn save_unrecorded_reopening() {
   }
 }
 
+// The parser used to keep the micro sign and the letter mu apart.
+fn save_twin_letters() {
+  with saved_state.Store = old_database.open() {
+    members.add_admin_from_env("MAINTAINER_NAME", "MAINTAINER_PASSWORD", old_database, 1)
+    old_database.change(rules.no_caller(), (state, tx) => {
+      emmy = tx.members.any_by_name("emmy") else panic("she has just been added")
+      lemma = fixtures.lemma("two(?a, ?b)", emmy.id)
+      state.statements.insert(tx.new_id(), Statement {
+        ..lemma,
+        variable_names: ["\u{b5}", "\u{3bc}"],
+      })
+    })
+
+    old_database.close()
+  }
+}
+
 // Makes the maintainer, and lets them log in.
 fn serve_old_logins() {
   with saved_state.Store = old_database.open() {
@@ -139,6 +158,7 @@ fn main() -> u8 {
   match command {
     "old" => save_old_board()
     "old-matches" => save_old_matches()
+    "twin-letters" => save_twin_letters()
     else => save_unrecorded_reopening()
   }
 
@@ -184,6 +204,21 @@ test "a mute hides no reopening, even from a build that kept no record of its sw
     poll = emmy.get("/notices")
     expect column_of(poll, "request.status") == ["open"]
     expect poll.json_at("items.0.remaining_assumptions") == `["?y <= ?x + 1"]`
+  })
+}
+
+test "a lemma from before signs were read as letters keeps its two variables" with scenarios {
+  scenarios.run(main, autostart: false, settings: maintainer_settings, () => {
+    expect run_command("twin-letters").exit_code == 0
+    start(["BUILD=old"])
+    emmy = log_in("emmy")
+    start(["BUILD=new"])
+    expect column_of(emmy.get("/statements"), "formula") == ["two(?\u{b5}, ?\u{3bc})"]
+
+    request = want(emmy, "two(1, 2)")
+    expect status_of(emmy, request) == "answered"
+    expect matches_of(emmy, request).json_at("items.0.substitution")
+      == json.object().put("?\u{b5}", "1").put("?\u{3bc}", "2").finish()
   })
 }
 

@@ -125,3 +125,14 @@ test "a member who polls while a swap is briefly declared hears that assumptions
     expect corrected.int_at("items.9.remaining_assumptions.size") == 1
   })
 }
+
+test "a list of more than 1,000 operators is refused, and changes nothing" with scenarios {
+  with_server(() => {
+    emmy = log_in("emmy")
+    expect declare(emmy, ["-"]).status() == 200
+    refusal = declare(emmy, List.filled_by(1_001, n => "f{n}"))
+    expect refusal.status() == 400 and refusal.text_at("field") == "operators"
+    expect emmy.get("/swaps").json_at("operators") == `["-"]`
+    expect declare(emmy, []).json_at("operators") == "[]"
+  })
+}
