@@ -3,31 +3,31 @@
 // meet them all, and so can take next whichever has the fewest candidates.
 part of search
 
-// Returns the number of steps that it took, too.
-fn find_answer(problem: Problem, start: Branch, step_limit: Int) -> (Branch?, Size) {
+// Returns the work that it took, too.
+fn find_answer(problem: Problem, start: Branch, work_limit: Int) -> (Branch?, Size) {
   proved require problem.is_valid()
 
-  var search = Search { pending: [], steps: 0 }
-  answer = search.meet_all(problem, start, problem.patterns.assumptions, step_limit)
-  (answer, Size(search.steps))
+  var search = BestSearch { pending: [], work: 0 }
+  answer = search.meet_all(problem, start, problem.patterns.assumptions, work_limit)
+  (answer, Size(search.work))
 }
 
 // Finishes the branch so that it meets each of these assumptions.
-// allow(may-not-terminate): each call takes a step, and they're limited
-fn Search.meet_all(
+// allow(may-not-terminate): each call takes some work, and that's limited
+fn BestSearch.meet_all(
   edit self,
   problem: Problem,
   take branch: Branch,
   assumptions: [NodeId],
-  step_limit: Int,
+  work_limit: Int,
 ) -> Branch? {
   proved require problem.is_valid()
 
-  if @steps >= step_limit { return none }
-  @steps += branch.bindings.size + branch.choices.size  // for the copy that made this branch
-  if not @settle_goals(problem, edit branch) or not @is_promising(problem, branch) { return none }
+  if @work >= work_limit { return none }
+  @work += branch.bindings.size + branch.choices.size  // for the copy that made this branch
+  if not @propagate(problem, edit branch) or not @is_promising(problem, branch) { return none }
 
-  var ways = List<List<Goal>>(), rest = copy assumptions
+  var ways = List<List<Constraint>>(), rest = copy assumptions
   if branch.choices.pop() is some(pair) {
     ways = [[pair.0, pair.1], [swapped(pair).0, swapped(pair).1]]
   } else {
@@ -37,26 +37,26 @@ fn Search.meet_all(
     _ = rest.remove(next)
   }
 
-  for goals in ways {
-    answer = @meet_all(problem, Branch { ..copy branch, goals }, rest, step_limit)
+  for constraints in ways {
+    answer = @meet_all(problem, Branch { ..copy branch, constraints }, rest, work_limit)
     if answer is not none { return answer }
   }
 
   none
 }
 
-fn Search.ways_to_meet(
+fn BestSearch.ways_to_meet(
   edit self,
   problem: Problem,
   branch: Branch,
   pattern: NodeId,
-) -> List<List<Goal>> {
+) -> List<List<Constraint>> {
   proved require problem.is_valid()
 
-  var ways = List<List<Goal>>()
+  var ways = List<List<Constraint>>()
   for target in problem.targets.assumptions {
-    goal = Goal { pattern, target }
-    if @may_fit(problem, branch, goal) { ways.push([goal]) }
+    constraint = Constraint { pattern, target }
+    if @may_fit(problem, branch, constraint) { ways.push([constraint]) }
   }
 
   ways

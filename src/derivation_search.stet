@@ -28,13 +28,13 @@ pub fn shortest(
   request: Sequent,
   work_limit: Int = max_work,
 ) -> Outcome {
-  var search = Search { state, swaps, pool: Pool(swaps), patterns: Pool(no_swaps), work_limit }
-  goal = search.pool.add(request.conclusion)
-  search.given = request.assumptions.map(assumption => search.pool.add(assumption))
-  plan = search.best_plan(goal, max_levels)
-  gave_up = search.has_given_up()
-  top = plan.map(id => search.step(id))
-  Outcome { top, gave_up, shapes: take search.shapes, work: search.work }
+  var planner = Planner { state, swaps, pool: Pool(swaps), patterns: Pool(no_swaps), work_limit }
+  goal = planner.pool.add(request.conclusion)
+  planner.given = request.assumptions.map(assumption => planner.pool.add(assumption))
+  plan = planner.best_plan(goal, max_levels)
+  gave_up = planner.has_given_up()
+  top = plan.map(id => planner.step(id))
+  Outcome { top, gave_up, shapes: take planner.shapes, work: planner.work }
 }
 
 // A lemma that some goal may fit.
@@ -51,7 +51,7 @@ type PlanId = Size
 
 // `pool` has the goals and the request's assumptions, whose variables are never filled in.
 // `patterns` has the lemmas' terms just as they were written, so they're tried unswapped first.
-type Search {
+type Planner {
   state: read State,
   swaps: read Swaps,
   pool: Pool,
@@ -67,15 +67,15 @@ type Search {
   best_plans: Map<(NodeId, Int), PlanId?> = Map(),  // by goal and number of levels
 }
 
-fn Search.has_given_up(self) -> Bool { @work > @work_limit }
+fn Planner.has_given_up(self) -> Bool { @work > @work_limit }
 
-fn Search.add_pattern(edit self, term: Term) -> NodeId {
+fn Planner.add_pattern(edit self, term: Term) -> NodeId {
   @work += work_per_item * term.symbol_count()
   @patterns.add(term)
 }
 
 // allow(may-not-terminate): a plan's premises are added before it, so their ids are lower
-fn Search.step(edit self, id: PlanId) -> Step {
+fn Planner.step(edit self, id: PlanId) -> Step {
   plan = @plans[id]
   @work += work_per_item * plan.values.sum(value => @pool.symbol_count(value))
   premises = plan.premises.map(premise => premise.map(below => @step(below)))
@@ -89,7 +89,7 @@ fn Search.step(edit self, id: PlanId) -> Step {
 // Returns the plan with the fewest steps, of those with at most this many levels. It tries fewer
 // levels first, so that a short derivation is found before the work runs out.
 // allow(may-not-terminate): each call has one level fewer
-fn Search.best_plan(edit self, goal: NodeId, levels: Int) -> PlanId? {
+fn Planner.best_plan(edit self, goal: NodeId, levels: Int) -> PlanId? {
   if levels == 0 { return none }
   if @best_plans.get((goal, levels)) is some(known) { return known }
 
@@ -107,18 +107,18 @@ fn Search.best_plan(edit self, goal: NodeId, levels: Int) -> PlanId? {
 }
 
 // Fewer levels have been tried, so a better plan would use them all, with a step on each.
-fn Search.may_beat(self, best: PlanId?, lemma: LemmaId, levels: Int) -> Bool {
+fn Planner.may_beat(self, best: PlanId?, lemma: LemmaId, levels: Int) -> Bool {
   premise_count = @lemmas[lemma].assumptions.count(it => it.suppliers.is_empty())
   (levels > 1 or premise_count == 0) and max(levels, 1 + premise_count) < @steps_to_beat(best)
 }
 
-fn Search.steps_to_beat(self, best: PlanId?) -> Int {
+fn Planner.steps_to_beat(self, best: PlanId?) -> Int {
   if best is some(id) { @plans[id].step_count } else { max_steps + 1 }
 }
 
 // Returns the best plan that starts with this step, if it has fewer steps than `to_beat`.
 // allow(may-not-terminate): each call has one level fewer
-fn Search.plan_with(
+fn Planner.plan_with(
   edit self,
   lemma: LemmaId,
   take values: List<NodeId>,
@@ -146,7 +146,7 @@ fn Search.plan_with(
 }
 
 // Returns the lemmas on the board whose formulas may become the goal.
-fn Search.candidates_for(edit self, goal: NodeId) -> List<LemmaId> {
+fn Planner.candidates_for(edit self, goal: NodeId) -> List<LemmaId> {
   if @has_given_up() { return [] }
   if @candidates.get(goal) is some(known) { return known }
 
@@ -168,7 +168,7 @@ fn Search.candidates_for(edit self, goal: NodeId) -> List<LemmaId> {
   found
 }
 
-fn Search.add_lemma(edit self, id: Str, sequent: Sequent) -> LemmaId {
+fn Planner.add_lemma(edit self, id: Str, sequent: Sequent) -> LemmaId {
   @work += work_per_item
   if @lemma_ids.get(id) is some(known) { return known }
   conclusion = @add_pattern(sequent.conclusion)
@@ -207,16 +207,16 @@ type Fillings { lemma: LemmaId, pending: List<Branch>, seen: Set<List<NodeId?>> 
 // A partial substitution, and the patterns that it still has to turn into their targets.
 data Branch { bindings: List<NodeId?>, pairs: List<(NodeId, NodeId)> }
 
-fn Search.fillings_of(edit self, lemma: LemmaId, goal: NodeId) -> Fillings {
+fn Planner.fillings_of(edit self, lemma: LemmaId, goal: NodeId) -> Fillings {
   bindings = List<NodeId?>.filled(@lemmas[lemma].sequent.variable_count, none)
   @work += work_per_item + bindings.size
   Fillings { lemma, pending: [Branch { bindings, pairs: [(@lemmas[lemma].conclusion, goal)] }] }
 }
 
 // Returns the next substitution that turns the lemma's formula into the goal and guesses no value.
-fn Search.next_filling(edit self, edit fillings: Fillings) -> List<NodeId>? {
+fn Planner.next_filling(edit self, edit fillings: Fillings) -> List<NodeId>? {
   while not @has_given_up() and fillings.pending.pop() is some(branch) {
-    bindings = @settle(branch, edit fillings.pending) else continue
+    bindings = @match_in_order(branch, edit fillings.pending) else continue
     if not fillings.seen.add(bindings) { continue }
     open = bindings.find(none) else return bindings.filter_map(binding => binding)
 
@@ -237,7 +237,11 @@ fn Search.next_filling(edit self, edit fillings: Fillings) -> List<NodeId>? {
 
 // Matches the branch's pairs with their arguments in order, and returns none at a mismatch. Adds a
 // branch to `pending` for each swap that could be made instead.
-fn Search.settle(edit self, take branch: Branch, edit pending: List<Branch>) -> List<NodeId?>? {
+fn Planner.match_in_order(
+  edit self,
+  take branch: Branch,
+  edit pending: List<Branch>,
+) -> List<NodeId?>? {
   while branch.pairs.pop() is some((pattern, target)) {
     @work += 1
     match @patterns.nodes[pattern] {

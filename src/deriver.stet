@@ -116,7 +116,7 @@ fn search_some() {
   reports = cores.compute(() => next_reports(board)) else return
   database.change(rules.no_caller(), (state, tx) => {
     swaps = state.swappable()
-    for (id, report) in reports { settle(edit state, edit tx, swaps, id, report) }
+    for (id, report) in reports { save_report(edit state, edit tx, swaps, id, report) }
   })
 }
 
@@ -146,7 +146,7 @@ fn next_reports(state: State) -> List<(Text, Report?)> {
 }
 
 // Saves the report, unless the board has changed so much that the inquiry has to stay.
-fn settle(edit state: State, edit tx: Tx, swaps: Swaps, id: Str, reported: Report?) {
+fn save_report(edit state: State, edit tx: Tx, swaps: Swaps, id: Str, reported: Report?) {
   // A derivation is kept, with its notice, for as long as it holds.
   claim if (old state).row_on_board(id) is some(request)
       and (old state).findings.row(id) is some(earlier)

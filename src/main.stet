@@ -18,8 +18,8 @@
 // 9. A derivation is real. `views.standing_derivation` shows one only if `derivation.is_derivation`
 //    passes it on the board of the moment, and meaning.stet has the reason.
 // 10. A derivation that comes or goes is heard. `State.rules` has news or an inquiry saved with
-//    whatever may change one, and the claims on `deriver.settle` say that its notice has a new id.
-//    derivation_histories.tests checks that the news reaches every request that it concerns.
+//    whatever may change one, and the claims on `deriver.save_report` say that its notice has a new
+//    id. derivation_histories.tests checks that the news reaches every request that it concerns.
 // 11. Mutes are private. `State.rules` lets only their member change them, and the claims on
 //    `views.match_notice` say that nobody else's matter. mutes.tests checks who sees them.
 // 12. A mute hides no answer or reopening. `views.match_notice` shows a match that is or was an

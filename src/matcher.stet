@@ -35,8 +35,8 @@ fn continue_search(edit state: State, edit tx: Tx, id: Str) {
   var progress = state.searches.get(id) else panic("a search that's due is there")
   statement = state.statements.get(id) else panic("a search ends when its statement is withdrawn")
   swaps = state.swappable()
-  var comparisons = 0, steps = 0
-  while comparisons < comparisons_per_change and steps < search.max_steps {
+  var comparisons = 0, work_done = 0
+  while comparisons < comparisons_per_change and work_done < search.max_work_per_search {
     invariant every request_id: Text {
       state.findings.row(request_id) is none
         or identical(state.findings.row(request_id), (old state).findings.row(request_id))
@@ -58,7 +58,7 @@ fn continue_search(edit state: State, edit tx: Tx, id: Str) {
 
     // A removed member's statements are off the board, and a match with one would only end again.
     if not state.removals.has(request.author_id) and not state.removals.has(lemma.author_id) {
-      steps += compare(edit state, edit tx, swaps, key, request, lemma)
+      work_done += compare(edit state, edit tx, swaps, key, request, lemma)
     }
 
     comparisons += 1
@@ -108,7 +108,7 @@ spec fn has_stood(
   }
 }
 
-// Brings the pair's row up to date, and returns the number of steps that the search took.
+// Brings the pair's row up to date, and returns the work that the search took.
 fn compare(
   edit state: State,
   edit tx: Tx,
@@ -131,7 +131,7 @@ fn compare(
     }
   }
 
-  claim if state.pairs.row(key)?.is_undecided == true { result >= search.max_steps }
+  claim if state.pairs.row(key)?.is_undecided == true { result >= search.max_work_per_search }
 
   // Comparing a pair again brings no second notice, if its match has stood and is still the best.
   claim if (old state).pairs.row(key)?.saved is some(saved)
@@ -226,7 +226,7 @@ fn compare(
     state.pairs.put(key, pair)
   }
 
-  outcome.steps
+  outcome.work
 }
 
 // An earlier substitution is kept for as long as it holds and the search finds none that's better.

@@ -1,18 +1,18 @@
 // Looks for the substitution that turns a lemma into a request and leaves the fewest assumptions
 // unmet. What it finds is only a proposal, until `matches.verify` has passed it.
 //
-// Matching with swaps is NP-complete, so the search gives up after a number of steps. It counts
-// steps and not time, so that the same two sequents always get the same answer.
+// Matching with swaps is NP-complete, so the search gives up after an amount of work. It counts
+// that and not time, so that the same two sequents always get the same answer.
 part answer_search, proofs/search
 
 import ./matches { Substitution, count_unmet, filled, fits, same, supplies }
 import ./term { Sequent, Swaps, Term }
 import ./term_graph { Graph, NodeId, are_distinct, spell_out, stands_for }
 
-pub const max_steps = 1_000_000
+pub const max_work_per_search = 1_000_000
 
 // If the search `gave_up`, there may be a substitution that it didn't find, or a better one.
-pub data Outcome { substitution: Substitution?, gave_up: Bool, steps: Int }
+pub data Outcome { substitution: Substitution?, gave_up: Bool, work: Int }
 
 // The request's variables stand for themselves, and only the lemma's are filled in. If nothing
 // fixes the lemma's variable n, it gets the new variable `request.variable_count + n`.
@@ -20,10 +20,10 @@ pub fn best_substitution(
   swaps: Swaps,
   lemma: Sequent,
   request: Sequent,
-  step_limit: Int = max_steps,
+  work_limit: Int = max_work_per_search,
 ) -> Outcome {
   claim if result.substitution is some(found) { fits(swaps, lemma, request, found) }
-  claim if result.gave_up { result.steps >= step_limit }
+  claim if result.gave_up { result.work >= work_limit }
 
   // Unless it gives up, it misses no match, and no substitution leaves fewer assumptions unmet.
   claim every other: Substitution {
@@ -36,8 +36,8 @@ pub fn best_substitution(
   (patterns, targets) = (Graph(swaps, lemma), Graph(swaps, request))
   problem = Problem { swaps, patterns, targets }
   start = problem.start(lemma.variable_count)
-  var search = Search { pending: [start], steps: patterns.nodes.size + targets.nodes.size }
-  while search.steps < step_limit and search.pending.pop() is some(branch) {
+  var search = BestSearch { pending: [start], work: patterns.nodes.size + targets.nodes.size }
+  while search.work < work_limit and search.pending.pop() is some(branch) {
     invariant search.is_sound(problem)
     invariant every values: Substitution {
       if problem.is_match(values) { search.covers(problem, values) }
@@ -58,34 +58,35 @@ pub fn best_substitution(
 
   prove if search.best is some(best) and substitution is some(found) { problem.allows(best, found) }
 
-  outcome = Outcome { substitution, gave_up: not search.pending.is_empty(), steps: search.steps }
+  outcome = Outcome { substitution, gave_up: not search.pending.is_empty(), work: search.work }
   if not outcome.gave_up or lemma.assumptions.is_empty() or request.assumptions.is_empty() {
     return outcome
   }
 
   // Nothing is better than an answer, so one that passes the check decides the pair.
-  (answer, more_steps) = find_answer(problem, start, step_limit)
-  steps = search.steps + more_steps
-  finished = answer else return Outcome { ..outcome, steps }
+  (answer, more_work) = find_answer(problem, start, work_limit)
+  work = search.work + more_work
+  finished = answer else return Outcome { ..outcome, work }
   proposed = problem.substitution(finished, request.variable_count)
   if matches.verify(swaps, lemma, request, proposed)?.answers_request() != true {
     panic("the second search only proposes answers")
   }
 
-  Outcome { substitution: proposed, gave_up: false, steps }
+  Outcome { substitution: proposed, gave_up: false, work }
 }
 
 // The patterns are the lemma's terms, and the targets are the request's.
 type Problem { swaps: read Swaps, patterns: read Graph, targets: read Graph }
 
 // A pattern that has to be turned into a target.
-data Goal { pattern: NodeId, target: NodeId }
+data Constraint { pattern: NodeId, target: NodeId }
 
 // A partial answer. The conclusion is matched first, and then each assumption in turn.
 data Branch {
   bindings: List<NodeId?>,
-  goals: List<Goal>,
-  choices: List<(Goal, Goal)> = [],  // Pairs of arguments, to match either as they are or swapped.
+  constraints: List<Constraint>,
+  // Pairs of arguments, to match either as they are or swapped.
+  choices: List<(Constraint, Constraint)> = [],
   next_assumption: Size = 0,
   unmet_count: Int = 0,
 }
@@ -93,7 +94,7 @@ data Branch {
 fn Problem.start(self, variable_count: Size) -> Branch {
   Branch {
     bindings: List.filled(variable_count, none),
-    goals: [Goal { pattern: @patterns.conclusion, target: @targets.conclusion }],
+    constraints: [Constraint { pattern: @patterns.conclusion, target: @targets.conclusion }],
   }
 }
 
@@ -119,9 +120,9 @@ fn Problem.substitution(self, branch: Branch, first_unused: Size) -> Substitutio
   values
 }
 
-type Search { pending: List<Branch>, best: Branch? = none, steps: Int }
+type BestSearch { pending: List<Branch>, best: Branch? = none, work: Int }
 
-fn Search.explore(edit self, problem: Problem, take branch: Branch) {
+fn BestSearch.explore(edit self, problem: Problem, take branch: Branch) {
   proved require problem.is_valid() and @is_sound(problem) and problem.is_sound(branch)
   claim @is_sound(problem)
   claim every values: Substitution {
@@ -130,13 +131,13 @@ fn Search.explore(edit self, problem: Problem, take branch: Branch) {
     }
   }
 
-  @steps += branch.bindings.size + branch.choices.size  // for the copy that made this branch
-  if not @settle_goals(problem, edit branch) or not @is_promising(problem, branch) { return }
+  @work += branch.bindings.size + branch.choices.size  // for the copy that made this branch
+  if not @propagate(problem, edit branch) or not @is_promising(problem, branch) { return }
 
   // The branch that's pushed last is tried first.
   if branch.choices.pop() is some(pair) {
-    @pending.push(Branch { ..branch, goals: [swapped(pair).0, swapped(pair).1] })
-    @pending.push(Branch { ..branch, goals: [pair.0, pair.1] })
+    @pending.push(Branch { ..branch, constraints: [swapped(pair).0, swapped(pair).1] })
+    @pending.push(Branch { ..branch, constraints: [pair.0, pair.1] })
   } else if problem.patterns.assumptions.get(branch.next_assumption) is some(pattern) {
     branch.next_assumption += 1
     @pending.push(Branch { ..branch, unmet_count: branch.unmet_count + 1 })
@@ -148,54 +149,54 @@ fn Search.explore(edit self, problem: Problem, take branch: Branch) {
 }
 
 // Adds a branch for each of the request's assumptions that the pattern might be.
-fn Search.try_to_meet(edit self, problem: Problem, branch: Branch, pattern: NodeId) {
+fn BestSearch.try_to_meet(edit self, problem: Problem, branch: Branch, pattern: NodeId) {
   spec targets = problem.targets.assumptions
   proved require every target in targets {
-    problem.is_sound(Branch { ..branch, goals: [Goal { pattern, target }] })
+    problem.is_sound(Branch { ..branch, constraints: [Constraint { pattern, target }] })
   }
 
   proved require @is_sound(problem)
   claim @is_sound(problem)
   claim every values: Substitution {
     if (old self).covers(problem, values) or any target in targets {
-      problem.leads_to(Branch { ..branch, goals: [Goal { pattern, target }] }, values)
+      problem.leads_to(Branch { ..branch, constraints: [Constraint { pattern, target }] }, values)
     } {
       @covers(problem, values)
     }
   }
 
   for target in reverse problem.targets.assumptions {
-    @pending.push(Branch { ..branch, goals: [Goal { pattern, target }] })
+    @pending.push(Branch { ..branch, constraints: [Constraint { pattern, target }] })
   }
 }
 
-fn swapped(pair: (Goal, Goal)) -> (Goal, Goal) {
-  (Goal { ..pair.0, target: pair.1.target }, Goal { ..pair.1, target: pair.0.target })
+fn swapped(pair: (Constraint, Constraint)) -> (Constraint, Constraint) {
+  (Constraint { ..pair.0, target: pair.1.target }, Constraint { ..pair.1, target: pair.0.target })
 }
 
 // Does all the matching that needs no choice, and returns false at a mismatch.
-fn Search.settle_goals(edit self, problem: Problem, edit branch: Branch) -> Bool {
+fn BestSearch.propagate(edit self, problem: Problem, edit branch: Branch) -> Bool {
   proved require problem.is_valid()
-  claim if result { branch.goals.is_empty() }
+  claim if result { branch.constraints.is_empty() }
   claim branch.bindings.size == old branch.bindings.size
   claim every values: Substitution {
     problem.allows(old branch, values) == (result and problem.allows(branch, values))
   }
 
-  while branch.goals.pop() is some(goal) {
+  while branch.constraints.pop() is some(constraint) {
     invariant branch.bindings.size == old branch.bindings.size
     invariant every values: Substitution {
       problem.allows(old branch, values) == problem.allows(branch, values)
     }
 
-    @steps += 1
-    match problem.split(goal) {
+    @work += 1
+    match problem.split(constraint) {
       :mismatch => return false
       :variable(number) => {
-        if not may_bind(branch.bindings[number], goal.target) { return false }
-        branch.bindings[number] = goal.target
+        if not may_bind(branch.bindings[number], constraint.target) { return false }
+        branch.bindings[number] = constraint.target
       }
-      :in_order(patterns, targets) => add_goals(edit branch.goals, patterns, targets)
+      :in_order(patterns, targets) => add_constraints(edit branch.constraints, patterns, targets)
       :either_order(pair) => branch.choices.push(pair)
     }
   }
@@ -203,35 +204,46 @@ fn Search.settle_goals(edit self, problem: Problem, edit branch: Branch) -> Bool
   true
 }
 
-fn add_goals(edit goals: List<Goal>, patterns: [NodeId], targets: [NodeId]) {
+fn add_constraints(edit constraints: List<Constraint>, patterns: [NodeId], targets: [NodeId]) {
   proved require patterns.size == targets.size
-  claim goals.size == old goals.size + patterns.size and (old goals).is_prefix_of(goals)
+  claim constraints.size == old constraints.size + patterns.size
+    and (old constraints).is_prefix_of(constraints)
   claim every i in 0..patterns.size {
-    goals[old goals.size + i] == Goal { pattern: patterns[i], target: targets[i] }
+    constraints[old constraints.size + i] == Constraint { pattern: patterns[i], target: targets[i] }
   }
 
-  for index, pattern in patterns { goals.push(Goal { pattern, target: targets[index] }) }
+  for index, pattern in patterns {
+    constraints.push(Constraint { pattern, target: targets[index] })
+  }
 }
 
 fn may_bind(binding: NodeId?, target: NodeId) -> Bool { binding is none or binding == target }
 
-// What a goal comes down to.
-type Split = mismatch | variable(Size) | in_order([NodeId], [NodeId]) | either_order((Goal, Goal))
+// What a constraint comes down to.
+type Split =
+  | mismatch
+  | variable(Size)
+  | in_order([NodeId], [NodeId])
+  | either_order((Constraint, Constraint))
 
-fn Problem.split(self, goal: Goal) -> Split {
+fn Problem.split(self, constraint: Constraint) -> Split {
   proved require @is_valid()
   claim if result is :in_order(patterns, targets) { patterns.size == targets.size }
-  claim every values: Substitution { @holds(goal, values) == @split_holds(goal, result, values) }
+  claim every values: Substitution {
+    @holds(constraint, values) == @split_holds(constraint, result, values)
+  }
 
-  match @patterns.nodes[goal.pattern] {
+  match @patterns.nodes[constraint.pattern] {
     :variable(number) => :variable(number)
     :apply(symbol, patterns) => {
-      :apply(other, targets) = @targets.nodes[goal.target] else return :mismatch
+      :apply(other, targets) = @targets.nodes[constraint.target] else return :mismatch
       if symbol != other or patterns.size != targets.size { return :mismatch }
 
       // Swapping two equal arguments would only repeat the search.
       if patterns is [p, q] and targets is [s, t] and p != q and s != t and @swaps.has(symbol) {
-        return :either_order((Goal { pattern: p, target: s }, Goal { pattern: q, target: t }))
+        return :either_order(
+          (Constraint { pattern: p, target: s }, Constraint { pattern: q, target: t })
+        )
       }
 
       :in_order(patterns, targets)
@@ -241,7 +253,7 @@ fn Problem.split(self, goal: Goal) -> Split {
 
 // Returns false only if the branch can't lead to a better answer than the best so far. Without this
 // look ahead, a late mismatch would be met again under every combination of the earlier swaps.
-fn Search.is_promising(edit self, problem: Problem, branch: Branch) -> Bool {
+fn BestSearch.is_promising(edit self, problem: Problem, branch: Branch) -> Bool {
   proved require problem.is_valid()
   claim if result and @best is some(best) { branch.unmet_count < best.unmet_count }
   claim every values: Substitution {
@@ -270,34 +282,36 @@ fn Search.is_promising(edit self, problem: Problem, branch: Branch) -> Bool {
   unmet_count < to_beat
 }
 
-fn Search.may_be_met(edit self, problem: Problem, branch: Branch, pattern: NodeId) -> Bool {
+fn BestSearch.may_be_met(edit self, problem: Problem, branch: Branch, pattern: NodeId) -> Bool {
   proved require problem.is_valid()
   claim every values: Substitution {
     if problem.agrees(branch.bindings, values) and problem.is_met(pattern, values) { result }
   }
 
   for target in problem.targets.assumptions {
-    if @may_fit(problem, branch, Goal { pattern, target }) { return true }
+    if @may_fit(problem, branch, Constraint { pattern, target }) { return true }
   }
 
   false
 }
 
-// Tests a goal as if each use of an unbound variable could be filled differently.
+// Tests a constraint as if each use of an unbound variable could be filled differently.
 // allow(may-not-terminate): each call goes down a level of the pattern, whose depth the parser limits
-fn Search.may_fit(edit self, problem: Problem, branch: Branch, goal: Goal) -> Bool {
+fn BestSearch.may_fit(edit self, problem: Problem, branch: Branch, constraint: Constraint) -> Bool {
   proved require problem.is_valid()
   claim every values: Substitution {
-    if problem.agrees(branch.bindings, values) and problem.holds(goal, values) { result }
+    if problem.agrees(branch.bindings, values) and problem.holds(constraint, values) { result }
   }
 
-  @steps += 1
-  match problem.split(goal) {
+  @work += 1
+  match problem.split(constraint) {
     :mismatch => false
-    :variable(number) => may_bind(branch.bindings[number], goal.target)
+    :variable(number) => may_bind(branch.bindings[number], constraint.target)
     :in_order(patterns, targets) => {
       for index, pattern in patterns {
-        if not @may_fit(problem, branch, Goal { pattern, target: targets[index] }) { return false }
+        if not @may_fit(problem, branch, Constraint { pattern, target: targets[index] }) {
+          return false
+        }
       }
 
       true
@@ -306,7 +320,12 @@ fn Search.may_fit(edit self, problem: Problem, branch: Branch, goal: Goal) -> Bo
   }
 }
 
-fn Search.pair_may_fit(edit self, problem: Problem, branch: Branch, pair: (Goal, Goal)) -> Bool {
+fn BestSearch.pair_may_fit(
+  edit self,
+  problem: Problem,
+  branch: Branch,
+  pair: (Constraint, Constraint),
+) -> Bool {
   proved require problem.is_valid()
   claim every values: Substitution {
     if problem.agrees(branch.bindings, values) and problem.either_holds(pair, values) { result }

@@ -58,8 +58,8 @@ test "forty independent swaps don't make the search give up" {
     == true
 }
 
-test "a search that runs out of steps says so" {
-  outcome = best_substitution(usual_swaps, sequent("?a + ?b"), sequent("1 + 2"), step_limit: 7)
+test "a search that runs out of work says so" {
+  outcome = best_substitution(usual_swaps, sequent("?a + ?b"), sequent("1 + 2"), work_limit: 7)
   expect outcome.gave_up and outcome.substitution is none
 }
 
@@ -89,7 +89,7 @@ test "the second search finds an answer just when lining the statements up does"
   (swaps, lemma, request) = (Set.of(symbols), parsed(theme.lemma), parsed(sample))
   (patterns, targets) = (Graph(swaps, lemma), Graph(swaps, request))
   problem = Problem { swaps, patterns, targets }
-  (answer, _) = find_answer(problem, problem.start(lemma.variable_count), max_steps)
+  (answer, _) = find_answer(problem, problem.start(lemma.variable_count), max_work_per_search)
   expect (answer is not none)
     == (model.fewest_unmet_by_lining_up(symbols, theme.lemma, sample) == 0)
   values = problem.substitution(answer else return, request.variable_count)

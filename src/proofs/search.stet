@@ -12,13 +12,13 @@ spec fn Problem.is_target(self, term: Term, target: NodeId) -> Bool {
   stands_for(@swaps, @targets.terms, target, term)
 }
 
-spec fn Problem.holds(self, goal: Goal, values: [Term]) -> Bool {
+spec fn Problem.holds(self, constraint: Constraint, values: [Term]) -> Bool {
   opaque
-  goal.pattern < @patterns.terms.size
-    and @is_target(filled(@patterns.terms[goal.pattern], values), goal.target)
+  constraint.pattern < @patterns.terms.size
+    and @is_target(filled(@patterns.terms[constraint.pattern], values), constraint.target)
 }
 
-spec fn Problem.either_holds(self, pair: (Goal, Goal), values: [Term]) -> Bool {
+spec fn Problem.either_holds(self, pair: (Constraint, Constraint), values: [Term]) -> Bool {
   (@holds(pair.0, values) and @holds(pair.1, values))
     or (@holds(swapped(pair).0, values) and @holds(swapped(pair).1, values))
 }
@@ -28,12 +28,12 @@ spec fn Problem.has_value(self, number: Size, target: NodeId, values: [Term]) ->
   @is_target(filled(:variable(number), values), target)
 }
 
-spec fn Problem.split_holds(self, goal: Goal, split: Split, values: [Term]) -> Bool {
+spec fn Problem.split_holds(self, constraint: Constraint, split: Split, values: [Term]) -> Bool {
   match split {
     :mismatch => false
-    :variable(number) => @has_value(number, goal.target, values)
+    :variable(number) => @has_value(number, constraint.target, values)
     :in_order(patterns, targets) => patterns.size == targets.size and every i in 0..patterns.size {
-      @holds(Goal { pattern: patterns[i], target: targets[i] }, values)
+      @holds(Constraint { pattern: patterns[i], target: targets[i] }, values)
     }
     :either_order(pair) => @either_holds(pair, values)
   }
@@ -47,16 +47,16 @@ spec fn Problem.agrees(self, bindings: List<NodeId?>, values: [Term]) -> Bool {
 
 spec fn Problem.allows(self, branch: Branch, values: [Term]) -> Bool {
   @agrees(branch.bindings, values)
-    and (every goal in branch.goals { @holds(goal, values) })
+    and (every constraint in branch.constraints { @holds(constraint, values) })
     and every pair in branch.choices { @either_holds(pair, values) }
 }
 
 spec fn Problem.is_match(self, values: [Term]) -> Bool {
-  @holds(Goal { pattern: @patterns.conclusion, target: @targets.conclusion }, values)
+  @holds(Constraint { pattern: @patterns.conclusion, target: @targets.conclusion }, values)
 }
 
 spec fn Problem.is_met(self, pattern: NodeId, values: [Term]) -> Bool {
-  any target in @targets.assumptions { @holds(Goal { pattern, target }, values) }
+  any target in @targets.assumptions { @holds(Constraint { pattern, target }, values) }
 }
 
 // Counts the lemma's unmet assumptions, from this position on.
@@ -88,12 +88,12 @@ spec fn Problem.leads_to(self, branch: Branch, values: [Term]) -> Bool {
 }
 
 spec fn Problem.is_finished(self, branch: Branch) -> Bool {
-  branch.goals.is_empty()
+  branch.constraints.is_empty()
     and branch.choices.is_empty()
     and branch.next_assumption >= @patterns.assumptions.size
 }
 
-spec fn Search.is_sound(self, problem: Problem) -> Bool {
+spec fn BestSearch.is_sound(self, problem: Problem) -> Bool {
   (every branch in @pending { problem.is_sound(branch) })
     and if @best is some(best) {
       problem.is_sound(best) and problem.is_finished(best)
@@ -103,7 +103,7 @@ spec fn Search.is_sound(self, problem: Problem) -> Bool {
 }
 
 // The search has found something as good as these values, or can still reach them.
-spec fn Search.covers(self, problem: Problem, values: [Term]) -> Bool {
+spec fn BestSearch.covers(self, problem: Problem, values: [Term]) -> Bool {
   (@best is some(best) and best.unmet_count <= problem.unmet_from(0, values))
     or any branch in @pending { problem.leads_to(branch, values) }
 }
@@ -130,20 +130,20 @@ proof fn a_variable_has_one_value(
   }
 }
 
-proof fn a_goal_holds_as_its_terms_do(
+proof fn a_constraint_holds_as_its_terms_do(
   problem: Problem,
-  goal: Goal,
+  constraint: Constraint,
   general: Term,
   special: Term,
   values: [Term],
 ) {
-  require stands_for(problem.swaps, problem.patterns.terms, goal.pattern, general)
-  require stands_for(problem.swaps, problem.targets.terms, goal.target, special)
-  claim problem.holds(goal, values) == same(problem.swaps, filled(general, values), special)
+  require stands_for(problem.swaps, problem.patterns.terms, constraint.pattern, general)
+  require stands_for(problem.swaps, problem.targets.terms, constraint.target, special)
+  claim problem.holds(constraint, values) == same(problem.swaps, filled(general, values), special)
 
   spec swaps = problem.swaps
-  spec pattern = problem.patterns.terms[goal.pattern]
-  spec target = problem.targets.terms[goal.target]
+  spec pattern = problem.patterns.terms[constraint.pattern]
+  spec target = problem.targets.terms[constraint.target]
   matches.filling_keeps_same(swaps, general, pattern, values)
   matches.same_terms_compare_alike(
     swaps,
@@ -165,12 +165,14 @@ proof fn graphs_match_as_sequents_do(
   claim problem.is_match(values) == fits(problem.swaps, lemma, request, values)
   claim problem.unmet_from(0, values) == count_unmet(problem.swaps, lemma, request, values)
 
-  spec conclusions = Goal {
+  spec conclusions = Constraint {
     pattern: problem.patterns.conclusion,
     target: problem.targets.conclusion,
   }
 
-  a_goal_holds_as_its_terms_do(problem, conclusions, lemma.conclusion, request.conclusion, values)
+  a_constraint_holds_as_its_terms_do(
+    problem, conclusions, lemma.conclusion, request.conclusion, values,
+  )
   assumptions_are_counted_alike(problem, lemma, request, values, 0)
 }
 
@@ -193,12 +195,12 @@ proof fn assumptions_are_counted_alike(
     spec pattern = problem.patterns.assumptions[index]
     spec needed = lemma.assumptions[index]
     prove every i in 0..request.assumptions.size {
-      problem.holds(Goal { pattern, target: problem.targets.assumptions[i] }, values)
+      problem.holds(Constraint { pattern, target: problem.targets.assumptions[i] }, values)
         == same(problem.swaps, filled(needed, values), request.assumptions[i])
     } by {
-      a_goal_holds_as_its_terms_do(
+      a_constraint_holds_as_its_terms_do(
         problem,
-        Goal { pattern, target: problem.targets.assumptions[i] },
+        Constraint { pattern, target: problem.targets.assumptions[i] },
         needed,
         request.assumptions[i],
         values,
