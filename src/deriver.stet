@@ -10,11 +10,11 @@ import server/rules
 import server/saved_state { Tx }
 import server/store
 import ./derivation { Step }
+import ./derivation_finding { DerivationFinding, DerivationNotice }
+import ./derivation_inquiry
+import ./derivation_news { DerivationNews, Topic }
 import ./derivation_search { max_work }
-import ./finding { Finding, Notice }
-import ./inquiry
 import ./matcher
-import ./news { News, Topic }
 import ./pair { PairKey }
 import ./state { database, State }
 import ./statement { Statement, listing }
@@ -38,7 +38,9 @@ pub fn add_jobs(edit router: http.Router<Text>) {
   })
 }
 
-pub fn has_work(state: State) -> Bool { state.news.size() > 0 or state.inquiries.size() > 0 }
+pub fn has_work(state: State) -> Bool {
+  state.derivation_news.size() > 0 or state.derivation_inquiries.size() > 0
+}
 
 // Returns the request if it's for this task to search. One that's being matched, or that has an
 // answer saved, gets an inquiry when that ends.
@@ -46,7 +48,8 @@ fn to_search(state: State, swaps: Swaps, id: Str) -> Statement? {
   if state.searches.has(id) or state.has_answer(id) { return none }
 
   request = try state.on_board(id)
-  is_derived = state.findings.read(id, finding => finding.holds(state, swaps, request.sequent))
+  is_derived =
+    state.derivation_findings.read(id, finding => finding.holds(state, swaps, request.sequent))
   if request.kind is :proved or is_derived == true { none } else { request }
 }
 
@@ -60,26 +63,26 @@ fn inquire_about_old_requests() {
 fn never_searched(state: State) -> List<Text> {
   swaps = state.swappable()
   var ids = state.statements.all_with_key(it => it.listing, listing(none, :wanted)).keys()
-  ids.retain(id => not state.findings.has(id) and needs_inquiry(state, swaps, id))
+  ids.retain(id => not state.derivation_findings.has(id) and needs_inquiry(state, swaps, id))
   ids
 }
 
 fn needs_inquiry(state: State, swaps: Swaps, id: Str) -> Bool {
-  not state.inquiries.has(id) and to_search(state, swaps, id) is not none
+  not state.derivation_inquiries.has(id) and to_search(state, swaps, id) is not none
 }
 
 fn spread_news() {
   board = database.state()
-  items = board.news.all().to_list()
+  items = board.derivation_news.all().to_list()
   if items.is_empty() { return }
   ids = cores.compute(() => concerned_by(board, items.map(item => item.1))) else return
   inquire_about(ids, clearing: items)
 }
 
-fn concerned_by(state: State, items: [News]) -> List<Text> {
+fn concerned_by(state: State, items: [DerivationNews]) -> List<Text> {
   swaps = state.swappable()
   var ids = List<Text>()
-  for row in state.findings.all() {
+  for row in state.derivation_findings.all() {
     if items.any(item => item.concerns(row.value())) and needs_inquiry(state, swaps, row.key()) {
       ids.push(row.key())
     }
@@ -89,21 +92,21 @@ fn concerned_by(state: State, items: [News]) -> List<Text> {
 }
 
 // The news is cleared along with the last of the requests, so after a crash it's spread again.
-fn inquire_about(ids: [Text], clearing: [(Text, News)]) {
+fn inquire_about(ids: [Text], clearing: [(Text, DerivationNews)]) {
   if ids.is_empty() and clearing.is_empty() { return }
   for start in 0..max(ids.size, 1) by inquiries_per_change {
     end = min(start + inquiries_per_change, ids.size)
     database.change(rules.no_caller(), (state, tx) => {
-      for id in ids[start..end] { inquiry.open(edit state, id, tx.now) }
+      for id in ids[start..end] { derivation_inquiry.open(edit state, id, tx.now) }
       if end == ids.size { clear_news(edit state, clearing) }
     })
   }
 }
 
 // A lemma that was posted may have been withdrawn since, and that's news again.
-fn clear_news(edit state: State, items: [(Text, News)]) {
+fn clear_news(edit state: State, items: [(Text, DerivationNews)]) {
   for (key, item) in items {
-    if state.news.get(key) == item { state.news.remove(key) }
+    if state.derivation_news.get(key) == item { state.derivation_news.remove(key) }
   }
 }
 
@@ -112,7 +115,7 @@ data Report { top: Step?, gave_up: Bool, topics: List<Topic> }
 
 fn search_some() {
   board = database.state()
-  if board.inquiries.size() == 0 { return }
+  if board.derivation_inquiries.size() == 0 { return }
   reports = cores.compute(() => next_reports(board)) else return
   database.change(rules.no_caller(), (state, tx) => {
     swaps = state.swappable()
@@ -124,7 +127,7 @@ fn search_some() {
 fn next_reports(state: State) -> List<(Text, Report?)> {
   swaps = state.swappable()
   var reports = List<(Text, Report?)>(), work = 0
-  for id in state.inquiries.all_by(it => it.turn).limit(findings_per_change).keys() {
+  for id in state.derivation_inquiries.all_by(it => it.turn).limit(findings_per_change).keys() {
     if work >= work_per_change { break }
     request = to_search(state, swaps, id) else {
       reports.push((id, none))
@@ -138,7 +141,7 @@ fn next_reports(state: State) -> List<(Text, Report?)> {
     }
 
     work += outcome.work
-    topics = Set.of(outcome.shapes.map(shape => news.topic_of(shape))).keys().sorted()
+    topics = Set.of(outcome.shapes.map(shape => derivation_news.topic_of(shape))).keys().sorted()
     reports.push((id, Report { top: outcome.top, gave_up: outcome.gave_up, topics }))
   }
 
@@ -149,21 +152,21 @@ fn next_reports(state: State) -> List<(Text, Report?)> {
 fn save_report(edit state: State, edit tx: Tx, swaps: Swaps, id: Str, reported: Report?) {
   // A derivation is kept, with its notice, for as long as it holds.
   claim if (old state).row_on_board(id) is some(request)
-      and (old state).findings.row(id) is some(earlier)
+      and (old state).derivation_findings.row(id) is some(earlier)
       and earlier.stands(old state, swaps, request.sequent) {
-    identical(state.findings, old state.findings)
+    identical(state.derivation_findings, old state.derivation_findings)
   }
 
   // A notice that changes gets a new id, and there's no ending unless there was a derivation.
-  spec was = (old state).findings.row(id)?.notice
-  claim state.findings.row(id)?.notice == was
-    or (state.findings.row(id)?.notice is some(notice)
+  spec was = (old state).derivation_findings.row(id)?.notice
+  claim state.derivation_findings.row(id)?.notice == was
+    or (state.derivation_findings.row(id)?.notice is some(notice)
       and Tx.new_id returned notice.id
       and (notice.top is not none or was?.top is not none))
 
-  claim state.findings.differs_only_at(old state.findings, id)
+  claim state.derivation_findings.differs_only_at(old state.derivation_findings, id)
 
-  request = to_search(state, swaps, id) else return state.inquiries.remove(id)
+  request = to_search(state, swaps, id) else return state.derivation_inquiries.remove(id)
   report = reported else return
   if report.top is some(top) {
     if not derivation.is_derivation(state, swaps, request.sequent, top) { return }
@@ -176,20 +179,20 @@ fn save_report(edit state: State, edit tx: Tx, swaps: Swaps, id: Str, reported: 
   }
 
   // Any derivation that was saved has ended, or there would have been no search.
-  earlier = state.findings.get(id)
+  earlier = state.derivation_findings.get(id)
   notice = if report.top is not none or earlier?.has_derivation() == true {
-    some(Notice { id: tx.new_id(), top: report.top })
+    some(DerivationNotice { id: tx.new_id(), top: report.top })
   } else {
     earlier?.notice
   }
 
-  finding = Finding {
+  finding = DerivationFinding {
     author_id: request.author_id,
     notice,
     gave_up: report.gave_up,
     topics: report.topics,
   }
 
-  if earlier != finding { state.findings.put(id, finding) }
-  state.inquiries.remove(id)
+  if earlier != finding { state.derivation_findings.put(id, finding) }
+  state.derivation_inquiries.remove(id)
 }

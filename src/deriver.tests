@@ -8,7 +8,7 @@ import ./recheck
 fn board_wanting(request: Str, lemmas: List<Text>) -> State {
   var state = board_with(lemmas)
   state.statements.insert("r", fixtures.request(request))
-  inquiry.open(edit state, "r", Moment.epoch())
+  derivation_inquiry.open(edit state, "r", Moment.epoch())
   state
 }
 
@@ -22,7 +22,7 @@ test "a derivation that ends during its search isn't announced, and the search i
   reports = next_reports(state)
   state.statements.remove("1")
   save(edit state, reports)
-  expect not state.findings.has("r") and state.inquiries.has("r")
+  expect not state.derivation_findings.has("r") and state.derivation_inquiries.has("r")
 }
 
 test "a lemma that's posted during a search has the request searched again" {
@@ -30,15 +30,17 @@ test "a lemma that's posted during a search has the request searched again" {
   reports = next_reports(state)
   (missing, unrelated) = (fixtures.lemma("q"), fixtures.lemma("other"))
   save(edit state, reports)
-  expect concerned_by(state, [News.posted(news.topic_of_lemma(missing))]) == ["r"]
-  expect concerned_by(state, [News.posted(news.topic_of_lemma(unrelated))]).is_empty()
+  expect concerned_by(state, [DerivationNews.posted(derivation_news.topic_of_lemma(missing))])
+    == ["r"]
+  expect concerned_by(state, [DerivationNews.posted(derivation_news.topic_of_lemma(unrelated))])
+    .is_empty()
 }
 
 test "the news of a withdrawal isn't cleared with that of the lemma's posting" {
   var state = State {}
-  state.news.put("0", :withdrawn(1))
-  clear_news(edit state, [("0", News.posted(1))])
-  expect state.news.has("0")
+  state.derivation_news.put("0", :withdrawn(1))
+  clear_news(edit state, [("0", DerivationNews.posted(1))])
+  expect state.derivation_news.has("0")
 }
 
 test "a derivation that a swap has hidden stays hidden until the news has been spread" {
@@ -69,7 +71,8 @@ test "a single step is a derivation only if the search for matches gave up on it
   }
 
   save(edit state, next_reports(state))
-  expect state.findings.has("r") == is_undecided and state.searches.has("r") != is_undecided
+  expect state.derivation_findings.has("r") == is_undecided
+    and state.searches.has("r") != is_undecided
 }
 
 test "a new request is searched before those that a lemma may help, and the hardest go last" {
@@ -77,7 +80,7 @@ test "a new request is searched before those that a lemma may help, and the hard
   for id in ["hard", "easy", "new"] {
     state.statements.insert(id, fixtures.request("p"))
     if id != "new" {
-      state.findings.put(id, Finding {
+      state.derivation_findings.put(id, DerivationFinding {
         author_id: "bob",
         notice: none,
         gave_up: id == "hard",
@@ -85,7 +88,7 @@ test "a new request is searched before those that a lemma may help, and the hard
       })
     }
 
-    inquiry.open(edit state, id, Moment.epoch())
+    derivation_inquiry.open(edit state, id, Moment.epoch())
   }
 
   expect next_reports(state).map(it => it.0) == ["new", "easy", "hard"]

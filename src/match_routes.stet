@@ -44,7 +44,7 @@ fn list_undecided(
 
 fn show_derivation(_: SignedIn<Text>, request: Request, id: Str) -> NoticeView {
   database.read(request, state => {
-    found = error.found(state.findings.get(id))
+    found = error.found(state.derivation_findings.get(id))
     :derivation(error.found(views.standing_derivation(state, state.swappable(), id, found)))
   })
 }
@@ -81,7 +81,8 @@ fn list_notices(caller: SignedIn<Text>, request: Request, polling: Polling) -> P
     })
 
     // A member has to hear of every derivation, so a mute leaves none out.
-    findings = state.findings.all_by(it => it.inbox).under(caller.id).after((caller.id, start))
+    findings =
+      state.derivation_findings.all_by(it => it.inbox).under(caller.id).after((caller.id, start))
     derived = findings.page("", polling.limit, (request_id, found) => {
       views.derivation_notice(state, swaps, request_id, found)
     })

@@ -3,10 +3,10 @@
 import server/http
 import server/jobs
 import server/saved_state { Tx }
+import ./derivation_inquiry
+import ./derivation_news
 import ./ending
-import ./inquiry
 import ./matches { Match, Substitution, count_unmet, fits }
-import ./news
 import ./pair { Pair, PairKey, SavedMatch }
 import ./search
 import ./state { database, State }
@@ -38,8 +38,11 @@ fn continue_search(edit state: State, edit tx: Tx, id: Str) {
   var comparisons = 0, work_done = 0
   while comparisons < comparisons_per_change and work_done < search.max_work_per_search {
     invariant every request_id: Text {
-      state.findings.row(request_id) is none
-        or identical(state.findings.row(request_id), (old state).findings.row(request_id))
+      state.derivation_findings.row(request_id) is none
+        or identical(
+          state.derivation_findings.row(request_id),
+          (old state).derivation_findings.row(request_id),
+        )
     }
 
     shape = progress.shapes.first() else return finish_search(edit state, id, statement, tx.now)
@@ -73,8 +76,8 @@ fn continue_search(edit state: State, edit tx: Tx, id: Str) {
 fn finish_search(edit state: State, id: Str, statement: Statement, now: Moment) {
   state.searches.remove(id)
   match statement.kind {
-    :wanted => inquiry.open(edit state, id, now)
-    :proved => state.news.put(id, :posted(news.topic_of_lemma(statement)))
+    :wanted => derivation_inquiry.open(edit state, id, now)
+    :proved => state.derivation_news.put(id, :posted(derivation_news.topic_of_lemma(statement)))
   }
 }
 
@@ -168,22 +171,24 @@ fn compare(
 
   // A derivation's notice goes just when its request is answered.
   claim if state.pairs.row(key)?.is_answer() == true {
-    state.findings.row(key.request_id) is none
+    state.derivation_findings.row(key.request_id) is none
   } else {
-    identical(state.findings, old state.findings)
+    identical(state.derivation_findings, old state.derivation_findings)
   }
 
   claim if (old state).pairs.row(key)?.is_answer() == true
       and state.pairs.row(key)?.is_answer() != true
       and state.statements.row(key.request_id) is not none {
-    state.inquiries.row(key.request_id) is not none
+    state.derivation_inquiries.row(key.request_id) is not none
   }
 
   claim every id: Text {
-    if (old state).inquiries.row(id) is not none { state.inquiries.row(id) is not none }
+    if (old state).derivation_inquiries.row(id) is not none {
+      state.derivation_inquiries.row(id) is not none
+    }
   }
 
-  claim state.findings.differs_only_at(old state.findings, key.request_id)
+  claim state.derivation_findings.differs_only_at(old state.derivation_findings, key.request_id)
   claim state.endings.differs_only_at(old state.endings, key.request_id)
   claim state.pairs.differs_only_at(old state.pairs, key)
 
@@ -215,9 +220,9 @@ fn compare(
 
   // Only an open request has a derivation.
   if pair.is_answer() {
-    state.findings.remove(key.request_id)
+    state.derivation_findings.remove(key.request_id)
   } else if earlier?.is_answer() == true {
-    inquiry.open(edit state, key.request_id, tx.now)
+    derivation_inquiry.open(edit state, key.request_id, tx.now)
   }
 
   if pair.saved is none and not pair.is_undecided {

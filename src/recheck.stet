@@ -42,7 +42,7 @@ pub fn replace_swaps(edit state: State, edit tx: Tx, symbols: Swaps) {
 
   replaced_id = tx.new_id()
   state.past_swaps.insert(replaced_id, declared)
-  state.news.insert(replaced_id, :swaps_changed)
+  state.derivation_news.insert(replaced_id, :swaps_changed)
 
   for done, symbol in changed {
     invariant every other: Text {

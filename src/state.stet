@@ -1,11 +1,11 @@
 // The stored data, and the rules that every change to it follows.
 import server/saved_state { Tx }
-import server/store
+import server/store { InMemory, Table }
+import ./derivation_finding { DerivationFinding, DerivationFindingIndexes }
+import ./derivation_inquiry { DerivationInquiry, DerivationInquiryIndexes }
+import ./derivation_news { DerivationNews }
 import ./ending { Ending, EndingIndexes }
-import ./finding { Finding, FindingIndexes }
-import ./inquiry { Inquiry, InquiryIndexes }
 import ./mute { Mute, MuteIndexes, MuteKey }
-import ./news { News }
 import ./pair { Pair, PairIndexes, PairKey }
 import ./statement { Kind, Statement, StatementIndexes }
 import ./term { Swaps }
@@ -15,40 +15,52 @@ import ./work {
 
 pub type State {
   // Each name that's invited and hasn't joined yet, and the SHA-256 of its code.
-  pub invitations: store.Table<Text, [u8; 32]> = store.Table(),
+  pub invitations: Table<Text, [u8; 32]> = Table(),
 
   // A hash of the password that the settings last gave each maintainer, by their id. server/members
   // has its own, but compares a password with that only in a login.
-  pub maintainer_passwords: store.Table<Text, Text> = store.Table(),
+  pub maintainer_passwords: Table<Text, Text> = Table(),
 
   // A removed member's rows stay here for a moment, so show a statement by way of `on_board`.
-  pub statements: store.Table<Text, Statement, store.InMemory, StatementIndexes> = store.Table(),
+  pub statements: Table<Text, Statement, InMemory, StatementIndexes> = Table(),
 
   // Each symbol whose two arguments may be swapped, and when it was declared.
-  pub swaps: store.Table<Text, Moment> = store.Table(),
+  pub swaps: Table<Text, Moment> = Table(),
 
   // The latest lists of swaps to be replaced, each under an id from the moment that it was. Members
   // may have read their notices under these.
-  pub past_swaps: store.Table<Text, Swaps> = store.Table(),
+  pub past_swaps: Table<Text, Swaps> = Table(),
 
-  pub pairs: store.Table<PairKey, Pair, store.InMemory, PairIndexes> = store.Table(),
-  pub endings: store.Table<Text, Ending, store.InMemory, EndingIndexes> = store.Table(),
-  pub findings: store.Table<Text, Finding, store.InMemory, FindingIndexes> = store.Table(),
-  pub searches: store.Table<Text, Search, store.InMemory, SearchIndexes> = store.Table(),
-  pub rechecks: store.Table<Text, Recheck, store.InMemory, RecheckIndexes> = store.Table(),
-  pub cleanups: store.Table<Text, Cleanup, store.InMemory, CleanupIndexes> = store.Table(),
-  pub removals: store.Table<Text, Removal, store.InMemory, RemovalIndexes> = store.Table(),
-  pub inquiries: store.Table<Text, Inquiry, store.InMemory, InquiryIndexes> = store.Table(),
+  pub pairs: Table<PairKey, Pair, InMemory, PairIndexes> = Table(),
+  pub endings: Table<Text, Ending, InMemory, EndingIndexes> = Table(),
+  pub searches: Table<Text, Search, InMemory, SearchIndexes> = Table(),
+  pub rechecks: Table<Text, Recheck, InMemory, RecheckIndexes> = Table(),
+  pub cleanups: Table<Text, Cleanup, InMemory, CleanupIndexes> = Table(),
+  pub removals: Table<Text, Removal, InMemory, RemovalIndexes> = Table(),
+
+  // These two are under the id of a request.
+  pub derivation_findings: Table<Text, DerivationFinding, InMemory, DerivationFindingIndexes> =
+    Table(),
+  pub derivation_inquiries: Table<Text, DerivationInquiry, InMemory, DerivationInquiryIndexes> =
+    Table(),
 
   // Each is under the id of its lemma, or of the list of swaps that was replaced.
-  pub news: store.Table<Text, News> = store.Table(),
+  pub derivation_news: Table<Text, DerivationNews> = Table(),
 
   // A row stays for a moment after its lemma or its member has gone.
-  pub mutes: store.Table<MuteKey, Mute, store.InMemory, MuteIndexes> = store.Table(),
+  pub mutes: Table<MuteKey, Mute, InMemory, MuteIndexes> = Table(),
   pub has_marked_old_matches: Bool = false,
 }
 
-pub State is store.Tables { past_swaps as "interim_swaps" }
+// A table is saved under the name that it first had, or else old data wouldn't open.
+pub State is store.Tables {
+  // At first this kept only the lists that came and went while searches were under way.
+  past_swaps as "interim_swaps"
+
+  derivation_news as "news"
+  derivation_inquiries as "inquiries"
+  derivation_findings as "findings"
+}
 
 pub const database = saved_state.Database<State>.new()
 
@@ -101,14 +113,14 @@ pub State is saved_state.Stored {
       swaps,
       pairs,
       endings,
-      findings,
+      derivation_findings: findings,
       past_swaps: _,
       searches,
       rechecks,
       cleanups,
       removals,
-      inquiries,
-      news,
+      derivation_inquiries: inquiries,
+      derivation_news: news,
       mutes,
       has_marked_old_matches: _,
     } = after
@@ -215,7 +227,7 @@ pub State is saved_state.Stored {
       tx.keeps_rule("an ending is kept for the author of its request", ending_addressed)
     proved require kept_ending_addressed
 
-    finding_addressed = findings.all_changes(before.findings, (id, _, now) => {
+    finding_addressed = findings.all_changes(before.derivation_findings, (id, _, now) => {
       now is none or now?.author_id == statements.get(id)?.author_id
     })
       and statements.all_changes(before.statements, (id, _, now) => {
@@ -229,14 +241,14 @@ pub State is saved_state.Stored {
     only_while_open = pairs.all_changes(before.pairs, (key, _, now) => {
       now?.is_answer() != true or not findings.has(key.request_id)
     })
-      and findings.all_changes(before.findings, (id, _, now) => {
+      and findings.all_changes(before.derivation_findings, (id, _, now) => {
         now is none or not after.has_answer(id)
       })
 
     kept_only_while_open = tx.keeps_rule("an answered request has no derivation", only_while_open)
     proved require kept_only_while_open
 
-    notice_stays = findings.all_changes(before.findings, (id, was, now) => {
+    notice_stays = findings.all_changes(before.derivation_findings, (id, was, now) => {
       has_gone = was?.notice is not none and now?.notice is none
       not has_gone or not statements.has(id) or after.has_answer(id)
     })

@@ -1,7 +1,7 @@
 // These tests break each rule in `State.rules` on purpose. The routes never do, so nothing else
 // would notice if a rule were weakened or removed.
 import server/members { Member }
-import ./finding { Notice }
+import ./derivation_finding { DerivationNotice }
 import ./fixtures
 import ./pair { SavedMatch }
 
@@ -24,11 +24,11 @@ fn State.withdraw(edit self, id: Str) {
 fn State.declare(edit self, symbol: Str) {
   @swaps.insert(symbol, Moment.epoch())
   @rechecks.put(symbol, Recheck { due: Moment.epoch() })
-  @news.put("n", :swaps_changed)
+  @derivation_news.put("n", :swaps_changed)
 }
 
 fn State.inquire(edit self) {
-  @inquiries.put("0", Inquiry { rank: 0, since: Moment.epoch() })
+  @derivation_inquiries.put("0", DerivationInquiry { rank: 0, since: Moment.epoch() })
 }
 
 // Emmy is the maintainer.
@@ -225,8 +225,17 @@ test "an ending is kept for the author of its request" {
   expect not club.allows_after(it => it.tell(club.ann), club.ann, it => it.endings.remove("0"))
 }
 
-fn State.find(edit self, member: Member, notice: Notice? = Notice { id: "d", top: none }) {
-  @findings.put("0", Finding { author_id: member.id, notice, gave_up: false, topics: [] })
+fn State.find(
+  edit self,
+  member: Member,
+  notice: DerivationNotice? = DerivationNotice { id: "d", top: none },
+) {
+  @derivation_findings.put("0", DerivationFinding {
+    author_id: member.id,
+    notice,
+    gave_up: false,
+    topics: [],
+  })
 }
 
 test "a derivation is kept for the author of its request" {
@@ -236,7 +245,7 @@ test "a derivation is kept for the author of its request" {
   expect not club.allows_after(it => it.find(club.ann), club.ann, state => state.withdraw("0"))
   expect club.allows_after(it => it.find(club.ann), club.ann, state => {
     state.withdraw("0")
-    state.findings.remove("0")
+    state.derivation_findings.remove("0")
   })
 }
 
@@ -256,13 +265,17 @@ test "an answered request has no derivation" {
   expect not club.allows_after(it => it.find(club.ann), club.bo, state => state.answer(club))
   expect club.allows_after(it => it.find(club.ann), club.bo, state => {
     state.answer(club)
-    state.findings.remove("0")
+    state.derivation_findings.remove("0")
   })
 }
 
 test "a derivation that ends leaves a notice" {
   club = Club()
-  expect not club.allows_after(it => it.find(club.ann), club.bo, it => it.findings.remove("0"))
+  expect not club.allows_after(
+    it => it.find(club.ann),
+    club.bo,
+    it => it.derivation_findings.remove("0"),
+  )
   expect not club.allows_after(it => it.find(club.ann), club.bo, it => it.find(club.ann, none))
 }
 
@@ -282,12 +295,12 @@ test "whatever may change a derivation is saved with the work that follows" {
 
   expect follows == club.allows_after(it => it.answer(club), club.bo, state => {
     state.withdraw("1")
-    if follows { state.news.put("1", :withdrawn(0)) }
+    if follows { state.derivation_news.put("1", :withdrawn(0)) }
   })
 
   expect follows == club.allows(club.emmy, state => {
     state.declare("+")
-    if not follows { state.news.clear() }
+    if not follows { state.derivation_news.clear() }
   })
 }
 

@@ -4,7 +4,7 @@ import error
 import json { Json }
 import server/http { Created, Reply, Request, Response, SignedIn }
 import server/verbs { Verbs }
-import ./finding { Verdict }
+import ./derivation_finding { Verdict }
 import ./matcher
 import ./parser { SyntaxError }
 import ./state { database, maintainer_role }

@@ -4,8 +4,8 @@ import json { Json }
 import server/http
 import server/store
 import ./derivation { Step }
+import ./derivation_finding { DerivationFinding, Verdict }
 import ./ending { Ending }
-import ./finding { Finding, Verdict }
 import ./matches { Substitution, count_unmet, fits }
 import ./pair { Pair, PairKey }
 import ./printer { print }
@@ -46,7 +46,7 @@ pub fn statement(state: State, swaps: Swaps, id: Str, stored: Statement) -> Stat
   }
 
   progress = if standing == :open {
-    some(finding.of_open_request(state, swaps, id, stored.sequent))
+    some(derivation_finding.of_open_request(state, swaps, id, stored.sequent))
   } else {
     none
   }
@@ -195,7 +195,7 @@ pub fn derivation_notice(
   state: State,
   swaps: Swaps,
   request_id: Str,
-  found: Finding,
+  found: DerivationFinding,
 ) -> NoticeView? {
   notice = try found.notice
   if notice.top is not none {
@@ -211,7 +211,7 @@ pub fn standing_derivation(
   state: State,
   swaps: Swaps,
   request_id: Str,
-  found: Finding,
+  found: DerivationFinding,
 ) -> DerivationView? {
   claim if state.row_on_board(request_id) is some(request)
       and found.stands(state, swaps, request.sequent) {

@@ -4,9 +4,9 @@
 import server/http
 import server/jobs
 import server/saved_state { Tx }
+import ./derivation_inquiry
+import ./derivation_news
 import ./ending
-import ./inquiry
-import ./news
 import ./pair { PairKey }
 import ./state { database, State }
 import ./work { Cleanup, Removal }
@@ -33,15 +33,16 @@ pub fn add_jobs(edit router: http.Router<Text>) {
 
 // Returns the number of symbols in the derivation and the matches that it removed.
 pub fn withdraw(edit state: State, edit tx: Tx, id: Str) -> Int {
-  derived_count = state.findings.read(id, finding => finding.notice?.top?.symbol_count() else 0)
+  derived_count =
+    state.derivation_findings.read(id, finding => finding.notice?.top?.symbol_count() else 0)
   if state.statements.get(id) is some(lemma) and lemma.kind is :proved {
-    state.news.put(id, :withdrawn(news.topic_of_lemma(lemma)))
+    state.derivation_news.put(id, :withdrawn(derivation_news.topic_of_lemma(lemma)))
   }
 
   state.statements.remove(id)
   state.searches.remove(id)
   state.endings.remove(id)
-  state.findings.remove(id)
+  state.derivation_findings.remove(id)
   state.cleanups.insert(id, Cleanup { due: tx.now })
   (derived_count else 0) + remove_some_pairs(edit state, edit tx, id)
 }
@@ -86,8 +87,8 @@ fn withdraw_some_by(edit state: State, edit tx: Tx, author_id: Str) {
   }
 
   claim every id: Text {
-    identical(state.findings.row(id), (old state).findings.row(id))
-      or (state.findings.row(id) is none and state.statements.row(id) is none)
+    identical(state.derivation_findings.row(id), (old state).derivation_findings.row(id))
+      or (state.derivation_findings.row(id) is none and state.statements.row(id) is none)
   }
 
   rows = state.statements.all_with_key(it => it.author, author_id)
@@ -140,7 +141,7 @@ fn remove_pair(edit state: State, edit tx: Tx, key: PairKey) {
 
   if state.pairs.get(key)?.saved is some(saved) {
     ending.announce(edit state, edit tx, key.request_id)
-    if saved.unmet_count == 0 { inquiry.open(edit state, key.request_id, tx.now) }
+    if saved.unmet_count == 0 { derivation_inquiry.open(edit state, key.request_id, tx.now) }
   }
 
   state.pairs.remove(key)

@@ -1,6 +1,6 @@
 import random { Rng }
 import ./derivation { Step }
-import ./finding { Finding, Notice }
+import ./derivation_finding { DerivationFinding, DerivationNotice }
 import ./fixtures
 import ./matches { Substitution }
 import ./mute { Mute }
@@ -53,8 +53,14 @@ fn Heavy.add_derivation(edit self, request_id: Str) {
   leaf = Step { lemma_id: "", substitution: @any_substitution(), premises: [] }
   top = Step { ..leaf, premises: List.filled(@rng.below(20), some(leaf)) }
   @derivation_sizes[request_id] = top.count() * size_of(leaf.substitution)
-  finding = Finding { author_id: "bob", notice: Notice { id: "", top }, gave_up: false, topics: [] }
-  @state.findings.insert(request_id, finding)
+  finding = DerivationFinding {
+    author_id: "bob",
+    notice: DerivationNotice { id: "", top },
+    gave_up: false,
+    topics: [],
+  }
+
+  @state.derivation_findings.insert(request_id, finding)
 }
 
 // Bob has a few lemmas that each match many of Ann's requests, or the other way round, and some
@@ -78,10 +84,10 @@ fn Heavy.expect_short(edit self, change: fn(edit State, edit Tx)) {
   var tx = saved_state.fake_tx("", Moment.epoch())
   change(edit @state, edit tx)
   dropped = @match_sizes.filter((key, _) => not @state.pairs.has(key)).values()
-    + @derivation_sizes.filter((id, _) => not @state.findings.has(id)).values()
+    + @derivation_sizes.filter((id, _) => not @state.derivation_findings.has(id)).values()
   expect dropped.sum() - (dropped.max() else 0) <= 110_000
   @match_sizes.retain((key, _) => @state.pairs.has(key))
-  @derivation_sizes.retain((id, _) => @state.findings.has(id))
+  @derivation_sizes.retain((id, _) => @state.derivation_findings.has(id))
 }
 
 test "however large the matches are, each change of a withdrawal is short, and none is left" (
@@ -102,6 +108,6 @@ test "however large the matches are, each change of a withdrawal is short, and n
     board.expect_short((state, tx) => continue_cleanup(edit state, edit tx, id))
   }
 
-  expect board.state.pairs.size() == 0 and board.state.findings.size() == 0
+  expect board.state.pairs.size() == 0 and board.state.derivation_findings.size() == 0
   expect board.state.endings.all().keys() == board.state.statements.all().keys()
 }

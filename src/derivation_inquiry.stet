@@ -3,12 +3,12 @@ import server/store
 import ./state { State }
 
 // Inquiries go in the order of their ranks, and then of their times.
-pub data Inquiry { rank: Int, since: Moment }
+pub data DerivationInquiry { rank: Int, since: Moment }
 
-pub data InquiryIndexes { turn: store.Index<(Int, Moment)> }
+pub data DerivationInquiryIndexes { turn: store.Index<(Int, Moment)> }
 
-pub InquiryIndexes is store.Indexes<Text, Inquiry> {
-  fn add_keys(edit self, _request_id: Text, inquiry: Inquiry) {
+pub DerivationInquiryIndexes is store.Indexes<Text, DerivationInquiry> {
+  fn add_keys(edit self, _request_id: Text, inquiry: DerivationInquiry) {
     @turn.add((inquiry.rank, inquiry.since))
   }
 }
@@ -16,10 +16,10 @@ pub InquiryIndexes is store.Indexes<Text, Inquiry> {
 // One lemma may send thousands of requests for another search, most of them in vain. So those go
 // behind any whose author is waiting, and the ones that took all the work allowed go last.
 pub fn open(edit state: State, request_id: Str, now: Moment) {
-  if state.inquiries.has(request_id) or not state.statements.has(request_id) { return }
-  rank = state.findings.read(request_id, finding => {
+  if state.derivation_inquiries.has(request_id) or not state.statements.has(request_id) { return }
+  rank = state.derivation_findings.read(request_id, finding => {
     if finding.has_derivation() { 0 } else if finding.gave_up { 2 } else { 1 }
   })
 
-  state.inquiries.insert(request_id, Inquiry { rank: rank else 0, since: now })
+  state.derivation_inquiries.insert(request_id, DerivationInquiry { rank: rank else 0, since: now })
 }

@@ -4,39 +4,41 @@ import json { Json }
 import server/http
 import server/store
 import ./derivation { Step, derives }
-import ./news { Topic }
+import ./derivation_news { Topic }
 import ./state { State }
 import ./term { Sequent, Swaps }
 
 // `top` was checked on the board of its day, so it's checked again before it's shown. If it's none,
 // this is the notice that a derivation has ended.
-pub data Notice { id: Text, top: Step? }
+pub data DerivationNotice { id: Text, top: Step? }
 
-pub data Finding {
+pub data DerivationFinding {
   author_id: Text,
-  notice: Notice?,
+  notice: DerivationNotice?,
   gave_up: Bool,
   topics: List<Topic>,  // Only a lemma with one of these could change it. They're sorted.
 }
 
-pub data FindingIndexes { inbox: store.Index<(Text, Text)> }
+pub data DerivationFindingIndexes { inbox: store.Index<(Text, Text)> }
 
-pub FindingIndexes is store.Indexes<Text, Finding> {
-  fn add_keys(edit self, _request_id: Text, finding: Finding) {
+pub DerivationFindingIndexes is store.Indexes<Text, DerivationFinding> {
+  fn add_keys(edit self, _request_id: Text, finding: DerivationFinding) {
     if finding.notice is some(notice) { @inbox.add((finding.author_id, notice.id)) }
   }
 }
 
 // It may no longer hold.
-pub fn Finding.has_derivation(self) -> Bool { @notice is some(notice) and notice.top is not none }
+pub fn DerivationFinding.has_derivation(self) -> Bool {
+  @notice is some(notice) and notice.top is not none
+}
 
-pub fn Finding.depends_on(self, topic: Topic) -> Bool {
+pub fn DerivationFinding.depends_on(self, topic: Topic) -> Bool {
   @topics.get(@topics.partition_point(other => other < topic)) == topic
 }
 
 // Its derivation holds now, and has done ever since it was announced. If a list of swaps hid it
 // even briefly, a member who polled back then may have moved past its id.
-pub spec fn Finding.stands(self, state: State, swaps: Swaps, request: Sequent) -> Bool {
+pub spec fn DerivationFinding.stands(self, state: State, swaps: Swaps, request: Sequent) -> Bool {
   @notice is some(notice)
     and notice.top is some(top)
     and derives(state, swaps, request, top)
@@ -47,7 +49,7 @@ pub spec fn Finding.stands(self, state: State, swaps: Swaps, request: Sequent) -
     }
 }
 
-pub fn Finding.holds(self, state: State, swaps: Swaps, request: Sequent) -> Bool {
+pub fn DerivationFinding.holds(self, state: State, swaps: Swaps, request: Sequent) -> Bool {
   claim result == @stands(state, swaps, request)
 
   notice = @notice else return false
@@ -68,13 +70,14 @@ pub data Progress { verdict: Verdict, is_final: Bool }
 
 pub fn of_open_request(state: State, swaps: Swaps, id: Str, request: Sequent) -> Progress {
   claim (result.verdict is :found)
-    == (state.findings.row(id) is some(finding) and finding.stands(state, swaps, request))
+    == (state.derivation_findings.row(id) is some(finding)
+      and finding.stands(state, swaps, request))
 
-  progress = state.findings.read(id, finding => {
+  progress = state.derivation_findings.read(id, finding => {
     if finding.holds(state, swaps, request) { return Progress { verdict: :found, is_final: true } }
     if finding.has_derivation() { return Progress { verdict: :underived, is_final: false } }
-    is_outdated =
-      state.inquiries.has(id) or state.news.all().any(row => row.value().concerns(finding))
+    is_outdated = state.derivation_inquiries.has(id)
+      or state.derivation_news.all().any(row => row.value().concerns(finding))
     Progress {
       verdict: if finding.gave_up { :undecided } else { :underived },
       is_final: not is_outdated,
