@@ -38,10 +38,12 @@ import server/http
 import server/members
 import server/saved_state
 import ./accounts
+import ./derivation_routes
 import ./deriver
 import ./match_routes
 import ./matcher
 import ./mute_routes
+import ./notice_routes
 import ./old_matches
 import ./passwords
 import ./recheck
@@ -56,6 +58,8 @@ fn add_routes(edit router: http.Router<Text>) {
   statement_routes.add_routes(edit router)
   swap_routes.add_routes(edit router)
   match_routes.add_routes(edit router)
+  derivation_routes.add_routes(edit router)
+  notice_routes.add_routes(edit router)
   mute_routes.add_routes(edit router)
   matcher.add_jobs(edit router)
   deriver.add_jobs(edit router)
