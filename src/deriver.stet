@@ -117,10 +117,19 @@ fn search_some() {
   board = database.state()
   if board.derivation_inquiries.size() == 0 { return }
   reports = cores.compute(() => next_reports(board)) else return
-  database.change(rules.no_caller(), (state, tx) => {
-    swaps = state.swappable()
-    for (id, report) in reports { save_report(edit state, edit tx, swaps, id, report) }
-  })
+  database.change(rules.no_caller(), (state, tx) => save_reports(edit state, edit tx, reports))
+}
+
+fn save_reports(edit state: State, edit tx: Tx, reports: [(Text, Report?)]) {
+  swaps = state.swappable()
+  for (id, report) in reports {
+    // This may start a search for matches, but never ends one.
+    invariant every request_id: Text {
+      (old state).searches.row(request_id) is none or state.searches.row(request_id) is not none
+    }
+
+    save_report(edit state, edit tx, swaps, id, report)
+  }
 }
 
 // A request has no report if it needed no search.

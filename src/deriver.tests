@@ -14,7 +14,7 @@ fn board_wanting(request: Str, lemmas: List<Text>) -> State {
 
 fn save(edit state: State, reports: [(Text, Report?)]) {
   var tx = saved_state.fake_tx("", Moment.epoch())
-  for (id, report) in reports { save_report(edit state, edit tx, Set(), id, report) }
+  save_reports(edit state, edit tx, reports)
 }
 
 test "a derivation that ends during its search isn't announced, and the search is repeated" {
@@ -47,10 +47,7 @@ test "a derivation that a swap has hidden stays hidden until the news has been s
   var state = board_wanting("p", ["p if q(1 + 2)", "q(2 + 1)"])
   var tx = saved_state.fake_tx("", Moment.epoch())
   recheck.replace_swaps(edit state, edit tx, Set.of<Text>(["+"]))
-  for (id, report) in next_reports(state) {
-    save_report(edit state, edit tx, state.swappable(), id, report)
-  }
-
+  save_reports(edit state, edit tx, next_reports(state))
   expect to_search(state, state.swappable(), "r") is none
   for symbols in ["*", "+", "+ *"] {
     state.rechecks.clear()

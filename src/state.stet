@@ -1,4 +1,6 @@
-// The stored data, and the rules that every change to it follows.
+// The stored data. Every change to it has to pass the rules in src/rules.
+part rules/follow_ups, rules/notices, rules/permissions
+
 import server/saved_state { Tx }
 import server/store { InMemory, Table }
 import ./derivation_finding { DerivationFinding, DerivationFindingIndexes }
@@ -99,197 +101,46 @@ fn State.is_by(self, id: Str, kind: Kind, author_id: Str) -> Bool {
 }
 
 pub const maintainer_role = 1
-const max_statements_per_member = 10_000
 
 pub State is saved_state.Stored {
   keeps_members = true
 
+  // A rule that's followed by `proved require` is proved of every route and job. All are checked at
+  // each change too.
   fn rules(before: State, after: State, edit tx: Tx) {
-    // A new table won't compile until it's listed here.
+    // A new table won't compile until it's listed here, which is the time to give it rules.
     State {
-      invitations,
+      invitations: _,
       maintainer_passwords: _,
-      statements,
-      swaps,
-      pairs,
-      endings,
-      derivation_findings: findings,
+      statements: _,
+      swaps: _,
       past_swaps: _,
-      searches,
-      rechecks,
-      cleanups,
-      removals,
-      derivation_inquiries: inquiries,
-      derivation_news: news,
-      mutes,
+      pairs: _,
+      endings: _,
+      searches: _,
+      rechecks: _,
+      cleanups: _,
+      removals: _,
+      derivation_findings: _,
+      derivation_inquiries: _,
+      derivation_news: _,
+      mutes: _,
       has_marked_old_matches: _,
     } = after
 
-    // Readers see the name and not the id, so both have to be the member's.
-    own_name = statements.all_new_values(
-      before.statements,
-      row => (row.author_id, row.author_name),
-      ((id, name)) => id == tx.user_id and tx.members.get(id)?.name == name,
-    )
-    kept_own_name = tx.keeps_rule("a member posts only in their own name", own_name)
-    proved require kept_own_name
+    permissions_for_statements(before, after, edit tx)
+    permissions_for_swaps(before, after, edit tx)
+    permissions_for_members(before, after, edit tx)
+    permissions_for_mutes(before, after, edit tx)
 
-    may_withdraw = tx.role >= maintainer_role or statements.all_old_rows(before.statements, row => {
-      row.author_id == tx.user_id or before.removals.has(row.author_id)
-    })
+    follow_ups_for_matches(before, after, edit tx)
+    follow_ups_for_derivations(before, after, edit tx)
 
-    kept_may_withdraw =
-      tx.keeps_rule("only its author or a maintainer withdraws a statement", may_withdraw)
-    proved require kept_may_withdraw
+    notices_of_matches(before, after, edit tx)
+    notices_of_endings(before, after, edit tx)
+    notices_of_derivations(before, after, edit tx)
 
-    removed_by_maintainer = removals.all_changes(before.removals, (_, was, _) => {
-      was is not none or tx.role >= maintainer_role
-    })
-
-    kept_removed_by_maintainer =
-      tx.keeps_rule("only a maintainer removes a member", removed_by_maintainer)
-    proved require kept_removed_by_maintainer
-
-    stays_withdrawn = removals.all_changes(before.removals, (id, _, now) => {
-      now is not none or statements.count_by(it => it.author, id) == 0
-    })
-
-    kept_stays_withdrawn =
-      tx.keeps_rule("a removed member's statements never come back", stays_withdrawn)
-    proved require kept_stays_withdrawn
-
-    // A match is about the statements as they were posted.
-    never_edited =
-      statements.all_changes(before.statements, (_, was, now) => was is none or now is none)
-    kept_never_edited = tx.keeps_rule("a statement is never edited", never_edited)
-    proved require kept_never_edited
-
-    within_quota = statements.all_new_values(
-      before.statements,
-      row => row.author_id,
-      id => statements.count_by(it => it.author, id) <= max_statements_per_member,
-    )
-    tx.guard_rule(
-      "a member has at most 10,000 statements",
-      within_quota,
-      message: "You have too many statements.",
-    )
-
-    by_maintainer = swaps.all_changes(before.swaps, (_, _, _) => tx.role >= maintainer_role)
-    kept_by_maintainer = tx.keeps_rule("only a maintainer changes the swaps", by_maintainer)
-    proved require kept_by_maintainer
-
-    invited_by_maintainer = invitations.all_changes(before.invitations, (_, _, now) => {
-      now is none or tx.role >= maintainer_role
-    })
-
-    kept_invited_by_maintainer = tx.keeps_rule("only a maintainer invites", invited_by_maintainer)
-    proved require kept_invited_by_maintainer
-
-    search_follows =
-      statements.all_changes(before.statements, (id, _, now) => now is none or searches.has(id))
-    kept_search_follows = tx.keeps_rule("a new statement is searched", search_follows)
-    proved require kept_search_follows
-
-    recheck_follows = swaps.all_changes(before.swaps, (symbol, _, _) => rechecks.has(symbol))
-    kept_recheck_follows = tx.keeps_rule("a changed swap is rechecked", recheck_follows)
-    proved require kept_recheck_follows
-
-    rightly_addressed = pairs.all_changes(before.pairs, (key, _, now) => {
-      after.is_addressed(key, now else return true)
-    })
-
-    kept_rightly_addressed =
-      tx.keeps_rule("a notice goes to the authors of a request and a lemma", rightly_addressed)
-    proved require kept_rightly_addressed
-
-    cleanup_follows = statements.all_changes(before.statements, (id, _, now) => {
-      now is not none or (cleanups.has(id) and not endings.has(id))
-    })
-
-    kept_cleanup_follows = tx.keeps_rule("a withdrawn statement is cleaned up", cleanup_follows)
-    proved require kept_cleanup_follows
-
-    ending_follows = pairs.all_changes(before.pairs, (key, was, now) => {
-      has_ended = was?.saved is not none and now?.saved is none
-      not has_ended or not statements.has(key.request_id) or endings.has(key.request_id)
-    })
-
-    kept_ending_follows = tx.keeps_rule("a match that ends leaves a notice", ending_follows)
-    proved require kept_ending_follows
-
-    // This is none for both if the request was withdrawn.
-    ending_addressed = endings.all_changes(before.endings, (id, _, now) => {
-      now?.author_id == statements.get(id)?.author_id
-    })
-
-    kept_ending_addressed =
-      tx.keeps_rule("an ending is kept for the author of its request", ending_addressed)
-    proved require kept_ending_addressed
-
-    finding_addressed = findings.all_changes(before.derivation_findings, (id, _, now) => {
-      now is none or now?.author_id == statements.get(id)?.author_id
-    })
-      and statements.all_changes(before.statements, (id, _, now) => {
-        now is not none or not findings.has(id)
-      })
-
-    kept_finding_addressed =
-      tx.keeps_rule("a derivation is kept for the author of its request", finding_addressed)
-    proved require kept_finding_addressed
-
-    only_while_open = pairs.all_changes(before.pairs, (key, _, now) => {
-      now?.is_answer() != true or not findings.has(key.request_id)
-    })
-      and findings.all_changes(before.derivation_findings, (id, _, now) => {
-        now is none or not after.has_answer(id)
-      })
-
-    kept_only_while_open = tx.keeps_rule("an answered request has no derivation", only_while_open)
-    proved require kept_only_while_open
-
-    notice_stays = findings.all_changes(before.derivation_findings, (id, was, now) => {
-      has_gone = was?.notice is not none and now?.notice is none
-      not has_gone or not statements.has(id) or after.has_answer(id)
-    })
-
-    tx.guard_rule("a derivation that ends leaves a notice", notice_stays)
-
-    deriving_follows = searches.all_changes(before.searches, (id, _, now) => {
-      now is not none or not statements.has(id) or inquiries.has(id) or news.has(id)
-    })
-
-    kept_deriving_follows =
-      tx.keeps_rule("derivations are looked for after matches", deriving_follows)
-    proved require kept_deriving_follows
-
-    inquiry_follows = pairs.all_changes(before.pairs, (key, was, now) => {
-      has_reopened = was?.is_answer() == true and now?.is_answer() != true
-      not has_reopened or not statements.has(key.request_id) or inquiries.has(key.request_id)
-    })
-
-    kept_inquiry_follows = tx.keeps_rule("a request that reopens is searched", inquiry_follows)
-    proved require kept_inquiry_follows
-
-    news_follows = statements.all_changes(before.statements, (id, was, _) => {
-      was?.kind != :proved or news.has(id)
-    }) and swaps.all_changes(before.swaps, (_, _, _) => news.size() > 0)
-
-    kept_news_follows = tx.keeps_rule("a withdrawn lemma or a changed swap is news", news_follows)
-    proved require kept_news_follows
-
-    own_mutes = mutes.all_changes(before.mutes, ((member_id, lemma_id), _, now) => {
-      is_left_over = before.removals.has(member_id) or not statements.has(lemma_id)
-      member_id == tx.user_id or (now is none and is_left_over)
-    })
-
-    kept_own_mutes = tx.keeps_rule("only a member changes their own mutes", own_mutes)
-    proved require kept_own_mutes
-
-    answer_remembered = pairs.all_changes(before.pairs, (_, was, now) => {
-      was?.saved?.has_answered() != true or now?.saved?.has_answered() != false
-    })
-
-    tx.guard_rule("a match that has been an answer gets past a mute", answer_remembered)
+    // Stet leaves those functions' proofs to each route and job only if this has such a line too.
+    proved require true
   }
 }
