@@ -3,29 +3,45 @@
 // meet them all, and so can take next whichever has the fewest candidates.
 part of search
 
-// Returns the work that it took, too.
-fn find_answer(problem: Problem, start: Branch, work_limit: Int) -> (Branch?, Size) {
+// Returns a substitution that leaves no assumption, if it finds one, and the work that it took.
+// This search isn't proved, so what it finds is checked.
+fn find_answer(
+  problem: Problem,
+  lemma: Sequent,
+  request: Sequent,
+  work_limit: Int,
+) -> (Substitution?, Size) {
   proved require problem.is_valid()
+  claim if result.0 is some(answer) {
+    fits(problem.swaps, lemma, request, answer)
+      and count_unmet(problem.swaps, lemma, request, answer) == 0
+  }
 
-  var search = BestSearch { pending: [], work: 0 }
-  answer = search.meet_all(problem, start, problem.patterns.assumptions, work_limit)
-  (answer, Size(search.work))
+  var search = AnswerSearch { work_limit }
+  start = problem.start(lemma.variable_count)
+  finished =
+    search.meet_all(problem, start, problem.patterns.assumptions) else return (none, search.work)
+  answer = problem.substitution(finished, request.variable_count)
+  if matches.verify(problem.swaps, lemma, request, answer)?.answers_request() != true {
+    panic("the second search only proposes answers")
+  }
+
+  (answer, search.work)
 }
+
+type AnswerSearch { work_limit: Int, work: Size = 0 }
 
 // Finishes the branch so that it meets each of these assumptions.
 // allow(may-not-terminate): each call takes some work, and that's limited
-fn BestSearch.meet_all(
+fn AnswerSearch.meet_all(
   edit self,
   problem: Problem,
   take branch: Branch,
   assumptions: [NodeId],
-  work_limit: Int,
 ) -> Branch? {
   proved require problem.is_valid()
 
-  if @work >= work_limit { return none }
-  @work += branch.bindings.size + branch.choices.size  // for the copy that made this branch
-  if not @propagate(problem, edit branch) or not @is_promising(problem, branch) { return none }
+  if @work >= @work_limit or not problem.advance(edit branch, edit @work) { return none }
 
   var ways = List<List<Constraint>>(), rest = copy assumptions
   if branch.choices.pop() is some(pair) {
@@ -38,14 +54,14 @@ fn BestSearch.meet_all(
   }
 
   for constraints in ways {
-    answer = @meet_all(problem, Branch { ..copy branch, constraints }, rest, work_limit)
+    answer = @meet_all(problem, Branch { ..copy branch, constraints }, rest)
     if answer is not none { return answer }
   }
 
   none
 }
 
-fn BestSearch.ways_to_meet(
+fn AnswerSearch.ways_to_meet(
   edit self,
   problem: Problem,
   branch: Branch,
@@ -56,7 +72,7 @@ fn BestSearch.ways_to_meet(
   var ways = List<List<Constraint>>()
   for target in problem.targets.assumptions {
     constraint = Constraint { pattern, target }
-    if @may_fit(problem, branch, constraint) { ways.push([constraint]) }
+    if problem.may_fit(branch, constraint, edit @work) { ways.push([constraint]) }
   }
 
   ways

@@ -89,10 +89,10 @@ test "the second search finds an answer just when lining the statements up does"
   (swaps, lemma, request) = (Set.of(symbols), parsed(theme.lemma), parsed(sample))
   (patterns, targets) = (Graph(swaps, lemma), Graph(swaps, request))
   problem = Problem { swaps, patterns, targets }
-  (answer, _) = find_answer(problem, problem.start(lemma.variable_count), max_work_per_search)
+  (answer, _) = find_answer(problem, lemma, request, max_work_per_search)
   expect (answer is not none)
     == (model.fewest_unmet_by_lining_up(symbols, theme.lemma, sample) == 0)
-  values = problem.substitution(answer else return, request.variable_count)
+  values = answer else return
   expect matches.verify(swaps, lemma, request, values)?.answers_request() == true
 }
 

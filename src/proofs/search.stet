@@ -1,11 +1,15 @@
-// Why the search is right. A branch stands for the substitutions that it `allows`. Every branch is
-// sound, so what it allows is a match, and every match stays covered, so none is lost.
+// Why the first search is right. A branch stands for the substitutions that it `allows`. Every
+// attempt is sound, so what it allows is a match, and every match stays covered, so none is lost.
 part of search
 
 spec fn Problem.is_valid(self) -> Bool {
   spell_out(@patterns.nodes, @patterns.terms)
     and spell_out(@targets.nodes, @targets.terms)
     and are_distinct(@swaps, @targets.terms)
+}
+
+spec fn Problem.is_of(self, lemma: Sequent, request: Sequent) -> Bool {
+  @patterns.is_of(@swaps, lemma) and @targets.is_of(@swaps, request)
 }
 
 spec fn Problem.is_target(self, term: Term, target: NodeId) -> Bool {
@@ -68,33 +72,33 @@ spec fn Problem.unmet_from(self, index: Int, values: [Term]) -> Int {
   @unmet_from(index + 1, values) + if @is_met(pattern, values) { 0 } else { 1 }
 }
 
-// The assumptions that the branch has given up on, and the later ones that these values leave
+// The assumptions that the attempt has given up on, and the later ones that these values leave
 // unmet.
-spec fn Problem.cost(self, branch: Branch, values: [Term]) -> Int {
-  branch.unmet_count + @unmet_from(branch.next_assumption, values)
+spec fn Problem.cost(self, attempt: Attempt, values: [Term]) -> Int {
+  attempt.unmet_count + @unmet_from(attempt.next_assumption, values)
 }
 
-spec fn Problem.is_sound(self, branch: Branch) -> Bool {
+spec fn Problem.is_sound(self, attempt: Attempt) -> Bool {
   every values: Substitution {
-    if @allows(branch, values) {
-      @is_match(values) and @unmet_from(0, values) <= @cost(branch, values)
+    if @allows(attempt.branch, values) {
+      @is_match(values) and @unmet_from(0, values) <= @cost(attempt, values)
     }
   }
 }
 
-// The branch allows these values, and has given up on no assumption that they meet.
-spec fn Problem.leads_to(self, branch: Branch, values: [Term]) -> Bool {
-  @allows(branch, values) and @cost(branch, values) <= @unmet_from(0, values)
+// The attempt allows these values, and has given up on no assumption that they meet.
+spec fn Problem.leads_to(self, attempt: Attempt, values: [Term]) -> Bool {
+  @allows(attempt.branch, values) and @cost(attempt, values) <= @unmet_from(0, values)
 }
 
-spec fn Problem.is_finished(self, branch: Branch) -> Bool {
-  branch.constraints.is_empty()
-    and branch.choices.is_empty()
-    and branch.next_assumption >= @patterns.assumptions.size
+spec fn Problem.is_finished(self, attempt: Attempt) -> Bool {
+  attempt.branch.constraints.is_empty()
+    and attempt.branch.choices.is_empty()
+    and attempt.next_assumption >= @patterns.assumptions.size
 }
 
 spec fn BestSearch.is_sound(self, problem: Problem) -> Bool {
-  (every branch in @pending { problem.is_sound(branch) })
+  (every attempt in @pending { problem.is_sound(attempt) })
     and if @best is some(best) {
       problem.is_sound(best) and problem.is_finished(best)
     } else {
@@ -105,7 +109,7 @@ spec fn BestSearch.is_sound(self, problem: Problem) -> Bool {
 // The search has found something as good as these values, or can still reach them.
 spec fn BestSearch.covers(self, problem: Problem, values: [Term]) -> Bool {
   (@best is some(best) and best.unmet_count <= problem.unmet_from(0, values))
-    or any branch in @pending { problem.leads_to(branch, values) }
+    or any attempt in @pending { problem.leads_to(attempt, values) }
 }
 
 proof fn a_variable_has_one_value(
@@ -160,8 +164,7 @@ proof fn graphs_match_as_sequents_do(
   request: Sequent,
   values: [Term],
 ) {
-  require problem.patterns.is_of(problem.swaps, lemma)
-    and problem.targets.is_of(problem.swaps, request)
+  require problem.is_of(lemma, request)
   claim problem.is_match(values) == fits(problem.swaps, lemma, request, values)
   claim problem.unmet_from(0, values) == count_unmet(problem.swaps, lemma, request, values)
 
@@ -183,8 +186,7 @@ proof fn assumptions_are_counted_alike(
   values: [Term],
   index: Int,
 ) {
-  require problem.patterns.is_of(problem.swaps, lemma)
-    and problem.targets.is_of(problem.swaps, request)
+  require problem.is_of(lemma, request)
   require 0 <= index <= lemma.assumptions.size
   claim problem.unmet_from(index, values) == lemma.assumptions[index..].count(
     assumption => not supplies(problem.swaps, request, filled(assumption, values))
