@@ -156,7 +156,7 @@ fn Planner.candidates_for(edit self, goal: NodeId) -> List<LemmaId> {
     for row in state.statements.all_with_key(it => it.shape, (Kind.proved.name, shape)) {
       if @has_given_up() { break }
       if may_fit(@pool, @swaps, row.value().sequent.conclusion, goal, edit @work)
-          and not state.removals.has(row.value().author_id) {
+          and state.is_on_board(row.value()) {
         found.push(@add_lemma(row.key(), row.value().sequent))
       }
     }

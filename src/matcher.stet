@@ -59,8 +59,8 @@ fn continue_search(edit state: State, edit tx: Tx, id: Str) {
       :proved => (PairKey { request_id: other_id, lemma_id: id }, other, statement)
     }
 
-    // A removed member's statements are off the board, and a match with one would only end again.
-    if not state.removals.has(request.author_id) and not state.removals.has(lemma.author_id) {
+    // A match with a statement that's off the board would only end again.
+    if state.is_on_board(request) and state.is_on_board(lemma) {
       work_done += compare(edit state, edit tx, swaps, key, request, lemma)
     }
 

@@ -23,7 +23,7 @@ pub type State {
   // has its own, but compares a password with that only in a login.
   pub maintainer_passwords: Table<Text, Text> = Table(),
 
-  // A removed member's rows stay here for a moment, so show a statement by way of `on_board`.
+  // A removed member's rows stay here for a moment, so go by `on_board` or `is_on_board`.
   pub statements: Table<Text, Statement, InMemory, StatementIndexes> = Table(),
 
   // Each symbol whose two arguments may be swapped, and when it was declared.
@@ -73,8 +73,11 @@ pub fn State.on_board(self, id: Str) -> Statement? {
   claim result == @row_on_board(id)
 
   statement = try @statements.get(id)
-  if @removals.has(statement.author_id) { none } else { statement }
+  if @is_on_board(statement) { statement } else { none }
 }
+
+// Asks the same of a row that has just been read from `statements`, without copying it.
+pub fn State.is_on_board(self, row: Statement) -> Bool { not @removals.has(row.author_id) }
 
 pub spec fn State.row_on_board(self, id: Str) -> Statement? {
   if @statements.row(id) is some(statement) and @removals.row(statement.author_id) is none {

@@ -83,7 +83,7 @@ fn list(caller: SignedIn<Text>, request: Request, filter: Filter) -> Page<Statem
     swaps = state.swappable()
     rows = state.statements.all_with_key(it => it.listing, filter.listing(caller.id))
     views.page(rows.reversed().page(filter.from, filter.limit, (id, statement) => {
-      if state.removals.has(statement.author_id) { return none }
+      if not state.is_on_board(statement) { return none }
       view = views.statement(state, swaps, id, statement)
       if filter.passes(view) { some(view) } else { none }
     }))
