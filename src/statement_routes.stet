@@ -104,7 +104,7 @@ fn withdraw(caller: SignedIn<Text>, request: Request, id: Str) -> Response {
       fail error.forbidden("only its author or a maintainer can withdraw a statement")
     }
 
-    _ = withdrawal.withdraw(edit state, edit tx, id)
+    withdrawal.withdraw(edit state, edit tx, id)
     http.empty(204)
   })
 }

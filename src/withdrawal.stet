@@ -17,9 +17,16 @@ const mutes_per_change = 100
 // A statement may have hundreds of index keys, and a full server gives a change little memory.
 const statements_per_change = 10
 
-// A change gets about a second, and a row takes time to remove for each of its symbols. A match may
-// have 5,000, and a derivation 100,000. So a loop also stops once it has removed this many.
+// A change gets about a second, and a row takes time to remove for each of its symbols. So each
+// change has one budget, and starts on no more statements or matches once that's spent. It may
+// overrun by one match, of about 5,000 symbols at most, and one derivation, of about 100,000.
 const symbols_per_change = 50_000
+
+type Budget { symbols_left: Int = symbols_per_change }
+
+fn Budget.spend(edit self, symbol_count: Int) { @symbols_left -= symbol_count }
+
+fn Budget.is_spent(self) -> Bool { @symbols_left <= 0 }
 
 pub fn add_jobs(edit router: http.Router<Text>) {
   router.background(() => {
@@ -31,8 +38,12 @@ pub fn add_jobs(edit router: http.Router<Text>) {
   })
 }
 
-// Returns the number of symbols in the derivation and the matches that it removed.
-pub fn withdraw(edit state: State, edit tx: Tx, id: Str) -> Int {
+pub fn withdraw(edit state: State, edit tx: Tx, id: Str) {
+  var budget = Budget {}
+  withdraw_within(edit state, edit tx, id, edit budget)
+}
+
+fn withdraw_within(edit state: State, edit tx: Tx, id: Str, edit budget: Budget) {
   derived_count =
     state.derivation_findings.read(id, finding => finding.notice?.top?.symbol_count() else 0)
   if state.statements.get(id) is some(lemma) and lemma.kind is :proved {
@@ -44,7 +55,8 @@ pub fn withdraw(edit state: State, edit tx: Tx, id: Str) -> Int {
   state.endings.remove(id)
   state.derivation_findings.remove(id)
   state.cleanups.insert(id, Cleanup { due: tx.now })
-  (derived_count else 0) + remove_some_pairs(edit state, edit tx, id)
+  remove_some_pairs(edit state, edit tx, id, edit budget)
+  budget.spend(derived_count else 0)
 }
 
 // A member may have more rows than one change can remove, so it's the removal that hides them.
@@ -92,17 +104,18 @@ fn withdraw_some_by(edit state: State, edit tx: Tx, author_id: Str) {
   }
 
   rows = state.statements.all_with_key(it => it.author, author_id)
-  var symbol_count = 0
+  var budget = Budget {}
   for id in rows.limit(statements_per_change).keys() {
-    if symbol_count >= symbols_per_change { break }
-    symbol_count += withdraw(edit state, edit tx, id)
+    if budget.is_spent() { break }
+    withdraw_within(edit state, edit tx, id, edit budget)
   }
 }
 
 fn continue_cleanup(edit state: State, edit tx: Tx, id: Str) {
   cleanup = state.cleanups.get(id) else panic("a cleanup that's due is there")
   if state.statements.has(id) { panic("only a withdrawn statement is cleaned up") }
-  _ = remove_some_pairs(edit state, edit tx, id)
+  var budget = Budget {}
+  remove_some_pairs(edit state, edit tx, id, edit budget)
   for key in state.mutes.all_with_key(it => it.lemma, id).limit(mutes_per_change).keys() {
     state.mutes.remove(key)
   }
@@ -115,19 +128,15 @@ fn continue_cleanup(edit state: State, edit tx: Tx, id: Str) {
   state.cleanups.put(id, Cleanup { due: work.next_turn(cleanup.due, tx.now) })
 }
 
-// Returns the number of symbols in the matches that it removed.
-fn remove_some_pairs(edit state: State, edit tx: Tx, id: Str) -> Int {
+fn remove_some_pairs(edit state: State, edit tx: Tx, id: Str, edit budget: Budget) {
   claim has_only_ended_matches(old state, state)
 
   rows = state.pairs.all_with_key(it => it.statement, id)
-  var symbol_count = 0
   for key in rows.limit(pairs_per_change).keys() {
-    if symbol_count >= symbols_per_change { break }
-    symbol_count += state.pairs.read(key, pair => pair.symbol_count()) else panic("it was listed")
+    if budget.is_spent() { break }
+    budget.spend(state.pairs.read(key, pair => pair.symbol_count()) else panic("it was listed"))
     remove_pair(edit state, edit tx, key)
   }
-
-  symbol_count
 }
 
 fn remove_pair(edit state: State, edit tx: Tx, key: PairKey) {

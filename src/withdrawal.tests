@@ -79,13 +79,14 @@ fn Heavy.new(seed: u64) -> Heavy {
 }
 
 // A change is stopped after a second, which was about 2,500,000 symbols when it was measured. No
-// row can be dropped in parts, so the largest isn't counted.
+// row can be dropped in parts, so the largest isn't counted, and the budget of 50,000 may be
+// overrun by one match.
 fn Heavy.expect_short(edit self, change: fn(edit State, edit Tx)) {
   var tx = saved_state.fake_tx("", Moment.epoch())
   change(edit @state, edit tx)
   dropped = @match_sizes.filter((key, _) => not @state.pairs.has(key)).values()
     + @derivation_sizes.filter((id, _) => not @state.derivation_findings.has(id)).values()
-  expect dropped.sum() - (dropped.max() else 0) <= 110_000
+  expect dropped.sum() - (dropped.max() else 0) <= 55_100
   @match_sizes.retain((key, _) => @state.pairs.has(key))
   @derivation_sizes.retain((id, _) => @state.derivation_findings.has(id))
 }
@@ -96,7 +97,7 @@ test "however large the matches are, each change of a withdrawal is short, and n
   var board = Heavy(seed)
   if board.rng.below(2) == 0 {
     id = board.rng.choice(board.state.statements.all().keys()) else panic("it has statements")
-    board.expect_short((state, tx) => _ = withdraw(edit state, edit tx, id))
+    board.expect_short((state, tx) => withdraw(edit state, edit tx, id))
   }
 
   board.expect_short((state, tx) => withdraw_all_by(edit state, edit tx, "bob"))
