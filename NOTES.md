@@ -19,8 +19,8 @@
     crashes.
 11. Only I can see or change my mutes, and they never change what anyone else is told.
 12. Muting never keeps me from hearing that my request is answered, or is open again. So a match
-    that has ever been shown with no assumption left, however briefly, gets past both authors' mutes
-    until it ends, however often it changes.
+    that has ever left no assumption, even under a swap that was taken straight back, gets past both
+    authors' mutes until it ends, however often it changes.
 13. A maintainer can always remove a member who isn't a maintainer, whatever that member has posted.
 14. Only I can change my password, and only the server's settings can change a maintainer's. After a
     change, neither the old one nor any earlier token lets anyone in, even if the server crashes.
@@ -33,18 +33,17 @@
   cancels the code for `ann`, and a member is removed under either, though a code only works with
   the spelling that it was issued for. Look-alikes in other scripts are different names, which a
   maintainer has to notice.
-- A code doesn't expire. It's shown once and isn't stored, so an invitation that's repeated under
-  its `idempotency-key` gets 409 `already_done`. To replace a code or take it back, invite the name
-  again. Removing someone who's only invited gets 404.
+- A code makes one account. It doesn't expire, and a refused join doesn't use it up. It's shown once
+  and isn't stored, so an invitation that's repeated under its `idempotency-key` gets 409
+  `already_done`. To replace a code or take it back, invite the name again. Removing someone who's
+  only invited gets 404.
 - A join without the right code gets 403, even if its name is taken or its password is bad. So
   does a repeat of one that worked, and a member who missed the reply just logs in.
 - `MAINTAINER_PASSWORD` is valid if joining would accept it, and it isn't blank, a hash or a text
   with a control character. An invalid one is logged, and the maintainer keeps their password.
 
 ### Statements and matches
-- A statement can't be edited. Withdraw it and post it again. Duplicates are allowed.
-- A member may have 10,000 statements. A title has 1 to 200 characters, a note up to 2,000, and the
-  list of swaps up to 1,000 operators.
+- The same statement may be posted more than once.
 - A name's 64 bytes are counted as it's shown, after a variable's signs have become letters.
 - A swap exchanges the two arguments of one symbol. It never regroups, so `a + b + c` isn't
   `a + (b + c)`, and it doesn't apply where the symbol has one argument or three.
@@ -57,6 +56,8 @@
 - If a search gives up after it has found a match or a derivation, that one is announced, though
   there may be a better one.
 - Someone who wrote both statements gets one notice.
+- A mute covers old matches too, and hides them from `/notices` alone. What it leaves out takes no
+  room on a page, and comes back under its own ids when the lemma is unmuted.
 
 ### Changes and endings
 - When the swaps change, requests are searched again. A match that the change hid or altered gets a
@@ -66,6 +67,10 @@
   notices, and their requests reopen. A withdrawal announces its first 100 endings at once, and a
   removal does so for the member's first 10 statements, or fewer if the matches are large. The rest
   follow in the background, as do those of a swap.
+- A `match_ended` goes to the request's author alone, even if other matches remain. Like a
+  `derivation_ended`, it has just an `id` and the `request` as that now stands.
+- A request has at most one `match_ended`, and one notice about a derivation. A later one takes the
+  earlier's place, and both go when the request is withdrawn.
 - A match that stops fitting has ended, even if the search then gives up on its pair. A pair that
   was only ever undecided brings no `match_ended`.
 
@@ -74,15 +79,19 @@
   when it's new. Until then its `derivation` is what the last search left, or `none` if that has
   vanished or there was no search. A lemma's `is_searching` covers only its own matches.
 - A derivation holds only with the very lemmas and substitutions that it was announced with. It's
-  shown unchanged if a new swap makes the request supply one of its goals. Once it has vanished, it
-  comes back only under a new id, even if the swap is restored at once.
-- The 256 symbols and 64 levels that a goal may have are for that goal alone.
+  shown unchanged if a new swap makes the request supply one of its goals. It vanishes as soon as
+  one of its lemmas or swaps goes, and comes back only under a new id, even if the swap is restored
+  at once.
+- The 256 symbols and 64 levels that a goal may have are for that goal alone. A goal that's needed
+  twice counts twice toward the 20 steps.
+- New requests, and those whose derivation has ended, are searched before any others.
 - A request that's `undecided` is searched again when the swaps change, or when a lemma that its
   search might use is posted or withdrawn.
 - A derivation has just one step only if the search for matches gave up on that lemma, since
   otherwise the request is answered.
-- A request that's answered forgets its derivation. If it reopens without one, its author gets
-  `match_ended` or a new `match`, and no `derivation_ended`.
+- A request that's answered forgets its derivation, with its notice, and is searched again if it
+  reopens. If it then has none, its author gets `match_ended` or a new `match`, and no
+  `derivation_ended`.
 
 ### Data from earlier versions
 - A statement keeps the variables that it was accepted with, and is shown as it was. So `?l.length`
@@ -90,6 +99,4 @@
 - A match from before there were mutes gets past one if it may ever have answered its request: some
   list of swaps would leave it no assumption, or the search for one gives up. That's unless the data
   records that the swaps last changed before both statements were on the board.
-- On data from before passwords could change, the first start compares the setting with a signed-in
-  maintainer's password by calling itself on a spare port of 127.0.0.1. If that call fails, the
-  setting is taken to be new, and the maintainer has to log in again.
+- A pair that an earlier version left undecided stays so until its request is searched again.

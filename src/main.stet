@@ -6,28 +6,34 @@
 //    reason.
 // 3. Renaming changes nothing. The parser numbers the variables, matching never sees a name, and
 //    renaming.stet shows that the numbers don't matter either.
-// 4. Both authors hear, once. `State.rules` has a search saved with each statement, the claims on
-//    `matcher.compare` say what it finds, and one row is both notices. match_histories.tests has
-//    the rest. Only `views.match_notice` leaves one out for a mute.
-// 5 and 6. Who may do what. `State.rules` says that, and every route and job is proved to keep it.
-// 7. An ending is heard. `State.rules` has a notice saved in the change that drops a match, and the
-//    claims on `matcher.compare` and `withdrawal.remove_pair` say that it has a new id.
-// 8. Joining takes an invitation. `State.rules` lets only a maintainer issue one, `accounts.join`
-//    uses it up in the change that makes the account, and package.stet rules out other sign-ups.
-//    A member's name is never left with a code, under any spelling. admission.tests checks that.
+// 4. Both authors hear, once. rules/follow_ups.stet has a search saved with each statement, the
+//    claims on `matcher.compare` say what it finds, and one row is both notices.
+//    Only `views.match_notice` leaves one out, for a mute. scenes/match_histories.tests checks the
+//    rest.
+// 5 and 6. Who may do what. rules/permissions.stet says that, and every route and job is proved to
+//    keep it.
+// 7. An ending is heard. rules/notices.stet has a notice saved in the change that drops a match,
+//    and the claims on `matcher.compare` and `withdrawal.remove_pair` say that it has a new id.
+// 8. Joining takes an invitation. rules/permissions.stet lets only a maintainer issue one,
+//    `accounts.join` uses it up in the change that makes the account, and package.stet rules out
+//    other sign-ups. A member's name is never left with a code, under any spelling.
+//    scenes/admission.tests and scenes/removal.tests check that.
 // 9. A derivation is real. `views.standing_derivation` shows one only if `derivation.is_derivation`
 //    passes it on the board of the moment, and meaning.stet has the reason.
-// 10. A derivation that comes or goes is heard. `State.rules` has news or an inquiry saved with
-//    whatever may change one, and the claims on `deriver.save_report` say that its notice has a new
-//    id. derivation_histories.tests checks that the news reaches every request that it concerns.
-// 11. Mutes are private. `State.rules` lets only their member change them, and the claims on
-//    `views.match_notice` say that nobody else's matter. mutes.tests checks who sees them.
+// 10. A derivation that comes or goes is heard. rules/follow_ups.stet has news or an inquiry saved
+//    with whatever may change one, and the claims on `deriver.save_report` say that its notice has
+//    a new id. scenes/derivation_histories.tests checks that the news reaches every request that it
+//    concerns.
+// 11. Mutes are private. rules/permissions.stet lets only their member change them, and the claims
+//    on `views.match_notice` say that nobody else's matter. scenes/mutes.tests checks who sees
+//    them.
 // 12. A mute hides no answer or reopening. `views.match_notice` shows a match that is or was an
 //    answer, `matcher.compare` remembers that it was, and old_matches.stet does so for old data.
 // 13. A member can always be removed. One row hides all of their statements, and withdrawal.stet
 //    limits how many rows and symbols each change drops. withdrawal.tests counts them.
 // 14. A replaced password is useless. server/members ends the sessions in the change that saves the
-//    new one, and package.stet lets only passwords.stet call it. passwords.tests has a model.
+//    new one, and package.stet lets only passwords.stet call it. scenes/passwords.tests has a
+//    model.
 
 import cores
 import settings
